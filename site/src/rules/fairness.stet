@@ -1,0 +1,37 @@
+// Why the game can always be won. Nothing here runs.
+import ./nesting { Fish, Nesting, encloses, swallower }
+
+// In a complete nesting the swallower holds everyone, so every question has an answer.
+pub proof fn swallower_holds_everyone(dinner: Nesting, fish: Fish) {
+  require dinner.is_complete() and fish < dinner.size()
+  claim encloses(dinner, swallower, fish)
+  decreases dinner.depths[fish]
+
+  if dinner.hosts[fish] is some(host) { swallower_holds_everyone(dinner, host) }
+}
+
+// Questions are enough: two nestings that give all the same answers give each fish the same host.
+pub proof fn answers_settle_the_nesting(one: Nesting, other: Nesting, fish: Fish) {
+  require one.size() == other.size() and fish < one.size()
+  require every first in 0..one.size() {
+    every second in 0..one.size() {
+      one.innermost(first, second) == other.innermost(first, second)
+    }
+  }
+
+  claim one.hosts[fish] == other.hosts[fish]
+
+  if one.hosts[fish] is some(host) { agree_on_enclosing(one, other, host, fish) }
+  if other.hosts[fish] is some(host) { agree_on_enclosing(one, other, host, fish) }
+  if one.hosts[fish] is some(host) and other.hosts[fish] is some(rival) {
+    agree_on_enclosing(one, other, host, rival)
+    agree_on_enclosing(one, other, rival, host)
+    prove encloses(one, rival, host) and encloses(other, host, rival)
+  }
+}
+
+proof fn agree_on_enclosing(one: Nesting, other: Nesting, outer: Fish, inner: Fish) {
+  require one.size() == other.size() and outer < one.size() and inner < one.size()
+  require one.innermost(outer, inner) == other.innermost(outer, inner)
+  claim encloses(one, outer, inner) == encloses(other, outer, inner)
+}
