@@ -1,0 +1,44 @@
+// Questions, their answers, and how a drawing stands against them.
+import ./fairness
+import ./nesting { Fish, Nesting }
+
+pub data Question { first: Fish, second: Fish }
+pub data Clue { question: Question, answer: Fish }
+
+// A clue is undrawn while its two fish are in separate pieces of the drawing.
+pub type Agreement = agrees | undrawn | clashes
+
+// Whether it names two different fish, out of `size`.
+pub fn Question.is_proper(self, size: Size) -> Bool {
+  @first != @second and @first < size and @second < size
+}
+
+// It doesn't matter which fish is named first.
+pub fn Question.is_same_as(self, other: Question) -> Bool {
+  self == other or (@first == other.second and @second == other.first)
+}
+
+pub fn Clue.is_true_of(self, dinner: Nesting) -> Bool {
+  @question.is_proper(dinner.size())
+    and dinner.innermost(@question.first, @question.second) == @answer
+}
+
+pub fn Clue.compare_with(self, drawing: Nesting) -> Agreement {
+  require @question.is_proper(drawing.size())
+  claim (result == :agrees) == @is_true_of(drawing)
+
+  drawn = drawing.innermost(@question.first, @question.second) else return :undrawn
+  if drawn == @answer { :agrees } else { :clashes }
+}
+
+// What the naturalist says. Both the player and the solver get their answers here.
+pub fn consult(dinner: Nesting, question: Question) -> Clue {
+  require dinner.is_complete() and question.is_proper(dinner.size())
+  claim result.question == question and result.is_true_of(dinner)
+  claim never panics
+
+  proof fairness.swallower_holds_everyone(dinner, question.first)
+  proof fairness.swallower_holds_everyone(dinner, question.second)
+  answer = dinner.innermost(question.first, question.second) else never
+  Clue { question, answer }
+}

@@ -1,0 +1,88 @@
+// One dinner, from the first question to the cough.
+import ./clues { Clue, Question, consult }
+import ./nesting { Fish, Nesting, swallower }
+
+// No other file can read `secret`. It only comes out through `ask`, and through `truth` at the end.
+pub type Round {
+  secret: Nesting,
+  pub readonly clues: List<Clue> = [],
+  pub readonly drawing: Nesting,
+  pub readonly is_over: Bool = false,
+}
+  claim @secret.is_complete() and @drawing.size() == @secret.size()
+  // The notebook never holds a false answer.
+  claim every clue in @clues { clue.is_true_of(@secret) }
+  // Nobody pays twice for the same question.
+  claim every later in 0..@clues.size {
+    every earlier in 0..later {
+      not @clues[earlier].question.is_same_as(@clues[later].question)
+    }
+  }
+
+pub fn Round.new(take secret: Nesting) -> Round {
+  require secret.is_complete()
+
+  Round { drawing: Nesting(secret.size()), secret }
+}
+
+pub fn Round.size(self) -> Size { @drawing.size() }
+
+// A question is free if the player has its answer already, from the notebook or from knowing that
+// the swallower holds everyone.
+pub fn Round.is_free(self, question: Question) -> Bool {
+  question.first == swallower
+    or question.second == swallower
+    or @clues.any(clue => clue.question.is_same_as(question))
+}
+
+// Answers a question, and writes it in the notebook unless it's free. The score is the number of
+// clues there.
+pub fn Round.ask(edit self, question: Question) -> Clue? {
+  claim (result is none) == (@is_over or not question.is_proper(@size()))
+  claim if result is some(clue) { clue.question == question and clue.is_true_of(@secret) }
+  claim if result is some(clue) and not old @is_free(question) {
+    @clues == old @clues + [clue]
+  } else {
+    @clues == old @clues
+  }
+
+  claim identical(self, Round { ..old self, clues: @clues })
+
+  if @is_over or not question.is_proper(@size()) { return none }
+  clue = consult(@secret, question)
+  if not @is_free(question) { @clues.push(clue) }
+  clue
+}
+
+// Changes the drawing, which costs nothing and tells nothing.
+pub fn Round.redraw(edit self, take drawing: Nesting) {
+  require drawing.size() == @size()
+  claim identical(self, if @is_over { old self } else { Round { ..old self, drawing } })
+
+  if not @is_over { @drawing = drawing }
+}
+
+pub fn Round.finish(edit self) {
+  claim identical(self, Round { ..old self, is_over: true })
+
+  @is_over = true
+}
+
+pub fn Round.truth(self) -> Nesting? {
+  claim result == if @is_over { some(@secret) } else { none }
+
+  if @is_over { @secret } else { none }
+}
+
+// The fish that were drawn in the wrong belly, or in none. The drawing is right if there are none.
+pub fn Round.misplaced(self) -> List<Fish>? {
+  claim (result is none) == not @is_over
+  claim if result is some(wrong) {
+    (every fish in 0..@size() {
+      wrong.has(fish) == (@drawing.hosts[fish] != @secret.hosts[fish])
+    }) and wrong.is_empty() == (@drawing.hosts == @secret.hosts)
+  }
+
+  if not @is_over { return none }
+  @drawing.everyone().filter(fish => @drawing.hosts[fish] != @secret.hosts[fish])
+}
