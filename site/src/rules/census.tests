@@ -1,0 +1,59 @@
+import ./clues { Question, consult }
+import ./dinner { Dinner, DinnerNumber }
+import ./nesting { nested }
+
+type Victim = Fish where 1 <= it <= 5
+type AnyFish = Fish where it <= 5
+
+// The slow way to list every nesting is to try each host for each fish.
+fn every_nesting(size: Size) -> List<Nesting> {
+  var found: List<Nesting> = [Nesting(size)]
+  for fish in 1..size {
+    var longer = List<Nesting>()
+    for partial in found {
+      for host in 0..size {
+        var next = partial
+        if next.move(fish, host) { longer.push(next) }
+      }
+    }
+
+    found = longer
+  }
+
+  found
+}
+
+const six_fish = every_nesting(6)
+
+type Place = Size where it < 1296
+
+test "with no clues the count is Cayley's, n to the power of n - 2" {
+  for size in 2..=most_fish { expect Census(size, []).count() == Int(size).pow(size - 2) }
+}
+
+test "it finds just the nestings that trying them all does" (
+  secret: Place,
+  pairs: List<(Victim, AnyFish)>,
+) {
+  questions = pairs.map(((first, second)) => Question { first, second })
+  clues = questions.filter(it => it.is_proper(6)).map(it => consult(six_fish[secret], it))
+  fitting = six_fish.filter(candidate => clues.all(clue => clue.is_true_of(candidate)))
+
+  census = Census(6, clues)
+  expect census.count() == fitting.size
+  found = Set.of(List.filled_by(fitting.size, rank => census.nesting_at(rank).hosts))
+  expect fitting.all(candidate => found.has(candidate.hosts))
+}
+
+test "clues that contradict each other fit nothing" {
+  one = Clue { question: Question { first: 1, second: 2 }, answer: 3 }
+  other = Clue { question: Question { first: 1, second: 3 }, answer: 1 }
+  expect Census(5, [one, other]).count() == 0
+}
+
+test "a banquet that's one long chain is settled by asking about each link" {
+  chain = nested([0, 1, 2, 3, 4, 5, 6, 7, 8, 9, 10, 11])
+  clues = List.filled_by(11, link => consult(chain, Question { first: link + 1, second: link + 2 }))
+  expect Census(13, clues).count() == 1 and Census(13, clues).nesting_at(0) == chain
+  expect Census(13, clues[1..]).count() > 1
+}
