@@ -1,0 +1,76 @@
+// The measurements of a fish and of the belly that hangs under it, as a real black swallower's
+// does. They're all from the middle of the fish, before it's scaled to fit the tank.
+import ../rules/nesting { Fish, swallower }
+import ./packing { Extent, Point }
+
+// The room that a fish takes up by itself. `below` includes its name.
+pub data Build { width: F64, above: F64, below: F64, neck: F64 }
+
+pub fn build_of(fish: Fish) -> Build {
+  if fish == swallower {
+    return Build { width: 260.0, above: 58.0, below: 62.0, neck: 56.0 }
+  }
+
+  Build { width: 126.0, above: 34.0, below: 52.0, neck: 14.0 }
+}
+
+// The room between a belly's wall and what it holds, and between it and its neighbors.
+const lining = 9.0
+pub const clearance = 4.0
+
+// A belly's contents begin at `shoulder`, and it hangs down to `depth`. An empty one is all zeros.
+pub data Belly { width: F64 = 0.0, shoulder: F64 = 0.0, depth: F64 = 0.0 }
+
+// A wider belly needs longer to swell out, and sags more.
+pub fn belly_around(fish: Fish, contents: Extent) -> Belly {
+  if contents.width == 0.0 { return Belly {} }
+  shoulder = build_of(fish).below + 0.04 * contents.width
+  depth = shoulder + contents.height + lining + 0.05 * contents.width
+  Belly { width: contents.width + 2.0 * lining, shoulder, depth }
+}
+
+// A cubic Bézier curve.
+pub data Curve { from: Point, pull: Point, push: Point, to: Point }
+
+// The right half of a belly's wall, from the fish down to the lowest point. The left is its mirror.
+pub fn Belly.wall(self, fish: Fish) -> [Curve; 3] {
+  half = @width / 2.0
+  neck = min(build_of(fish).neck, half)
+  room = @depth - @shoulder
+  hip = Point { x: half, y: @shoulder + 0.4 * min(room, 120.0) }
+  knee = Point { x: half, y: @depth - 0.5 * min(room, 150.0 + 0.1 * half) }
+  swell = Curve {
+    from: Point { x: neck, y: 0.0 },
+    pull: Point { x: neck + 0.3 * (half - neck), y: 0.62 * @shoulder },
+    push: Point { x: half, y: 0.35 * @shoulder },
+    to: hip,
+  }
+
+  sag = Curve {
+    from: knee,
+    pull: Point { x: half, y: @depth - 0.08 * (@depth - knee.y) },
+    push: Point { x: 0.75 * half, y: @depth },
+    to: Point { x: 0.0, y: @depth },
+  }
+
+  [swell, Curve { from: hip, pull: hip, push: knee, to: knee }, sag]
+}
+
+// The whole wall, as an SVG path.
+pub fn Belly.outline(self, fish: Fish) -> Text {
+  wall = @wall(fish)
+  var path = "M{written(wall[0].from, 1.0)}"
+  for curve in wall {
+    path += "C{written(curve.pull, 1.0)} {written(curve.push, 1.0)} {written(curve.to, 1.0)}"
+  }
+
+  for _, curve in reverse wall {
+    path += "C{written(curve.push, -1.0)} {written(curve.pull, -1.0)} {written(curve.from, -1.0)}"
+  }
+
+  path + "Z"
+}
+
+fn written(point: Point, side: F64) -> Text {
+  "{(side * point.x).to_fixed(1)} {point.y.to_fixed(1)}"
+}

@@ -1,0 +1,108 @@
+// Works out where each fish of a nesting goes in the tank.
+import ../rules/nesting { Fish, Nesting, swallower }
+import ./anatomy { Belly, belly_around, build_of, clearance }
+import ./packing { Extent, Point, pack }
+
+// The picture is scaled to fit its box on the page, so there's one shape for each way of holding a
+// screen. The width and height are those of its viewBox.
+pub table Tank | width: F64 | height: F64 {
+  wide         | 960.0      | 620.0
+  tall         | 440.0      | 580.0
+}
+
+pub data Pose { at: Point, scale: F64, belly: Belly }
+
+const margin = 10.0
+const largest_scale = 1.3
+
+// The shapes that a belly's contents and the loose fish are tried in. The earlier ones win a tie.
+const belly_aspects = [2.4, 4.0, 1.2, 0.6, 0.3]
+const sea_aspects = [0.3, 0.6, 1.0, 1.6, 2.6, 5.0]
+
+// Some fish that have been placed, measured from the middle of their top edge.
+type Shoal { extent: Extent, members: List<Member> = [] }
+type Member { fish: Fish, at: Point, belly: Belly }
+
+// Returns a pose for each fish. `spare_room` is how much of the swallower's belly shows if it's
+// empty, so that there's somewhere to put the first fish.
+pub fn arrange(nesting: Nesting, tank: Tank, spare_room: Extent) -> List<Pose> {
+  var options = List<Shoal>()
+  for belly_aspect in belly_aspects {
+    host = mouthful(nesting, swallower, belly_aspect, spare_room)
+    loose = nesting.loose().map(fish => mouthful(nesting, fish, belly_aspect, no_room))
+    for sea_aspect in sea_aspects { options.push(surround(host, loose, tank, sea_aspect)) }
+  }
+
+  best = options.min_by(shoal => -scale_for(shoal, tank)) else panic("there are always options")
+  scale = scale_for(best, tank)
+  top = (tank.height - scale * best.extent.height) / 2.0
+  best.members.sorted_by(member => member.fish).map(member => {
+    at = Point { x: tank.width / 2.0 + scale * member.at.x, y: top + scale * member.at.y }
+    Pose { at, scale, belly: member.belly }
+  })
+}
+
+pub const no_room = Extent { width: 0.0, height: 0.0 }
+
+fn scale_for(shoal: Shoal, tank: Tank) -> F64 {
+  across = (tank.width - 2.0 * margin) / shoal.extent.width
+  down = (tank.height - 2.0 * margin) / shoal.extent.height
+  min(largest_scale, min(across, down))
+}
+
+// Places a fish, with all that it holds in a belly beneath it.
+fn mouthful(nesting: Nesting, fish: Fish, aspect: F64, spare_room: Extent) -> Shoal {
+  contents = gather(nesting.belly(fish).map(it => mouthful(nesting, it, aspect, no_room)), aspect)
+  belly = belly_around(fish, if contents.members.is_empty() { spare_room } else { contents.extent })
+  build = build_of(fish)
+  width = max(build.width, belly.width + 2.0 * clearance)
+  height = build.above + max(build.below, belly.depth + clearance)
+
+  var shoal = Shoal { extent: Extent { width, height } }
+  shoal.members.push(Member { fish, at: Point { x: 0.0, y: build.above }, belly })
+  shoal.add(contents, 0.0, build.above + belly.shoulder)
+  shoal
+}
+
+fn gather(shoals: [Shoal], aspect: F64) -> Shoal {
+  packed = pack(shoals.map(shoal => shoal.extent), aspect)
+  var whole = Shoal { extent: packed.extent }
+  for index, top in packed.tops { whole.add(shoals[index], top.x, top.y) }
+  whole
+}
+
+// The loose fish swim on both sides of the swallower in a wide tank, and under it in a tall one.
+fn surround(host: Shoal, loose: [Shoal], tank: Tank, aspect: F64) -> Shoal {
+  if tank == :tall { return stack([host, gather(loose, aspect)]) }
+  half = loose.size / 2
+  line_up([gather(loose[..half], aspect), host, gather(loose[half..], aspect)])
+}
+
+fn stack(shoals: [Shoal]) -> Shoal {
+  var whole = Shoal { extent: no_room }
+  for shoal in shoals {
+    whole.add(shoal, 0.0, whole.extent.height)
+    whole.extent.width = max(whole.extent.width, shoal.extent.width)
+    whole.extent.height += shoal.extent.height
+  }
+
+  whole
+}
+
+fn line_up(shoals: [Shoal]) -> Shoal {
+  width = shoals.sum(shoal => shoal.extent.width)
+  height = shoals.map(shoal => shoal.extent.height).max() else 0.0
+  var whole = Shoal { extent: Extent { width, height } }, left = -width / 2.0
+  for shoal in shoals {
+    whole.add(shoal, left + shoal.extent.width / 2.0, (height - shoal.extent.height) / 2.0)
+    left += shoal.extent.width
+  }
+
+  whole
+}
+
+fn Shoal.add(edit self, other: Shoal, x: F64, y: F64) {
+  for member in other.members {
+    @members.push(Member { ..member, at: Point { x: member.at.x + x, y: member.at.y + y } })
+  }
+}
