@@ -18,15 +18,18 @@ pub fn build_of(fish: Fish) -> Build {
 const lining = 9.0
 pub const clearance = 4.0
 
-// A belly's contents begin at `shoulder`, and it hangs down to `depth`. An empty one is all zeros.
-pub data Belly { width: F64 = 0.0, shoulder: F64 = 0.0, depth: F64 = 0.0 }
+// A belly's contents begin at `shoulder`, and it hangs down to `depth`. `slack` is the part of its
+// width, on each side, that's only there to make it round. An empty belly is all zeros.
+pub data Belly { width: F64 = 0.0, slack: F64 = 0.0, shoulder: F64 = 0.0, depth: F64 = 0.0 }
 
-// A wider belly needs longer to swell out, and sags more.
-pub fn belly_around(fish: Fish, contents: Extent) -> Belly {
+// A wider belly needs longer to swell out, and sags more. `plumpness` is its slack for each unit
+// of height.
+pub fn belly_around(fish: Fish, contents: Extent, plumpness: F64) -> Belly {
   if contents.width == 0.0 { return Belly {} }
-  shoulder = build_of(fish).below + 0.04 * contents.width
-  depth = shoulder + contents.height + lining + 0.05 * contents.width
-  Belly { width: contents.width + 2.0 * lining, shoulder, depth }
+  slack = plumpness * contents.height
+  shoulder = build_of(fish).below + 0.03 * contents.width
+  depth = shoulder + contents.height + lining + 0.04 * contents.width
+  Belly { width: contents.width + 2.0 * (lining + slack), slack, shoulder, depth }
 }
 
 // A cubic Bézier curve.
@@ -37,19 +40,19 @@ pub fn Belly.wall(self, fish: Fish) -> [Curve; 3] {
   half = @width / 2.0
   neck = min(build_of(fish).neck, half)
   room = @depth - @shoulder
-  hip = Point { x: half, y: @shoulder + 0.4 * min(room, 120.0) }
-  knee = Point { x: half, y: @depth - 0.5 * min(room, 150.0 + 0.1 * half) }
+  hip = Point { x: half, y: @shoulder + min(0.55 * room, 48.0 + 3.5 * @slack) }
+  knee = Point { x: half, y: @depth - min(0.45 * room, 75.0 + 3.0 * @slack) }
   swell = Curve {
     from: Point { x: neck, y: 0.0 },
-    pull: Point { x: neck + 0.3 * (half - neck), y: 0.62 * @shoulder },
-    push: Point { x: half, y: 0.35 * @shoulder },
+    pull: Point { x: neck + 0.35 * (half - neck), y: 0.55 * @shoulder },
+    push: Point { x: half, y: 0.3 * @shoulder },
     to: hip,
   }
 
   sag = Curve {
     from: knee,
-    pull: Point { x: half, y: @depth - 0.08 * (@depth - knee.y) },
-    push: Point { x: 0.75 * half, y: @depth },
+    pull: Point { x: half, y: @depth - 0.08 * (@depth - knee.y) - 0.3 * @slack },
+    push: Point { x: 0.75 * half - 0.4 * @slack, y: @depth },
     to: Point { x: 0.0, y: @depth },
   }
 

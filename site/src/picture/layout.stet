@@ -15,8 +15,14 @@ pub data Pose { at: Point, scale: F64, belly: Belly }
 const margin = 10.0
 const largest_scale = 1.3
 
-// The shapes that a belly's contents and the loose fish are tried in. The earlier ones win a tie.
-const belly_aspects = [2.4, 4.0, 1.2, 0.6, 0.3]
+// How a belly's contents are packed, and how round it is.
+type Figure { aspect: F64, plumpness: F64 }
+
+// Bellies and loose fish are tried in all of these shapes. The earlier ones win a tie.
+const figures = [0.16, 0.1, 0.05, 0.0].flat_map(plumpness => {
+  [2.4, 4.0, 1.2, 0.6, 0.3].map(aspect => Figure { aspect, plumpness })
+})
+
 const sea_aspects = [0.3, 0.6, 1.0, 1.6, 2.6, 5.0]
 
 // Some fish that have been placed, measured from the middle of their top edge.
@@ -26,14 +32,7 @@ type Member { fish: Fish, at: Point, belly: Belly }
 // Returns a pose for each fish. `spare_room` is how much of the swallower's belly shows if it's
 // empty, so that there's somewhere to put the first fish.
 pub fn arrange(nesting: Nesting, tank: Tank, spare_room: Extent) -> List<Pose> {
-  var options = List<Shoal>()
-  for belly_aspect in belly_aspects {
-    host = mouthful(nesting, swallower, belly_aspect, spare_room)
-    loose = nesting.loose().map(fish => mouthful(nesting, fish, belly_aspect, no_room))
-    for sea_aspect in sea_aspects { options.push(surround(host, loose, tank, sea_aspect)) }
-  }
-
-  best = options.min_by(shoal => -scale_for(shoal, tank)) else panic("there are always options")
+  best = best_shoal(nesting, tank, spare_room)
   scale = scale_for(best, tank)
   top = (tank.height - scale * best.extent.height) / 2.0
   best.members.sorted_by(member => member.fish).map(member => {
@@ -44,6 +43,22 @@ pub fn arrange(nesting: Nesting, tank: Tank, spare_room: Extent) -> List<Pose> {
 
 pub const no_room = Extent { width: 0.0, height: 0.0 }
 
+// The best shapes are those that draw the fish largest, though round bellies are worth a little.
+fn best_shoal(nesting: Nesting, tank: Tank, spare_room: Extent) -> Shoal {
+  var best = Shoal { extent: no_room }, best_merit = 0.0
+  for figure in figures {
+    host = mouthful(nesting, swallower, figure, spare_room)
+    loose = nesting.loose().map(fish => mouthful(nesting, fish, figure, no_room))
+    for sea_aspect in sea_aspects {
+      shoal = surround(host, loose, tank, sea_aspect)
+      merit = scale_for(shoal, tank) * (1.0 + figure.plumpness)
+      if merit > best_merit { (best, best_merit) = (shoal, merit) }
+    }
+  }
+
+  best
+}
+
 fn scale_for(shoal: Shoal, tank: Tank) -> F64 {
   across = (tank.width - 2.0 * margin) / shoal.extent.width
   down = (tank.height - 2.0 * margin) / shoal.extent.height
@@ -51,9 +66,11 @@ fn scale_for(shoal: Shoal, tank: Tank) -> F64 {
 }
 
 // Places a fish, with all that it holds in a belly beneath it.
-fn mouthful(nesting: Nesting, fish: Fish, aspect: F64, spare_room: Extent) -> Shoal {
-  contents = gather(nesting.belly(fish).map(it => mouthful(nesting, it, aspect, no_room)), aspect)
-  belly = belly_around(fish, if contents.members.is_empty() { spare_room } else { contents.extent })
+fn mouthful(nesting: Nesting, fish: Fish, figure: Figure, spare_room: Extent) -> Shoal {
+  eaten = nesting.belly(fish).map(victim => mouthful(nesting, victim, figure, no_room))
+  contents = gather(eaten, figure.aspect)
+  room = if eaten.is_empty() { spare_room } else { contents.extent }
+  belly = belly_around(fish, room, figure.plumpness)
   build = build_of(fish)
   width = max(build.width, belly.width + 2.0 * clearance)
   height = build.above + max(build.below, belly.depth + clearance)

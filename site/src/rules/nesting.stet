@@ -59,6 +59,16 @@ pub fn Nesting.is_complete(self) -> Bool {
 
 pub fn Nesting.everyone(self) -> List<Fish> { List.filled_by(@size(), fish => fish) }
 
+// Lists everyone, with each fish somewhere after its host.
+pub fn Nesting.outermost_first(self) -> List<Fish> {
+  claim is_permutation(result, @everyone())
+  claim every later in 0..result.size {
+    every earlier in 0..later { not encloses(self, result[later], result[earlier]) }
+  }
+
+  @everyone().sorted_by(fish => @depths[fish])
+}
+
 // The fish that sit directly inside `host`.
 pub fn Nesting.belly(self, host: Fish) -> List<Fish> {
   @everyone().filter(fish => @hosts[fish] == host)
