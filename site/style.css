@@ -4,7 +4,46 @@
 
 :root {
   --font-heading: "Iowan Old Style", "Palatino Linotype", Palatino, Georgia, "Liberation Serif", serif;
-  color-scheme: dark;
+  --brass: #f2c14e;
+  --mist: #a9c0d3;
+  --ink: #2b2418;
+  --faded-ink: #6b5d43;
+  --rule: #dccda6;
+  --good: #1a7548;
+  --bad: #b3302a;
+  background: #040a14;
 }
 
-body { background: #0b2740; }
+body { background: none; }
+
+.page {
+  display: grid;
+  grid-template-rows: auto minmax(0, 1fr);
+  height: 100dvh;
+  min-height: 36rem;
+  padding: 0 1rem 1rem;
+  background: none;
+}
+.page > main { display: grid; grid-template-columns: minmax(0, 1fr) 23.5rem; gap: 1rem; }
+.page > header { display: flex; flex-wrap: wrap; gap: 0.5rem 1rem; align-items: center; padding: 0.65rem 0.25rem; }
+h1 { margin: 0 auto 0 0; font-size: 1.7rem; color: #fff8e6; }
+
+.deep { display: grid; grid-template-rows: minmax(0, 1fr) auto; overflow: clip; border: 1px solid #ffffff1f; border-radius: 1rem; }
+.sea {
+  position: relative;
+  overflow: clip;
+  background:
+    radial-gradient(70% 55% at 50% -10%, #2b7c9a88, transparent),
+    linear-gradient(#0f3a58, #0a2340 55%, #07152b);
+}
+
+.paper {
+  display: flex;
+  flex-direction: column;
+  gap: 0.75rem;
+  min-height: 0;
+  padding: 1rem 1.1rem;
+  color: var(--ink);
+  background: linear-gradient(90deg, #e6d6ad, #f7edd2 0.9rem);
+  border-radius: 0.3rem 1rem 1rem 0.3rem;
+}

@@ -9,13 +9,13 @@ pub fn placement(pose: Pose) -> Text {
   "translate({pose.at.x.to_fixed(1)} {pose.at.y.to_fixed(1)}) scale({pose.scale.to_fixed(3)})"
 }
 
-pub view Body(fish: Fish) {
+pub view Body(fish: Fish, is_still: Bool = false) {
   live species = species_of(fish)
   live plate = plate_of(@species)
   live eye = @plate.eye
 
   <g class="art" class.black={fish == swallower} color={@species.color}>
-    <g class="bob" style.animation-delay="{-700 * Int(fish)}ms">
+    <g class.bob={not is_still} style.animation-delay="{-700 * Int(fish)}ms">
       <path class="fins" d={@plate.fins}/>
       <path class="feelers" d={@plate.feelers}/>
       <path class="gape" d={@plate.gape}/>

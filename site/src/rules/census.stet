@@ -113,3 +113,8 @@ fn Census.add_mouthful(self, edit found: Nesting, host: Fish, group: Group, rank
     rest -= @bellies[eaten]
   }
 }
+
+// How many nestings fit before any question, after the first, after the second and so on.
+pub fn countdown(size: Size, clues: [Clue]) -> List<Int> {
+  List.filled_by(clues.size + 1, asked => Census(size, clues[..asked]).count())
+}

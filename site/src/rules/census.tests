@@ -1,5 +1,4 @@
 import ./clues { Question, consult }
-import ./dinner { Dinner, DinnerNumber }
 import ./nesting { nested }
 
 type Victim = Fish where 1 <= it <= 5

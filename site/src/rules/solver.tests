@@ -1,3 +1,4 @@
+import ./census { countdown }
 import ./dinner { Dinner, Meal }
 import ./nesting { nested }
 
@@ -7,7 +8,7 @@ fn expect_solved(secret: Nesting) {
   expect census.count() == 1 and census.nesting_at(0) == secret
 
   // Every question rules something out, so the player isn't compared with a padded score.
-  counts = List.filled_by(notebook.size + 1, n => Census(secret.size(), notebook[..n]).count())
+  counts = countdown(secret.size(), notebook)
   for turn in 1..counts.size { expect counts[turn] < counts[turn - 1] }
 }
 

@@ -1,0 +1,46 @@
+// The dinner that's being played, and what the player can do to it.
+import ../rules/census { countdown }
+import ../rules/clues { Clue, Question }
+import ../rules/dinner { Dinner }
+import ../rules/nesting { Fish }
+import ../rules/round { Round }
+import ../rules/solver { solve }
+
+// The latest thing that the naturalist has to remark on.
+pub type News = arrived | answered(Clue) | reminded(Clue)
+
+pub var dinner = Dinner { meal: :lunch, number: 1 }
+pub var round = Round(@dinner.deal())
+pub var news = News.arrived
+
+// The fish that the player has named, oldest first. There are never more than two.
+pub var picked: List<Fish> = []
+
+// Counting is slow enough to notice, so these two keep it from being redone after every move.
+pub live size = @round.size()
+pub live clues = @round.clues
+
+pub live nestings_left = countdown(@size, @clues)
+pub live fitting_count = @nestings_left[@clues.size]
+pub live solver_clues = solve(@dinner.deal())
+
+pub live question: Question? = if @picked is [first, second] {
+  Question { first, second }
+} else {
+  none
+}
+
+// Picks a fish, or lets it go if it's picked already. A third fish takes the oldest one's place.
+pub fn pick(fish: Fish) {
+  if @picked.has(fish) { return @picked.retain(other => other != fish) }
+  if @picked.size == 2 { _ = @picked.remove(0) }
+  @picked.push(fish)
+}
+
+pub fn ask() {
+  asked = @question else return
+  is_free = @round.is_free(asked)
+  clue = @round.ask(asked) else return
+  @news = if is_free { :reminded(clue) } else { :answered(clue) }
+  @picked = []
+}

@@ -1,0 +1,35 @@
+// The page of the naturalist's notebook that has the score and the answers so far.
+import ../state/game
+import ./notes { Notes }
+import ./wording { short_count }
+
+pub view Notebook() {
+  <dl class="figures">
+    <div><dt>"You’ve asked"</dt><dd>{game.clues.size}</dd></div>
+    <div><dt>"Solver needs"</dt><dd>{game.solver_clues.size}</dd></div>
+    <div><dt>"Nestings that fit"</dt><dd>{short_count(game.fitting_count)}</dd></div>
+  </dl>
+  <Certainty/>
+  <h2>"Notes"</h2>
+  if game.clues.is_empty() {
+    <p class="blank">
+      "Every answer is written down here. Size is no guide, so you’ll have to ask."
+    </p>
+  } else {
+    <Notes clues={game.clues} label="Your notes"/>
+  }
+}
+
+// A good question divides the count, so the bar goes by its logarithm.
+view Certainty() {
+  live percent = 100.0 * (1.0 - F64(game.fitting_count).ln() / F64(game.nestings_left[0]).ln())
+
+  <div
+    class="certainty"
+    role="progressbar"
+    aria-label="Mystery solved"
+    aria-valuenow={@percent.to_fixed(0)}
+  >
+    <div style.width="{@percent}%"></div>
+  </div>
+}

@@ -1,0 +1,27 @@
+.notes { min-height: 0; margin: 0; padding: 0; overflow-y: auto; list-style: none; counter-reset: note; }
+li {
+  display: flex;
+  gap: 0.4rem;
+  align-items: center;
+  margin: 0;
+  padding: 0.22rem 0.25rem;
+  position: relative;
+  border-bottom: 1px solid var(--rule);
+  outline-offset: -2px;
+}
+li:hover, li:focus { background: #ffffff88; }
+li::before { counter-increment: note; content: counter(note); flex: 0 0 1.1rem; font-size: 0.75rem; color: var(--faded-ink); }
+
+.shorthand { flex: 1; white-space: nowrap; font: italic 0.95rem var(--font-heading); }
+.tag {
+  display: inline-flex;
+  gap: 0.15rem;
+  align-items: center;
+  padding: 0.1rem 0.3rem 0.1rem 0.45rem;
+  vertical-align: middle;
+  font-style: normal;
+  background: #10263f;
+  border-radius: 1rem;
+}
+.tag b { width: 0.7rem; text-align: center; }
+.tag svg { width: 2.4rem; height: 1.4rem; }
