@@ -1,6 +1,7 @@
 // The page's frame.
 import ./views/naturalist { Naturalist }
 import ./views/notebook { Notebook }
+import ./views/offers { UndoButtons }
 import ./views/tank { Water }
 
 view Page() {
@@ -8,7 +9,7 @@ view Page() {
     <header><h1>"Who Swallowed Whom"</h1></header>
     <main>
       <div class="deep">
-        <div class="sea"><Water/></div>
+        <div class="sea"><Water/><UndoButtons/></div>
         <Naturalist/>
       </div>
       <aside class="paper light" aria-label="Notebook"><Notebook/></aside>

@@ -1,5 +1,5 @@
 // Steps and readings that the page's tests share.
-import test_tabs { BrowserTab, css, open_tab, role }
+import test_tabs { BrowserTab, css, open_tab, role, wait }
 
 // In this dinner the Swallower holds the Anglerfish and the Coffinfish. Inside the Anglerfish is
 // the Eelpout, which holds the Barreleye and the Fangtooth. The Barreleye holds the Dragonfish.
@@ -21,3 +21,31 @@ pub fn speech(tab: BrowserTab) -> List<Text> { tab.texts(css(".speech p")) }
 pub fn figures(tab: BrowserTab) -> List<Text> { tab.texts(css(".figures dd")) }
 
 pub fn notes(tab: BrowserTab) -> List<Text> { tab.texts(css(".shorthand")) }
+
+pub fn put(tab: BrowserTab, name: Str, host: Str) {
+  pick(tab, name)
+  pick(tab, host)
+  tab.click("Put {name} in {host}")
+  wait(600ms)
+}
+
+// The initial of each victim's host, as a screen reader hears it, with "-" for open water.
+pub fn hosts(tab: BrowserTab) -> Text {
+  var initials = ""
+  for fish in 1..tab.count(css(".swimmer")) {
+    place = tab.attribute(css("#fish-{fish}"), "aria-description") else ""
+    initials += (place.strip_prefix("inside the ") else "-").first_bytes(1)
+  }
+
+  initials
+}
+
+// Draws the lunch as it really is.
+pub fn draw_lunch(tab: BrowserTab) {
+  put(tab, "Dragonfish", "Barreleye")
+  put(tab, "Barreleye", "Eelpout")
+  put(tab, "Fangtooth", "Eelpout")
+  put(tab, "Eelpout", "Anglerfish")
+  put(tab, "Anglerfish", "Swallower")
+  put(tab, "Coffinfish", "Swallower")
+}

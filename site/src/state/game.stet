@@ -1,13 +1,15 @@
 // The dinner that's being played, and what the player can do to it.
+import extra/undo
+
 import ../rules/census { countdown }
 import ../rules/clues { Clue, Question }
 import ../rules/dinner { Dinner }
-import ../rules/nesting { Fish }
+import ../rules/nesting { Fish, Nesting }
 import ../rules/round { Round }
 import ../rules/solver { solve }
 
 // The latest thing that the naturalist has to remark on.
-pub type News = arrived | answered(Clue) | reminded(Clue)
+pub type News = arrived | answered(Clue) | reminded(Clue) | redrawn
 
 pub var dinner = Dinner { meal: :lunch, number: 1 }
 pub var round = Round(@dinner.deal())
@@ -16,6 +18,10 @@ pub var news = News.arrived
 // The fish that the player has named, oldest first. There are never more than two.
 pub var picked: List<Fish> = []
 
+var history = undo.History<Nesting>.new()
+pub live can_undo = @history.can_undo()
+pub live can_redo = @history.can_redo()
+
 // Counting is slow enough to notice, so these two keep it from being redone after every move.
 pub live size = @round.size()
 pub live clues = @round.clues
@@ -23,6 +29,8 @@ pub live clues = @round.clues
 pub live nestings_left = countdown(@size, @clues)
 pub live fitting_count = @nestings_left[@clues.size]
 pub live solver_clues = solve(@dinner.deal())
+
+pub live clash_count = @clues.count(clue => clue.compare_with(@round.drawing) == :clashes)
 
 pub live question: Question? = if @picked is [first, second] {
   Question { first, second }
@@ -42,5 +50,33 @@ pub fn ask() {
   is_free = @round.is_free(asked)
   clue = @round.ask(asked) else return
   @news = if is_free { :reminded(clue) } else { :answered(clue) }
+  @picked = []
+}
+
+// Whether putting a fish there is allowed, and would change the drawing.
+pub fn is_new_place(fish: Fish, host: Fish?) -> Bool {
+  @round.drawing.can_move(fish, host) and @round.drawing.hosts[fish] != host
+}
+
+pub fn move(fish: Fish, host: Fish?) {
+  if not is_new_place(fish, host) { return }
+  var drawing = @round.drawing
+  @history.change(edit drawing, it => it.move(fish, host))
+  redraw(drawing)
+}
+
+pub fn undo_move() {
+  var drawing = @round.drawing
+  if @history.undo(edit drawing) { redraw(drawing) }
+}
+
+pub fn redo_move() {
+  var drawing = @round.drawing
+  if @history.redo(edit drawing) { redraw(drawing) }
+}
+
+fn redraw(take drawing: Nesting) {
+  @round.redraw(drawing)
+  @news = :redrawn
   @picked = []
 }

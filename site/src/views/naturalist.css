@@ -12,6 +12,3 @@
 .speech p { margin: 0; }
 .headline { font: 1.2rem/1.25 var(--font-heading); color: #fff8e6; }
 .speech .detail { margin-top: 0.25rem; font-size: 0.92rem; line-height: 1.3; color: var(--mist); }
-
-.offers { display: flex; gap: 0.5rem; align-items: center; outline: none; }
-.ask { height: 3.25rem; min-width: 6rem; font-size: 1.1rem; }

@@ -2,6 +2,7 @@
 import ../picture/portrait { Portrait }
 import ../picture/species { name_of }
 import ../state/game
+import ./offers { Offers }
 import ./wording { answer_sentence }
 
 data Remark { headline: Text, detail: Text }
@@ -21,11 +22,38 @@ fn remark_on(news: game.News) -> Remark {
       headline: "This swallower has eaten all {game.size - 1} of these fish, and some had eaten each other first.",
       detail: "Pick any two, and I’ll name the innermost fish that is or contains both.",
     }
+    :redrawn => remark_on_drawing()
     :answered(clue) => Remark { headline: answer_sentence(clue), detail: progress() }
     :reminded(clue) => Remark {
       headline: answer_sentence(clue),
       detail: "You knew that already, so I shan’t count it.",
     }
+  }
+}
+
+fn remark_on_drawing() -> Remark {
+  if game.clash_count > 0 {
+    return Remark {
+      headline: "That drawing contradicts {game.clash_count} of your notes.",
+      detail: "I’ve put a cross beside each. Point at one to see which fish it’s about.",
+    }
+  }
+
+  loose = game.round.drawing.loose().size
+  if loose > 0 {
+    return Remark {
+      headline: "Nothing there contradicts your notes.",
+      detail: "You have {loose} more fish to put inside someone.",
+    }
+  }
+
+  Remark {
+    headline: "Everyone has a place, and every note agrees.",
+    detail: if game.fitting_count == 1 {
+      "No other nesting fits. Make the swallower cough!"
+    } else {
+      "But it’s only one of {game.fitting_count.with_commas()} nestings that fit. Ask again, or gamble."
+    },
   }
 }
 
@@ -45,10 +73,6 @@ pub view Naturalist() {
       <p class="headline">{@remark.headline}</p>
       <p class="detail">{@remark.detail}</p>
     </div>
-    <div class="offers" tabindex="-1"><Offers/></div>
+    <Offers/>
   </section>
-}
-
-view Offers() {
-  <button class="primary ask" disabled={game.question is none} on.click={game.ask()}>"Ask"</button>
 }

@@ -16,7 +16,7 @@ pub view Notebook() {
       "Every answer is written down here. Size is no guide, so you’ll have to ask."
     </p>
   } else {
-    <Notes clues={game.clues} label="Your notes"/>
+    <Notes clues={game.clues} drawing={game.round.drawing} label="Your notes"/>
   }
 }
 

@@ -25,3 +25,9 @@ li::before { counter-increment: note; content: counter(note); flex: 0 0 1.1rem; 
 }
 .tag b { width: 0.7rem; text-align: center; }
 .tag svg { width: 2.4rem; height: 1.4rem; }
+
+.mark { display: flex; font-size: 1.1rem; color: var(--faded-ink); }
+.mark.agrees { color: var(--good); }
+.mark.clashes { color: var(--bad); }
+.mark:not(.undrawn) :global(svg) { stroke-width: 3.5; }
+li:has(.clashes) { background: #b3302a1f; }

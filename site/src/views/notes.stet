@@ -1,12 +1,15 @@
 // A list of answers, written with small pictures of the fish.
+import icons { Icon }
+
 import ../picture/fish_art { Body }
 import ../picture/species { initial_of, species_of }
-import ../rules/clues { Clue }
-import ../rules/nesting { Fish, swallower }
+import ../rules/clues { Agreement, Clue }
+import ../rules/nesting { Fish, Nesting, swallower }
 import ../state/spotlight
 import ./wording { answer_sentence, held_fish }
 
-pub view Notes(clues: List<Clue>, label: Str) {
+// Each note is marked with how `drawing` stands against it.
+pub view Notes(clues: List<Clue>, drawing: Nesting, label: Str) {
   <ol class="notes" aria-label={label} follow={clues.size}>
     for index, clue in clues key index {
       <li
@@ -18,9 +21,26 @@ pub view Notes(clues: List<Clue>, label: Str) {
       >
         <span class="sr-only sentence">{answer_sentence(clue)}</span>
         <span class="shorthand" aria-hidden="true"><Shorthand clue={clue}/></span>
+        <Mark agreement={clue.compare_with(drawing)}/>
       </li>
     }
   </ol>
+}
+
+view Mark(agreement: Agreement) {
+  live label = match agreement {
+    :agrees => "Your drawing agrees"
+    :undrawn => "Not drawn yet"
+    :clashes => "Your drawing contradicts this"
+  }
+
+  <span class="mark {agreement.name}" role="img" aria-label={@label} title={@label}>
+    match agreement {
+      :agrees => <Icon name={icons.check}/>
+      :undrawn => <Icon name={icons.circle_dashed}/>
+      :clashes => <Icon name={icons.x}/>
+    }
+  </span>
 }
 
 view Shorthand(clue: Clue) {

@@ -1,26 +1,26 @@
 // The water, and the fish in it.
 import ../picture/anatomy { build_of }
 import ../picture/fish_art { Body, Name, Wall, placement }
-import ../picture/layout { Pose, Tank, arrange }
-import ../picture/packing { Extent }
+import ../picture/layout { Pose }
 import ../picture/species { name_of }
 import ../rules/nesting { Fish }
 import ../state/game
 import ../state/spotlight
+import ../state/stage
 import ./wording { whereabouts }
 
-const spare_room = Extent { width: 250.0, height: 130.0 }
-
 pub view Water() {
-  live tank = Tank.wide
-  live poses = arrange(game.round.drawing, @tank, spare_room)
-
-  <svg id="tank" viewBox="0 0 {@tank.width} {@tank.height}" role="group" aria-label="The fish">
-    for fish in game.round.drawing.outermost_first() {
-      <Wall fish={fish} pose={@poses[fish]} is_lit={spotlight.clue?.answer == fish}/>
+  <svg
+    id="tank"
+    viewBox="0 0 {stage.tank.width} {stage.tank.height}"
+    role="group"
+    aria-label="The fish"
+  >
+    for fish in stage.nesting.outermost_first() {
+      <Wall fish={fish} pose={stage.poses[fish]} is_lit={spotlight.clue?.answer == fish}/>
     }
 
-    for fish, pose in @poses key fish { <Swimmer fish={fish} pose={pose}/> }
+    for fish, pose in stage.poses key fish { <Swimmer fish={fish} pose={pose}/> }
   </svg>
 }
 
@@ -37,7 +37,7 @@ view Swimmer(fish: Fish, pose: Pose) {
     role="button"
     tabindex="0"
     aria-label={name_of(fish)}
-    aria-description={whereabouts(game.round.drawing, fish)}
+    aria-description={whereabouts(stage.nesting, fish)}
     aria-pressed={game.picked.has(fish)}
     on.click={game.pick(fish)}
     on.keydown.enter={game.pick(fish)}

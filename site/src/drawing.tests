@@ -1,0 +1,94 @@
+import test_tabs { BoundingBox, BrowserTab, css, wait }
+
+import ./playing { ask, draw_lunch, figures, hosts, open_lunch, pick, picked, put, speech }
+
+with test_tabs
+
+fn offers(tab: BrowserTab) -> List<Text> { tab.texts(css(".moves button")) }
+
+fn marks(tab: BrowserTab) -> List<Text> {
+  List.filled_by(
+    tab.count(css(".mark")),
+    index => tab.name_of(css("li:nth-child({index + 1}) .mark")),
+  )
+}
+
+fn has_middle_of(box: BoundingBox, other: BoundingBox) -> Bool {
+  (x, y) = (other.x + other.width / 2.0, other.y + other.height / 2.0)
+  box.x < x < box.x + box.width and box.y < y < box.y + box.height
+}
+
+// The victims that are on screen within this fish's belly.
+fn seen_inside(tab: BrowserTab, host: Int) -> List<Int> {
+  belly = tab.bounding_box(css("#belly-{host}"))
+  [1, 2, 3, 4, 5, 6].filter(
+    fish => fish != host and has_middle_of(belly, tab.bounding_box(css("#fish-{fish}")))
+  )
+}
+
+test "the picture shows each fish in the bellies that it was put in, and drawing is free" {
+  tab = open_lunch()
+  expect hosts(tab) == "------" and seen_inside(tab, 0).is_empty()
+  draw_lunch(tab)
+  expect hosts(tab) == "SESBAE" and figures(tab)[0] == "0"
+  expect tab.count(css(".wall")) == 4
+  expect seen_inside(tab, 0) == [1, 2, 3, 4, 5, 6] and seen_inside(tab, 1) == [2, 4, 5, 6]
+  expect seen_inside(tab, 5) == [2, 4, 6] and seen_inside(tab, 2) == [4]
+}
+
+test "only moves that are possible, and would change something, are offered" {
+  tab = open_lunch()
+  put(tab, "Anglerfish", "Barreleye")
+  pick(tab, "Barreleye")
+  expect offers(tab).is_empty()
+  pick(tab, "Anglerfish")
+  expect offers(tab).is_empty()
+  pick(tab, "Swallower")
+  expect offers(tab) == ["Put Anglerfish in Swallower"]
+  pick(tab, "Swallower")
+  tab.click("Take Anglerfish out")
+  expect hosts(tab) == "------" and picked(tab).is_empty()
+}
+
+test "either of two picked fish can go in the other" {
+  tab = open_lunch()
+  pick(tab, "Anglerfish")
+  pick(tab, "Eelpout")
+  tab.click("Put Eelpout in Anglerfish")
+  expect hosts(tab) == "----A-"
+}
+
+test "each note says how the drawing stands against it" {
+  tab = open_lunch()
+  ask(tab, "Anglerfish", "Eelpout")
+  ask(tab, "Dragonfish", "Fangtooth")
+  ask(tab, "Anglerfish", "Coffinfish")
+  put(tab, "Eelpout", "Anglerfish")
+  expect speech(tab)
+    == ["Nothing there contradicts your notes.", "You have 5 more fish to put inside someone."]
+  put(tab, "Dragonfish", "Fangtooth")
+  expect marks(tab) == ["Your drawing agrees", "Your drawing contradicts this", "Not drawn yet"]
+  expect speech(tab)[0] == "That drawing contradicts 1 of your notes."
+}
+
+test "a finished drawing is only called certain once nothing else fits" {
+  tab = open_lunch()
+  ask(tab, "Dragonfish", "Fangtooth")
+  draw_lunch(tab)
+  expect speech(tab)[1] == "But it’s only one of 787 nestings that fit. Ask again, or gamble."
+}
+
+test "moves can be undone and redone, but questions can't be unasked" {
+  tab = open_lunch()
+  expect tab.is_disabled("Undo")
+  put(tab, "Anglerfish", "Barreleye")
+  ask(tab, "Dragonfish", "Fangtooth")
+  put(tab, "Barreleye", "Swallower")
+  tab.click("Undo")
+  expect hosts(tab) == "B-----"
+  tab.click("Undo")
+  expect hosts(tab) == "------" and figures(tab)[0] == "1" and tab.is_disabled("Undo")
+  tab.click("Redo")
+  wait(600ms)
+  expect hosts(tab) == "B-----" and seen_inside(tab, 2) == [1]
+}

@@ -1,0 +1,27 @@
+// The poses that fish pass through on their way from one arrangement to another.
+import ./anatomy { Belly }
+import ./layout { Pose }
+import ./packing { Point }
+
+// `progress` runs from 0 to 1. The fish start quickly, and slow down as they arrive.
+pub fn between(from: [Pose], to: [Pose], progress: F64) -> List<Pose> {
+  require from.size == to.size
+
+  left = 1.0 - progress
+  List.filled_by(to.size, fish => blend(from[fish], to[fish], 1.0 - left * left * left))
+}
+
+fn blend(from: Pose, to: Pose, share: F64) -> Pose {
+  Pose {
+    at: Point { x: mix(from.at.x, to.at.x, share), y: mix(from.at.y, to.at.y, share) },
+    scale: mix(from.scale, to.scale, share),
+    belly: Belly {
+      width: mix(from.belly.width, to.belly.width, share),
+      slack: mix(from.belly.slack, to.belly.slack, share),
+      shoulder: mix(from.belly.shoulder, to.belly.shoulder, share),
+      depth: mix(from.belly.depth, to.belly.depth, share),
+    },
+  }
+}
+
+fn mix(from: F64, to: F64, share: F64) -> F64 { from * (1.0 - share) + to * share }

@@ -1,0 +1,35 @@
+// Which nesting the tank shows, and where its fish are at this moment.
+import ../picture/layout { Tank, arrange }
+import ../picture/motion { between }
+import ../picture/packing { Extent }
+import ./game
+
+const glide_ms = 500.0
+const spare_room = Extent { width: 250.0, height: 170.0 }
+
+pub live tank = Tank.wide
+pub live nesting = game.round.drawing
+
+// Where the fish are heading.
+pub live targets = arrange(@nesting, @tank, spare_room)
+
+var gliding = @targets
+
+// A dinner with a different number of fish has nowhere to glide from.
+pub live poses = if @gliding.size == @targets.size { @gliding } else { @targets }
+
+task glide {
+  restart on @targets
+
+  from = @poses
+  if from != @targets and not Window.matches_media("(prefers-reduced-motion: reduce)") {
+    start = await Window.next_frame()
+    loop {
+      progress = (await Window.next_frame() - start) / glide_ms
+      if progress >= 1.0 { break }
+      @gliding = between(from, @targets, progress)
+    }
+  }
+
+  @gliding = @targets
+}

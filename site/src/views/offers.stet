@@ -1,0 +1,59 @@
+// The buttons for whatever can be done with the fish that are picked.
+import icons { Icon }
+
+import ../picture/species { name_of }
+import ../rules/nesting { Fish }
+import ../state/game
+
+pub view Offers() {
+  <div class="offers" tabindex="-1">
+    <div class="moves">
+      match game.picked {
+        [only] => <MoveButton fish={only} host={none}/>
+        [first, second] => {
+          <MoveButton fish={first} host={second}/>
+          <MoveButton fish={second} host={first}/>
+        }
+        else => {}
+      }
+    </div>
+    <button class="primary ask" disabled={game.question is none} on.click={game.ask()}>
+      "Ask"
+    </button>
+  </div>
+}
+
+view MoveButton(fish: Fish, host: Fish?) {
+  if game.is_new_place(fish, host) {
+    <button on.click={game.move(fish, host)}>
+      if host is some(outer) {
+        "Put {name_of(fish)} in {name_of(outer)}"
+      } else {
+        "Take {name_of(fish)} out"
+      }
+    </button>
+  }
+}
+
+pub view UndoButtons() {
+  <div class="undo">
+    <button
+      class="ghost icon"
+      aria-label="Undo"
+      title="Undo"
+      disabled={not game.can_undo}
+      on.click={game.undo_move()}
+    >
+      <Icon name={icons.undo_2}/>
+    </button>
+    <button
+      class="ghost icon"
+      aria-label="Redo"
+      title="Redo"
+      disabled={not game.can_redo}
+      on.click={game.redo_move()}
+    >
+      <Icon name={icons.redo_2}/>
+    </button>
+  </div>
+}
