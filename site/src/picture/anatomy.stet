@@ -35,6 +35,15 @@ pub fn belly_around(fish: Fish, contents: Extent, plumpness: F64) -> Belly {
 // A cubic Bézier curve.
 pub data Curve { from: Point, pull: Point, push: Point, to: Point }
 
+fn Curve.at(self, t: F64) -> Point {
+  u = 1.0 - t
+  (a, b, c, d) = (u * u * u, 3.0 * u * u * t, 3.0 * u * t * t, t * t * t)
+  Point {
+    x: a * @from.x + b * @pull.x + c * @push.x + d * @to.x,
+    y: a * @from.y + b * @pull.y + c * @push.y + d * @to.y,
+  }
+}
+
 // The right half of a belly's wall, from the fish down to the lowest point. The left is its mirror.
 pub fn Belly.wall(self, fish: Fish) -> [Curve; 3] {
   half = @width / 2.0
@@ -57,6 +66,22 @@ pub fn Belly.wall(self, fish: Fish) -> [Curve; 3] {
   }
 
   [swell, Curve { from: hip, pull: hip, push: knee, to: knee }, sag]
+}
+
+// Whether the wall, at this point's height, is further from the middle than the point is.
+pub fn Belly.surrounds(self, fish: Fish, point: Point) -> Bool {
+  if not 0.0 < point.y < @depth { return false }
+  wall = @wall(fish)
+  curve = wall.first_where(it => point.y <= it.to.y) else return false
+
+  // Each curve only goes downward, so halving finds the place.
+  var low = 0.0, high = 1.0
+  for _ in 0..16 {
+    middle = (low + high) / 2.0
+    if curve.at(middle).y < point.y { low = middle } else { high = middle }
+  }
+
+  point.x.abs() < curve.at(low).x
 }
 
 // The whole wall, as an SVG path.

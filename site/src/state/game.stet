@@ -9,7 +9,12 @@ import ../rules/round { Round }
 import ../rules/solver { solve }
 
 // The latest thing that the naturalist has to remark on.
-pub type News = arrived | answered(Clue) | reminded(Clue) | redrawn
+pub type News =
+  | arrived
+  | answered(Clue)
+  | reminded(Clue)
+  | redrawn
+  | refused(fish: Fish, host: Fish)
 
 pub var dinner = Dinner { meal: :lunch, number: 1 }
 pub var round = Round(@dinner.deal())
@@ -59,6 +64,11 @@ pub fn is_new_place(fish: Fish, host: Fish?) -> Bool {
 }
 
 pub fn move(fish: Fish, host: Fish?) {
+  if host is some(outer) and outer != fish and @round.drawing.holds(fish, outer) {
+    @news = :refused(fish, outer)
+    @picked = []
+  }
+
   if not is_new_place(fish, host) { return }
   var drawing = @round.drawing
   @history.change(edit drawing, it => it.move(fish, host))

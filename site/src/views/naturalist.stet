@@ -20,7 +20,11 @@ fn remark_on(news: game.News) -> Remark {
   match news {
     :arrived => Remark {
       headline: "This swallower has eaten all {game.size - 1} of these fish, and some had eaten each other first.",
-      detail: "Pick any two, and I’ll name the innermost fish that is or contains both.",
+      detail: "Pick two, and I’ll name the innermost fish that is or contains both. Then drag fish into bellies to draw what you learn.",
+    }
+    :refused(fish, host) => Remark {
+      headline: "The {name_of(fish)} can’t go inside a fish that it holds.",
+      detail: "Take the {name_of(host)} out of it first.",
     }
     :redrawn => remark_on_drawing()
     :answered(clue) => Remark { headline: answer_sentence(clue), detail: progress() }

@@ -7,3 +7,16 @@
 .swimmer.answer .ring { fill: #7fe3f230; stroke: #c9f6fd; stroke-dasharray: none; }
 .swimmer[aria-pressed="true"] .ring { fill: #f2c14e2b; stroke: var(--brass); stroke-dasharray: none; }
 .swimmer:focus-visible .ring { stroke: white; stroke-width: 4; }
+
+.lifted { opacity: 0.35; }
+#tank:has(.carried), #tank:has(.carried) .swimmer { cursor: grabbing; }
+.carried { pointer-events: none; }
+.carried text {
+  fill: var(--brass);
+  stroke: #07152b;
+  stroke-width: 6;
+  stroke-linejoin: round;
+  paint-order: stroke;
+  font: italic bold 18px var(--font-heading);
+  text-anchor: middle;
+}

@@ -4,10 +4,17 @@ import ../picture/fish_art { Body, Name, Wall, placement }
 import ../picture/layout { Pose }
 import ../picture/species { name_of }
 import ../rules/nesting { Fish }
+import ../state/carrying
 import ../state/game
 import ../state/spotlight
 import ../state/stage
 import ./wording { whereabouts }
+
+// While a fish is being dragged, the belly that it would land in is lit, in place of any answer.
+live lit: Fish? = match carrying.load {
+  some(_) => if carrying.would_move { carrying.under } else { none }
+  none => spotlight.clue?.answer
+}
 
 pub view Water() {
   <svg
@@ -15,12 +22,14 @@ pub view Water() {
     viewBox="0 0 {stage.tank.width} {stage.tank.height}"
     role="group"
     aria-label="The fish"
+    on.touchmove={if carrying.drag.is_pressed { event.prevent_default() }}
   >
     for fish in stage.nesting.outermost_first() {
-      <Wall fish={fish} pose={stage.poses[fish]} is_lit={spotlight.clue?.answer == fish}/>
+      <Wall fish={fish} pose={stage.poses[fish]} is_lit={@lit == fish}/>
     }
 
     for fish, pose in stage.poses key fish { <Swimmer fish={fish} pose={pose}/> }
+    if carrying.load is some(load) { <Carried load={load}/> }
   </svg>
 }
 
@@ -32,14 +41,16 @@ view Swimmer(fish: Fish, pose: Pose) {
     id="fish-{fish}"
     class="swimmer"
     class.named={@question?.first == fish or @question?.second == fish}
-    class.answer={spotlight.clue?.answer == fish}
+    class.answer={@lit == fish}
+    class.lifted={carrying.load is some(load) and stage.nesting.holds(load.fish, fish)}
     transform={placement(pose)}
     role="button"
     tabindex="0"
     aria-label={name_of(fish)}
     aria-description={whereabouts(stage.nesting, fish)}
     aria-pressed={game.picked.has(fish)}
-    on.click={game.pick(fish)}
+    on.pointerdown={carrying.press(fish, event)}
+    on.click={carrying.click(fish)}
     on.keydown.enter={game.pick(fish)}
     on.keydown.space.prevent={game.pick(fish)}
   >
@@ -53,5 +64,22 @@ view Swimmer(fish: Fish, pose: Pose) {
     />
     <Body fish={fish}/>
     <Name fish={fish}/>
+  </g>
+}
+
+view Carried(load: carrying.Load) {
+  at = load.at else return
+
+  <g
+    class="carried"
+    transform={placement(Pose { ..stage.targets[load.fish], at })}
+    aria-hidden="true"
+  >
+    <Body fish={load.fish}/>
+    if carrying.would_move {
+      <text y="-38">
+        if carrying.under is some(host) { "into the {name_of(host)}" } else { "into open water" }
+      </text>
+    }
   </g>
 }
