@@ -1,5 +1,8 @@
 // The page's frame.
+import widgets/dialog
+
 import ./state/carrying
+import ./state/game
 import ./views/naturalist { Naturalist }
 import ./views/notebook { Notebook }
 import ./views/offers { UndoButtons }
@@ -10,10 +13,13 @@ view Page() {
     <header><h1>"Who Swallowed Whom"</h1></header>
     <main>
       <div class="deep">
-        <div class="sea"><Water/><UndoButtons/></div>
+        <div class="sea">
+          <Water/>if not game.round.is_over { <UndoButtons/> }
+        </div>
         <Naturalist/>
       </div>
       <aside class="paper light" aria-label="Notebook"><Notebook/></aside>
     </main>
+    <dialog.ConfirmDialog/>
   </div>
 }

@@ -1,12 +1,12 @@
 import test_tabs { BrowserTab, css, role, wait }
 
-import ./playing { hosts, open_lunch, pick, picked, put, speech }
+import ./playing { settle, hosts, open_lunch, pick, picked, put, speech }
 
 with test_tabs
 
 fn drag(tab: BrowserTab, name: Str, host: Str) {
   tab.drag(role(:button, name), role(:button, host))
-  wait(600ms)
+  settle()
 }
 
 // Presses on a fish, and moves to a point in the tank's own units without letting go.
@@ -30,7 +30,7 @@ test "a drag says where it will land, which can be a belly or open water" {
   carry(tab, "Eelpout", 480.0, 400.0)
   expect tab.texts(css(".carried")) == ["into the Swallower"] and hosts(tab) == "------"
   tab.pointer_up()
-  wait(600ms)
+  settle()
   expect hosts(tab) == "----S-" and tab.count(css(".carried")) == 0
 
   carry(tab, "Eelpout", 20.0, 600.0)

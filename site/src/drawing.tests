@@ -1,6 +1,6 @@
 import test_tabs { BoundingBox, BrowserTab, css, wait }
 
-import ./playing { ask, draw_lunch, figures, hosts, open_lunch, pick, picked, put, speech }
+import ./playing { settle, ask, draw_lunch, figures, hosts, open_lunch, pick, picked, put, speech }
 
 with test_tabs
 
@@ -89,6 +89,6 @@ test "moves can be undone and redone, but questions can't be unasked" {
   tab.click("Undo")
   expect hosts(tab) == "------" and figures(tab)[0] == "1" and tab.is_disabled("Undo")
   tab.click("Redo")
-  wait(600ms)
+  settle()
   expect hosts(tab) == "B-----" and seen_inside(tab, 2) == [1]
 }

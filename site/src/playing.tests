@@ -3,7 +3,14 @@ import test_tabs { BrowserTab, css, open_tab, role, wait }
 
 // In this dinner the Swallower holds the Anglerfish and the Coffinfish. Inside the Anglerfish is
 // the Eelpout, which holds the Barreleye and the Fangtooth. The Barreleye holds the Dragonfish.
-pub fn open_lunch() -> BrowserTab { open_tab("/") }
+pub fn open_lunch() -> BrowserTab {
+  tab = open_tab("/")
+  tab.set_frame_rate(5)
+  tab
+}
+
+// Waits for the fish to reach their places.
+pub fn settle() { wait(1s) }
 
 pub fn pick(tab: BrowserTab, name: Str) { tab.click(role(:button, name)) }
 
@@ -26,7 +33,7 @@ pub fn put(tab: BrowserTab, name: Str, host: Str) {
   pick(tab, name)
   pick(tab, host)
   tab.click("Put {name} in {host}")
-  wait(600ms)
+  settle()
 }
 
 // The initial of each victim's host, as a screen reader hears it, with "-" for open water.
@@ -49,3 +56,14 @@ pub fn draw_lunch(tab: BrowserTab) {
   put(tab, "Anglerfish", "Swallower")
   put(tab, "Coffinfish", "Swallower")
 }
+
+// These five questions leave only the true nesting.
+pub fn pin_down_lunch(tab: BrowserTab) {
+  ask(tab, "Dragonfish", "Fangtooth")
+  ask(tab, "Anglerfish", "Eelpout")
+  ask(tab, "Coffinfish", "Barreleye")
+  ask(tab, "Barreleye", "Dragonfish")
+  ask(tab, "Barreleye", "Fangtooth")
+}
+
+pub const cough = "Make the swallower cough"

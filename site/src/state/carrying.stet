@@ -35,7 +35,9 @@ pub live would_move =
 
 pub fn press(fish: Fish, event: PointerEvent) {
   @has_strayed = false
-  if fish != swallower { @drag.begin(fish, event.handle, on_handle: true) }
+  if fish != swallower and not game.round.is_over {
+    @drag.begin(fish, event.handle, on_handle: true)
+  }
 }
 
 // The browser also sends a click when a drag ends where it began, and that shouldn't pick the fish.

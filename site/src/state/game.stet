@@ -45,6 +45,7 @@ pub live question: Question? = if @picked is [first, second] {
 
 // Picks a fish, or lets it go if it's picked already. A third fish takes the oldest one's place.
 pub fn pick(fish: Fish) {
+  if @round.is_over { return }
   if @picked.has(fish) { return @picked.retain(other => other != fish) }
   if @picked.size == 2 { _ = @picked.remove(0) }
   @picked.push(fish)
@@ -89,4 +90,11 @@ fn redraw(take drawing: Nesting) {
   @round.redraw(drawing)
   @news = :redrawn
   @picked = []
+}
+
+pub fn finish() {
+  @round.finish()
+  @history.clear()
+  @picked = []
+  @news = :arrived
 }

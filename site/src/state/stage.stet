@@ -1,17 +1,29 @@
 // Which nesting the tank shows, and where its fish are at this moment.
-import ../picture/layout { Tank, arrange }
-import ../picture/motion { between }
+import ../picture/layout { Tank, arrange, no_room }
+import ../picture/motion { between, heave }
 import ../picture/packing { Extent }
+import ../rules/nesting { Nesting }
+import ./finale
 import ./game
 
 const glide_ms = 500.0
 const spare_room = Extent { width: 250.0, height: 170.0 }
 
 pub live tank = Tank.wide
-pub live nesting = game.round.drawing
+
+pub live nesting = match finale.show {
+  some(show) => show.sea
+  none => if game.round.is_over { Nesting(game.size) } else { game.round.drawing }
+}
 
 // Where the fish are heading.
-pub live targets = arrange(@nesting, @tank, spare_room)
+pub live targets = if finale.show?.beat is some(:heaving(cough)) {
+  heave(@nesting, @at_rest, cough)
+} else {
+  @at_rest
+}
+
+live at_rest = arrange(@nesting, @tank, if game.round.is_over { no_room } else { spare_room })
 
 var gliding = @targets
 

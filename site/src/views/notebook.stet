@@ -1,5 +1,6 @@
 // The page of the naturalist's notebook that has the score and the answers so far.
 import ../state/game
+import ./cough_button { CoughButton }
 import ./notes { Notes }
 import ./wording { short_count }
 
@@ -18,6 +19,8 @@ pub view Notebook() {
   } else {
     <Notes clues={game.clues} drawing={game.round.drawing} label="Your notes"/>
   }
+
+  if not game.round.is_over { <CoughButton/> }
 }
 
 // A good question divides the count, so the bar goes by its logarithm.

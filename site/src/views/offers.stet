@@ -1,26 +1,35 @@
-// The buttons for whatever can be done with the fish that are picked.
+// The buttons for whatever can be done next.
 import icons { Icon }
 
 import ../picture/species { name_of }
 import ../rules/nesting { Fish }
+import ../state/finale
 import ../state/game
 
 pub view Offers() {
   <div class="offers" tabindex="-1">
-    <div class="moves">
-      match game.picked {
-        [only] => <MoveButton fish={only} host={none}/>
-        [first, second] => {
-          <MoveButton fish={first} host={second}/>
-          <MoveButton fish={second} host={first}/>
-        }
-        else => {}
-      }
-    </div>
-    <button class="primary ask" disabled={game.question is none} on.click={game.ask()}>
-      "Ask"
-    </button>
+    if finale.show is not none {
+      <button autofocus on.click={finale.skip()}>"Skip"</button>
+    } else if game.round.is_over {
+      <button on.click={finale.play()}>"Watch again"</button>
+    } else {
+      <PlayButtons/>
+    }
   </div>
+}
+
+view PlayButtons() {
+  <div class="moves">
+    match game.picked {
+      [only] => <MoveButton fish={only} host={none}/>
+      [first, second] => {
+        <MoveButton fish={first} host={second}/>
+        <MoveButton fish={second} host={first}/>
+      }
+      else => {}
+    }
+  </div>
+  <button class="primary ask" disabled={game.question is none} on.click={game.ask()}>"Ask"</button>
 }
 
 view MoveButton(fish: Fish, host: Fish?) {

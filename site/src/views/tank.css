@@ -1,8 +1,9 @@
 #tank { position: absolute; inset: 0; width: 100%; height: 100%; user-select: none; -webkit-user-select: none; }
 
-.swimmer { cursor: pointer; outline: none; -webkit-tap-highlight-color: transparent; }
+.swimmer[role="button"] { cursor: pointer; }
+.swimmer { outline: none; -webkit-tap-highlight-color: transparent; }
 .ring { fill: transparent; stroke: transparent; stroke-width: 2.5; transition: fill 150ms, stroke 150ms; }
-@media (hover: hover) { .swimmer:hover .ring { fill: #ffffff14; } }
+@media (hover: hover) { :where([role="button"]):hover .ring { fill: #ffffff14; } }
 .named .ring { stroke: #ffffffaa; stroke-dasharray: 2 7; stroke-linecap: round; }
 .swimmer.answer .ring { fill: #7fe3f230; stroke: #c9f6fd; stroke-dasharray: none; }
 .swimmer[aria-pressed="true"] .ring { fill: #f2c14e2b; stroke: var(--brass); stroke-dasharray: none; }

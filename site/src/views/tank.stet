@@ -3,11 +3,13 @@ import ../picture/anatomy { build_of }
 import ../picture/fish_art { Body, Name, Wall, placement }
 import ../picture/layout { Pose }
 import ../picture/species { name_of }
-import ../rules/nesting { Fish }
+import ../rules/nesting { Fish, swallower }
 import ../state/carrying
+import ../state/finale
 import ../state/game
 import ../state/spotlight
 import ../state/stage
+import ./effects { Badge, Splutter }
 import ./wording { whereabouts }
 
 // While a fish is being dragged, the belly that it would land in is lit, in place of any answer.
@@ -29,12 +31,19 @@ pub view Water() {
     }
 
     for fish, pose in stage.poses key fish { <Swimmer fish={fish} pose={pose}/> }
+    if finale.show?.beat is some(:spitting(cough)) {
+      <Splutter cough={cough} host={stage.poses[cough.host]}/>
+    }
+
     if carrying.load is some(load) { <Carried load={load}/> }
   </svg>
 }
 
 view Swimmer(fish: Fish, pose: Pose) {
   live build = build_of(fish)
+  live is_judged = game.round.is_over
+    and fish != swallower
+    and (finale.show is none or stage.nesting.hosts[fish] is none)
   live question = spotlight.clue?.question
 
   <g
@@ -44,11 +53,11 @@ view Swimmer(fish: Fish, pose: Pose) {
     class.answer={@lit == fish}
     class.lifted={carrying.load is some(load) and stage.nesting.holds(load.fish, fish)}
     transform={placement(pose)}
-    role="button"
-    tabindex="0"
+    role={if game.round.is_over { "img" } else { "button" }}
+    tabindex={if not game.round.is_over { "0" }}
     aria-label={name_of(fish)}
     aria-description={whereabouts(stage.nesting, fish)}
-    aria-pressed={game.picked.has(fish)}
+    aria-pressed={if not game.round.is_over { game.picked.has(fish) }}
     on.pointerdown={carrying.press(fish, event)}
     on.click={carrying.click(fish)}
     on.keydown.enter={game.pick(fish)}
@@ -64,6 +73,9 @@ view Swimmer(fish: Fish, pose: Pose) {
     />
     <Body fish={fish}/>
     <Name fish={fish}/>
+    if @is_judged {
+      <Badge fish={fish} is_right={not finale.misplaced.has(fish)}/>
+    }
   </g>
 }
 

@@ -1,0 +1,83 @@
+import test_tabs { css, role, wait }
+
+import ./playing {
+  ask, cough, draw_lunch, figures, hosts, open_lunch, picked, put, pin_down_lunch, speech,
+}
+
+with test_tabs
+
+test "a certain drawing needs no warning, and everyone comes out of the right mouth in turn" {
+  tab = open_lunch()
+  pin_down_lunch(tab)
+  draw_lunch(tab)
+  expect speech(tab)[1] == "No other nesting fits. Make the swallower cough!"
+  tab.click(cough)
+  wait(1500ms)
+  expect hosts(tab) == "SESBAE" and tab.count(css(".verdict")) == 0
+
+  steps = [
+    ("Swallower coughs up the Anglerfish", "-ESBAE"),
+    ("Swallower coughs up the Coffinfish", "-E-BAE"),
+    ("Anglerfish coughs up the Eelpout", "-E-B-E"),
+    ("Eelpout coughs up the Barreleye", "---B-E"),
+    ("Barreleye coughs up the Dragonfish", "-----E"),
+    ("Eelpout coughs up the Fangtooth", "------"),
+  ]
+  for index, (event, left) in steps {
+    wait(1500ms)
+    expect speech(tab) == ["The {event}.", "Just as you drew it."] and hosts(tab) == left
+    expect tab.count(css(".verdict.right")) == index + 1
+  }
+
+  wait(1s)
+  expect speech(tab)[1] == "You had every fish in the right belly."
+  expect tab.count(css(".swimmer")) == 7 and tab.count(css(".wall")) == 0
+}
+
+test "a gamble is confirmed first, and a lost one shows the truth and marks the mistakes" {
+  tab = open_lunch()
+  ask(tab, "Dragonfish", "Fangtooth")
+  draw_lunch(tab)
+  put(tab, "Anglerfish", "Coffinfish")
+  tab.click(cough)
+  expect tab.has_text(role(:dialog), "one of 787 nestings")
+  tab.click("Keep going")
+  expect hosts(tab) == "CESBAE" and tab.is_enabled("Undo")
+
+  tab.click(cough)
+  tab.click("Gamble")
+  expect hosts(tab) == "SESBAE"
+  wait(3s)
+  expect speech(tab)[1] == "Oh dear. You had it inside the Coffinfish."
+  tab.click("Skip")
+  expect speech(tab)[1] == "You had 1 of the 6 in the wrong place."
+  expect tab.texts(css(".swimmer:has(.wrong)")) == ["Anglerfish"]
+}
+
+test "a drawing that can't be right is called giving up, with the reason" {
+  tab = open_lunch()
+  ask(tab, "Anglerfish", "Coffinfish")
+  tab.click(cough)
+  expect tab.has_text(role(:dialog), "has 6 fish in open water")
+  tab.click("Keep going")
+  draw_lunch(tab)
+  put(tab, "Coffinfish", "Anglerfish")
+  tab.click(cough)
+  expect tab.has_text(role(:dialog), "contradicts 1 of your notes") and tab.is_visible("Give up")
+}
+
+test "once the truth is out nothing can be asked or moved, and the show can be watched again" {
+  tab = open_lunch()
+  put(tab, "Eelpout", "Coffinfish")
+  expect tab.is_visible("Ask") and tab.is_visible("Undo")
+  tab.click(cough)
+  tab.click("Give up")
+  tab.click("Skip")
+  wait(5s)
+  tab.click(css("#fish-1"))
+  tab.drag(css("#fish-1"), css("#fish-2"))
+  expect picked(tab).is_empty() and hosts(tab) == "------"
+  expect not tab.is_visible("Ask") and not tab.is_visible("Undo")
+  tab.click("Watch again")
+  expect hosts(tab) == "SESBAE"
+}

@@ -1,0 +1,39 @@
+// The end of a round, when the truth is shown and everyone is coughed up.
+import ../rules/coughing { Cough, next_cough }
+import ../rules/nesting { Nesting }
+import ./game
+
+// A fish is first squeezed up to its host's mouth, and then flies out.
+pub type Beat = rumbling | heaving(Cough) | spitting(Cough)
+pub data Show { sea: Nesting, beat: Beat }
+
+pub var show: Show? = none
+
+pub live misplaced = game.round.misplaced() else []
+
+pub fn begin() {
+  game.finish()
+  play()
+}
+
+pub action play() {
+  restart if running
+
+  var sea = game.round.truth() else return
+  @show = Show { sea, beat: :rumbling }
+  await sleep(2s)
+  while next_cough(sea) is some(cough) {
+    @show = Show { sea, beat: :heaving(cough) }
+    await sleep(450ms)
+    sea.move(cough.fish, none)
+    @show = Show { sea, beat: :spitting(cough) }
+    await sleep(1050ms)
+  }
+
+  @show = none
+}
+
+pub fn skip() {
+  play.stop()
+  @show = none
+}

@@ -1,0 +1,109 @@
+// What the naturalist says at each moment.
+import ../picture/species { name_of }
+import ../state/finale
+import ../state/game
+import ./wording { answer_sentence, whereabouts }
+
+pub data Remark { headline: Text, detail: Text }
+
+pub live remark = match finale.show {
+  some(show) => remark_on_beat(show.beat)
+  none => if game.round.is_over { verdict() } else { remark_on_picks() }
+}
+
+fn remark_on_picks() -> Remark {
+  match game.picked {
+    [only] => Remark {
+      headline: "The {name_of(only)}, and who else?",
+      detail: "Pick a second fish.",
+    }
+    [first, second] => Remark {
+      headline: "The {name_of(first)} and the {name_of(second)}.",
+      detail: "Shall I name the innermost fish that is or contains both?",
+    }
+    else => remark_on(game.news)
+  }
+}
+
+fn remark_on(news: game.News) -> Remark {
+  match news {
+    :arrived => Remark {
+      headline: "This swallower has eaten all {game.size - 1} of these fish, and some had eaten each other first.",
+      detail: "Pick two, and I’ll name the innermost fish that is or contains both. Then drag fish into bellies to draw what you learn.",
+    }
+    :refused(fish, host) => Remark {
+      headline: "The {name_of(fish)} can’t go inside a fish that it holds.",
+      detail: "Take the {name_of(host)} out of it first.",
+    }
+    :redrawn => remark_on_drawing()
+    :answered(clue) => Remark { headline: answer_sentence(clue), detail: progress() }
+    :reminded(clue) => Remark {
+      headline: answer_sentence(clue),
+      detail: "You knew that already, so I shan’t count it.",
+    }
+  }
+}
+
+fn remark_on_drawing() -> Remark {
+  if game.clash_count > 0 {
+    return Remark {
+      headline: "That drawing contradicts {game.clash_count} of your notes.",
+      detail: "I’ve put a cross beside each. Point at one to see which fish it’s about.",
+    }
+  }
+
+  loose = game.round.drawing.loose().size
+  if loose > 0 {
+    return Remark {
+      headline: "Nothing there contradicts your notes.",
+      detail: "You have {loose} more fish to put inside someone.",
+    }
+  }
+
+  Remark {
+    headline: "Everyone has a place, and every note agrees.",
+    detail: if game.fitting_count == 1 {
+      "No other nesting fits. Make the swallower cough!"
+    } else {
+      "But it’s only one of {game.fitting_count.with_commas()} nestings that fit. Ask again, or gamble."
+    },
+  }
+}
+
+fn progress() -> Text {
+  if game.nestings_left is [.., before, after] and before == after {
+    return "Your notes had implied as much, I’m afraid."
+  }
+
+  if game.fitting_count == 1 { return "That settles it. Only one nesting fits your notes." }
+  "That leaves {game.fitting_count.with_commas()} possible nestings."
+}
+
+fn remark_on_beat(beat: finale.Beat) -> Remark {
+  match beat {
+    :rumbling => Remark {
+      headline: "Here is the dinner as it really is.",
+      detail: "Now, a pinch of pepper. Stand well back.",
+    }
+    :heaving(cough) | :spitting(cough) => Remark {
+      headline: "The {name_of(cough.host)} coughs up the {name_of(cough.fish)}.",
+      detail: if finale.misplaced.has(cough.fish) {
+        "Oh dear. You had it {whereabouts(game.round.drawing, cough.fish)}."
+      } else {
+        "Just as you drew it."
+      },
+    }
+  }
+}
+
+fn verdict() -> Remark {
+  wrong = finale.misplaced.size
+  Remark {
+    headline: "Everyone is out, and not a scale harmed.",
+    detail: if wrong == 0 {
+      "You had every fish in the right belly."
+    } else {
+      "You had {wrong} of the {game.size - 1} in the wrong place."
+    },
+  }
+}
