@@ -7,7 +7,15 @@ import ./game
 pub type Beat = rumbling | heaving(Cough) | spitting(Cough)
 pub data Show { sea: Nesting, beat: Beat }
 
+// What the tank can show once the coughing is over.
+pub table Exhibit | title: Str {
+  freed           | "Set free"
+  truth           | "The truth"
+  drawing         | "Your drawing"
+}
+
 pub var show: Show? = none
+pub var exhibit = Exhibit.freed
 
 pub live misplaced = game.round.misplaced() else []
 
@@ -20,6 +28,7 @@ pub action play() {
   restart if running
 
   var sea = game.round.truth() else return
+  @exhibit = :freed
   @show = Show { sea, beat: :rumbling }
   await sleep(2s)
   while next_cough(sea) is some(cough) {
@@ -32,6 +41,8 @@ pub action play() {
 
   @show = none
 }
+
+pub fn choose(exhibit: Exhibit) { @exhibit = exhibit }
 
 pub fn skip() {
   play.stop()

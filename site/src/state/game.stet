@@ -6,6 +6,7 @@ import ../rules/clues { Clue, Question }
 import ../rules/dinner { Dinner }
 import ../rules/nesting { Fish, Nesting }
 import ../rules/round { Round }
+import ../rules/score { Score }
 import ../rules/solver { solve }
 
 // The latest thing that the naturalist has to remark on.
@@ -36,6 +37,10 @@ pub live fitting_count = @nestings_left[@clues.size]
 pub live solver_clues = solve(@dinner.deal())
 
 pub live clash_count = @clues.count(clue => clue.compare_with(@round.drawing) == :clashes)
+
+pub live score = @round.misplaced().map(wrong => {
+  Score { is_right: wrong.is_empty(), asked: @clues.size, solver_asked: @solver_clues.size }
+})
 
 pub live question: Question? = if @picked is [first, second] {
   Question { first, second }

@@ -11,10 +11,7 @@ const spare_room = Extent { width: 250.0, height: 170.0 }
 
 pub live tank = Tank.wide
 
-pub live nesting = match finale.show {
-  some(show) => show.sea
-  none => if game.round.is_over { Nesting(game.size) } else { game.round.drawing }
-}
+pub live nesting = finale.show?.sea else exhibited()
 
 // Where the fish are heading.
 pub live targets = if finale.show?.beat is some(:heaving(cough)) {
@@ -29,6 +26,15 @@ var gliding = @targets
 
 // A dinner with a different number of fish has nowhere to glide from.
 pub live poses = if @gliding.size == @targets.size { @gliding } else { @targets }
+
+fn exhibited() -> Nesting {
+  truth = game.round.truth() else return game.round.drawing
+  match finale.exhibit {
+    :freed => Nesting(game.size)
+    :truth => truth
+    :drawing => game.round.drawing
+  }
+}
 
 task glide {
   restart on @targets

@@ -6,5 +6,5 @@ dd { margin: 0; font: bold 1.6rem/1.2 var(--font-heading); white-space: nowrap; 
 .certainty { flex: none; height: 0.5rem; overflow: hidden; background: var(--rule); border-radius: 1rem; }
 .certainty div { height: 100%; background: #1d7a74; border-radius: inherit; transition: width 600ms ease-out; }
 
-h2 { margin: 0.25rem 0 -0.5rem; padding-bottom: 0.25rem; font-size: 1.15rem; border-bottom: 2px solid var(--ink); }
+h2 { margin: 0.25rem 0 -0.5rem; padding-bottom: 0.25rem; font: bold 1.2rem var(--font-heading); border-bottom: 2px solid var(--ink); }
 .blank { margin: 0.5rem 0; font: italic 1rem/1.4 var(--font-heading); color: var(--faded-ink); }

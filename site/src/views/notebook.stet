@@ -1,10 +1,21 @@
 // The page of the naturalist's notebook that has the score and the answers so far.
+import ../state/finale
 import ../state/game
 import ./cough_button { CoughButton }
 import ./notes { Notes }
+import ./results { Results }
 import ./wording { short_count }
 
+// The score is held back until the last fish is out.
 pub view Notebook() {
+  if game.score is some(score) and finale.show is none {
+    <Results score={score}/>
+  } else {
+    <Progress/>
+  }
+}
+
+view Progress() {
   <dl class="figures">
     <div><dt>"You’ve asked"</dt><dd>{game.clues.size}</dd></div>
     <div><dt>"Solver needs"</dt><dd>{game.solver_clues.size}</dd></div>

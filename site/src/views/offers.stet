@@ -9,13 +9,26 @@ import ../state/game
 pub view Offers() {
   <div class="offers" tabindex="-1">
     if finale.show is not none {
-      <button autofocus on.click={finale.skip()}>"Skip"</button>
+      <button class="skip" autofocus on.click={finale.skip()}>"Skip"</button>
     } else if game.round.is_over {
-      <button on.click={finale.play()}>"Watch again"</button>
+      <ExhibitButtons/>
     } else {
       <PlayButtons/>
     }
   </div>
+}
+
+view ExhibitButtons() {
+  <div class="segmented" role="group" aria-label="What the tank shows">
+    for exhibit in finale.Exhibit.all {
+      <button aria-pressed={finale.exhibit == exhibit} on.click={finale.choose(exhibit)}>
+        {exhibit.title}
+      </button>
+    }
+  </div>
+  <button class="ghost icon" aria-label="Watch again" title="Watch again" on.click={finale.play()}>
+    <Icon name={icons.rotate_ccw}/>
+  </button>
 }
 
 view PlayButtons() {

@@ -1,0 +1,71 @@
+import test_tabs { BrowserTab, css, role }
+
+import ./playing { ask, cough, draw_lunch, hosts, notes, open_lunch, pin_down_lunch, put }
+
+with test_tabs
+
+fn finish(tab: BrowserTab, accept: Str? = none) {
+  tab.click(cough)
+  if accept is some(button) { tab.click(button) }
+  expect tab.count(css(".summary")) == 0
+  tab.click("Skip")
+}
+
+fn verdict(tab: BrowserTab) -> List<Text> {
+  tab.texts(css("aside h2, .summary")) + [tab.name_of(css("aside .stars"))]
+}
+
+test "a right drawing from fewer questions beats the solver, and the chart shows both" {
+  tab = open_lunch()
+  pin_down_lunch(tab)
+  draw_lunch(tab)
+  finish(tab)
+  expect verdict(tab) == [
+    "You beat the solver!",
+    "You asked 5 questions, and the solver asked 8. You left nothing to chance.",
+    "3 of 3 stars",
+  ]
+
+  // The counts are 16,807, 787, 103, 17, 3 and 1, and each y is 122 - 100 ln(count) / ln(16,807).
+  yours = "14.0,22.0 52.5,53.5 91.0,74.4 129.5,92.9 168.0,110.7 206.5,122.0"
+  expect tab.attribute(css(".you polyline"), "points") == yours
+  solvers = tab.attribute(css(".solver polyline"), "points") else ""
+  expect solvers.starts_with("14.0,22.0 ") and solvers.ends_with(" 322.0,122.0")
+  expect tab.texts(css(".total")) == ["8", "5"]
+}
+
+test "as many questions as the solver is a tie, and one more loses a star" {
+  set_time_limit(2m)
+  is_tie = each(true, false)
+  tab = open_lunch()
+  pin_down_lunch(tab)
+  for name in ["Barreleye", "Coffinfish", "Dragonfish"] { ask(tab, "Anglerfish", name) }
+  if not is_tie { ask(tab, "Anglerfish", "Fangtooth") }
+  draw_lunch(tab)
+  finish(tab)
+  expect verdict(tab)[0] == if is_tie { "You tied the solver!" } else { "Dinner unpacked" }
+  expect verdict(tab)[2] == if is_tie { "3 of 3 stars" } else { "2 of 3 stars" }
+}
+
+test "a lucky guess wins, and is called one" {
+  tab = open_lunch()
+  ask(tab, "Dragonfish", "Fangtooth")
+  draw_lunch(tab)
+  finish(tab, accept: "Gamble")
+  expect verdict(tab)[1]
+    == "You asked 1 question, and the solver asked 8. Your gamble paid off: 787 nestings still fit your notes."
+}
+
+test "a wrong drawing gets no stars, and can be compared with the truth and the solver's notes" {
+  tab = open_lunch()
+  put(tab, "Eelpout", "Coffinfish")
+  finish(tab, accept: "Give up")
+  expect verdict(tab)[0] == "Not this time" and verdict(tab)[2] == "0 of 3 stars"
+  tab.click("The truth")
+  expect hosts(tab) == "SESBAE"
+  tab.click("Your drawing")
+  expect hosts(tab) == "----C-" and notes(tab).is_empty()
+  tab.click(role(:tab, "The solver’s notes"))
+  expect notes(tab).size == 8
+    and notes(tab)[..3] == ["A & C meet in S", "E holds D", "D & F meet in E"]
+}

@@ -1,0 +1,4 @@
+header { display: flex; justify-content: space-between; align-items: center; font-size: 1.6rem; }
+h2 { margin: 0; font: bold 1.55rem var(--font-heading); }
+.summary { margin: -0.35rem 0 0; font: 1.02rem/1.35 var(--font-heading); }
+.panel { display: flex; flex: 1; flex-direction: column; min-height: 4rem; margin: -0.6rem 0 0; padding: 0; }

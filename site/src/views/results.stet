@@ -1,0 +1,54 @@
+// The notebook's last page, which compares the player with the solver.
+import widgets/tabs
+
+import ../rules/census { countdown }
+import ../rules/score { Score }
+import ../state/game
+import ./chart { Chart }
+import ./notes { Notes }
+import ./stars { StarRow }
+
+table Asker | title: Str {
+  player    | "Your notes"
+  solver    | "The solver’s notes"
+}
+
+pub view Results(score: Score) {
+  var asker = Asker.player
+  live clues = if @asker == :player { game.clues } else { game.solver_clues }
+
+  <header><h2>{title_for(score)}</h2><StarRow stars={score.stars()}/></header>
+  <p class="summary">
+    "You asked {score.asked.with_noun("question", "questions")}, and the solver asked {score.solver_asked}. "
+    {postscript(score)}
+  </p>
+  <Chart yours={game.nestings_left} solvers={countdown(game.size, game.solver_clues)}/>
+  <tabs.Tabs
+    id="askers"
+    aria-label="Notes"
+    items={Asker.all}
+    selected={@asker}
+    on.select={@asker = value}
+  >
+    view label(asker) { {asker.title} }
+  </tabs.Tabs>
+  <tabs.Panel id="askers" class="panel">
+    <Notes key={@asker} clues={@clues} drawing={game.round.drawing} label={@asker.title}/>
+  </tabs.Panel>
+}
+
+fn title_for(score: Score) -> Str {
+  if not score.is_right { return "Not this time" }
+  if score.asked < score.solver_asked { return "You beat the solver!" }
+  if score.asked == score.solver_asked { "You tied the solver!" } else { "Dinner unpacked" }
+}
+
+fn postscript(score: Score) -> Text {
+  fitting = game.fitting_count.with_commas()
+  match (score.is_right, game.fitting_count == 1) {
+    (true, true) => "You left nothing to chance."
+    (true, false) => "Your gamble paid off: {fitting} nestings still fit your notes."
+    (false, true) => "Your notes were enough, but your drawing didn’t follow them."
+    (false, false) => "{fitting} nestings still fit your notes."
+  }
+}
