@@ -1,9 +1,13 @@
 // Questions, their answers, and how a drawing stands against them.
+import json { Json }
+
 import ./fairness
 import ./nesting { Fish, Nesting }
 
 pub data Question { first: Fish, second: Fish }
 pub data Clue { question: Question, answer: Fish }
+
+pub Question is Json
 
 // A clue is undrawn while its two fish are in separate pieces of the drawing.
 pub type Agreement = agrees | undrawn | clashes

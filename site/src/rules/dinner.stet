@@ -1,4 +1,5 @@
 // The sizes of dinner, and how one is dealt.
+import json { Json }
 import random
 
 import ./nesting { Fish, Nesting, swallower }
@@ -15,6 +16,9 @@ pub type DinnerNumber = Int where 1 <= it <= highest_number
 
 // The same meal and number always give the same nesting, so a dinner can be saved or shared.
 pub data Dinner { meal: Meal, number: DinnerNumber }
+
+pub Dinner is Json
+pub Meal is Json
 
 // Every nesting in which at least a third of the victims have eaten is equally likely. So neither a
 // fish's size nor its name is any guide.

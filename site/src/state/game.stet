@@ -3,11 +3,13 @@ import extra/undo
 
 import ../rules/census { countdown }
 import ../rules/clues { Clue, Question }
+import ../rules/diary { Sitting }
 import ../rules/dinner { Dinner }
 import ../rules/nesting { Fish, Nesting }
 import ../rules/round { Round }
 import ../rules/score { Score }
 import ../rules/solver { solve }
+import ./saved
 
 // The latest thing that the naturalist has to remark on.
 pub type News =
@@ -18,7 +20,7 @@ pub type News =
   | refused(fish: Fish, host: Fish)
 
 pub var dinner = Dinner { meal: :lunch, number: 1 }
-pub var round = Round(@dinner.deal())
+pub var round = saved.diary.round_for(@dinner)
 pub var news = News.arrived
 
 // The fish that the player has named, oldest first. There are never more than two.
@@ -62,6 +64,7 @@ pub fn ask() {
   clue = @round.ask(asked) else return
   @news = if is_free { :reminded(clue) } else { :answered(clue) }
   @picked = []
+  save()
 }
 
 // Whether putting a fish there is allowed, and would change the drawing.
@@ -95,11 +98,32 @@ fn redraw(take drawing: Nesting) {
   @round.redraw(drawing)
   @news = :redrawn
   @picked = []
+  save()
 }
 
 pub fn finish() {
   @round.finish()
+  start_afresh()
+  save()
+}
+
+fn start_afresh() {
   @history.clear()
   @picked = []
   @news = :arrived
+}
+
+live sitting = Sitting(@dinner, @round)
+live saved_sitting = saved.diary.sitting_for(@dinner)
+
+fn save() { saved.record(@sitting) }
+
+// Another tab may be playing the same dinner.
+task catch_up {
+  restart on @saved_sitting
+
+  if @saved_sitting is some(newer) and newer != @sitting {
+    @round = newer.replay()
+    start_afresh()
+  }
 }

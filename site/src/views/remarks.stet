@@ -27,6 +27,7 @@ fn remark_on_picks() -> Remark {
 
 fn remark_on(news: game.News) -> Remark {
   match news {
+    :arrived if not game.clues.is_empty() => remark_on_drawing()
     :arrived => Remark {
       headline: "This swallower has eaten all {game.size - 1} of these fish, and some had eaten each other first.",
       detail: "Pick two, and I’ll name the innermost fish that is or contains both. Then drag fish into bellies to draw what you learn.",

@@ -1,0 +1,44 @@
+type AnyFish = Fish where it <= 13
+type Step = ask(AnyFish, AnyFish) | move(AnyFish, AnyFish?) | finish
+
+test "a round comes back just as it was left" (dinner: Dinner, steps: List<Step>) {
+  var round = Round(dinner.deal())
+  for step in steps {
+    match step {
+      :ask(first, second) => _ = round.ask(Question { first, second })
+      :move(fish, host) => {
+        var drawing = round.drawing
+        drawing.move(fish, host)
+        round.redraw(drawing)
+      }
+      :finish => round.finish()
+    }
+  }
+
+  var diary = Diary {}
+  diary.record(Sitting(dinner, round))
+  expect json.decode<Diary>(json.encode(diary)).round_for(dinner) == round
+}
+
+test "whatever a sitting holds, it replays as a round of its dinner" (sitting: Sitting) {
+  expect sitting.replay().clues.all(clue => clue.is_true_of(sitting.dinner.deal()))
+}
+
+test "the oldest sitting is the one that's forgotten" {
+  var diary = Diary {}
+  for number in [1, 2, 1] + List.filled_by(39, index => index + 3) {
+    dinner = Dinner { meal: :snack, number }
+    diary.record(Sitting(dinner, Round(dinner.deal())))
+  }
+
+  expect diary.sittings.size == 40 and diary.sittings[0].dinner.number == 1
+}
+
+test "a worse score doesn't replace a better one, or another meal's" {
+  var diary = Diary {}
+  diary.award(:lunch, 1)
+  diary.award(:lunch, 3)
+  diary.award(:lunch, 2)
+  diary.award(:snack, 1)
+  expect Meal.all.map(meal => Int(diary.best(meal))) == [1, 3, 0, 0]
+}

@@ -1,0 +1,14 @@
+// Keeps the diary in the browser's storage, where all of its tabs share it.
+import storage
+
+import ../rules/diary { Diary, Sitting }
+import ../rules/dinner { Meal }
+import ../rules/score { Stars }
+
+live slot = storage.slot("who-swallowed-whom", Diary {})
+
+pub live diary = @slot.value
+
+pub fn record(sitting: Sitting) { @slot.change(it => it.record(sitting)) }
+
+pub fn award(meal: Meal, stars: Stars) { @slot.change(it => it.award(meal, stars)) }
