@@ -1,8 +1,10 @@
 // The page's frame.
 import widgets/dialog
+import widgets/toasts
 
 import ./state/carrying
 import ./state/game
+import ./views/menu { Meals, NewButton }
 import ./views/naturalist { Naturalist }
 import ./views/notebook { Notebook }
 import ./views/offers { UndoButtons }
@@ -10,7 +12,7 @@ import ./views/tank { Water }
 
 view Page() {
   <div class="page dark" on.keydown.escape={carrying.abandon()}>
-    <header><h1>"Who Swallowed Whom"</h1></header>
+    <header><h1>"Who Swallowed Whom"</h1><Meals/><NewButton/></header>
     <main>
       <div class="deep">
         <div class="sea">
@@ -21,5 +23,6 @@ view Page() {
       <aside class="paper light" aria-label="Notebook"><Notebook/></aside>
     </main>
     <dialog.ConfirmDialog/>
+    <toasts.ToastList/>
   </div>
 }

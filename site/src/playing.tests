@@ -4,7 +4,7 @@ import test_tabs { BrowserTab, css, open_tab, role, wait }
 // In this dinner the Swallower holds the Anglerfish and the Coffinfish. Inside the Anglerfish is
 // the Eelpout, which holds the Barreleye and the Fangtooth. The Barreleye holds the Dragonfish.
 pub fn open_lunch() -> BrowserTab {
-  tab = open_tab("/")
+  tab = open_tab("/?dinner=lunch-1")
   tab.set_frame_rate(5)
   tab
 }

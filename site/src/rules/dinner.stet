@@ -20,6 +20,13 @@ pub data Dinner { meal: Meal, number: DinnerNumber }
 pub Dinner is Json
 pub Meal is Json
 
+pub fn Dinner.code(self) -> Text { "{@meal.name}-{@number}" }
+
+pub fn Dinner.from_code(code: Str) -> Dinner? {
+  (meal, some(number)) = code.cut('-') else return none
+  Dinner { meal: try Meal.from_name(meal), number: try DinnerNumber.of(try number.to_int()) }
+}
+
 // Every nesting in which at least a third of the victims have eaten is equally likely. So neither a
 // fish's size nor its name is any guide.
 pub fn Dinner.deal(self) -> Nesting {

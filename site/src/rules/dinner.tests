@@ -16,3 +16,9 @@ test "saved games and shared links rely on a number always dealing the same dinn
   expect Dinner { meal: :banquet, number: 1 }.deal()
     == nested([9, 12, 0, 3, 0, 7, 3, 6, 4, 2, 3, 9])
 }
+
+test "a dinner's code reads back as that dinner" (dinner: Dinner) {
+  expect Dinner.from_code(dinner.code()) == dinner
+}
+
+expect Dinner.from_code(each("", "lunch", "lunch-", "lunch-0", "lunch-1000000", "tea-1")) is none

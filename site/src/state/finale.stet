@@ -19,6 +19,9 @@ pub var exhibit = Exhibit.freed
 
 pub live misplaced = game.round.misplaced() else []
 
+// The score is held back until the last fish is out.
+pub live score = if @show is none { game.score } else { none }
+
 pub fn begin() {
   game.finish()
   play()
@@ -44,7 +47,8 @@ pub action play() {
 
 pub fn choose(exhibit: Exhibit) { @exhibit = exhibit }
 
-pub fn skip() {
+pub fn reset() {
   play.stop()
   @show = none
+  @exhibit = :freed
 }

@@ -9,6 +9,7 @@ import ../rules/nesting { Fish, Nesting }
 import ../rules/round { Round }
 import ../rules/score { Score }
 import ../rules/solver { solve }
+import ./address
 import ./saved
 
 // The latest thing that the naturalist has to remark on.
@@ -19,7 +20,7 @@ pub type News =
   | redrawn
   | refused(fish: Fish, host: Fish)
 
-pub var dinner = Dinner { meal: :lunch, number: 1 }
+pub var dinner = address.first_dinner()
 pub var round = saved.diary.round_for(@dinner)
 pub var news = News.arrived
 
@@ -103,6 +104,13 @@ fn redraw(take drawing: Nesting) {
 
 pub fn finish() {
   @round.finish()
+  start_afresh()
+  save()
+}
+
+pub fn open(dinner: Dinner) {
+  @dinner = dinner
+  @round = saved.diary.round_for(dinner)
   start_afresh()
   save()
 }

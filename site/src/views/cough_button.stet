@@ -28,11 +28,10 @@ fn find_warning() -> Warning? {
 action cough() {
   skip if running
 
-  dinner = game.dinner
   if @warning is some(doubt) {
     is_sure =
       await dialog.confirm(doubt.title, doubt.detail, accept: doubt.accept, decline: "Keep going")
-    if not is_sure or game.dinner != dinner { return }
+    if not is_sure { return }
   }
 
   finale.begin()

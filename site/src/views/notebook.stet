@@ -6,9 +6,8 @@ import ./notes { Notes }
 import ./results { Results }
 import ./wording { short_count }
 
-// The score is held back until the last fish is out.
 pub view Notebook() {
-  if game.score is some(score) and finale.show is none {
+  if finale.score is some(score) {
     <Results score={score}/>
   } else {
     <Progress/>

@@ -9,7 +9,7 @@ import ../state/game
 pub view Offers() {
   <div class="offers" tabindex="-1">
     if finale.show is not none {
-      <button class="skip" autofocus on.click={finale.skip()}>"Skip"</button>
+      <button class="skip" autofocus on.click={finale.reset()}>"Skip"</button>
     } else if game.round.is_over {
       <ExhibitButtons/>
     } else {

@@ -5,6 +5,7 @@ import ../rules/census { countdown }
 import ../rules/score { Score }
 import ../state/game
 import ./chart { Chart }
+import ./menu { NextSteps }
 import ./notes { Notes }
 import ./stars { StarRow }
 
@@ -35,6 +36,7 @@ pub view Results(score: Score) {
   <tabs.Panel id="askers" class="panel">
     <Notes key={@asker} clues={@clues} drawing={game.round.drawing} label={@asker.title}/>
   </tabs.Panel>
+  <NextSteps/>
 }
 
 fn title_for(score: Score) -> Str {

@@ -1,0 +1,88 @@
+import test_tabs { BrowserTab, css, open_tab, wait }
+
+import ./playing { ask, cough, draw_lunch, figures, hosts, notes, open_lunch, pick, picked, put }
+
+with test_tabs
+
+fn best(tab: BrowserTab, meal: Str) -> Text { tab.name_of(css("#meal-{meal} .stars")) }
+
+test "a first visit, or a broken link, gets a lunch with an address of its own" {
+  tab = open_tab(each("/", "/?dinner=tea-7"))
+  expect tab.address().starts_with("/?dinner=lunch-") and tab.count(css(".swimmer")) == 7
+}
+
+test "each meal has as many victims as its button says" {
+  tab = open_lunch()
+  for (meal, victims, nestings) in [
+    ("snack", 4, "125"), ("supper", 9, "100.0 million"), ("banquet", 12, "1.8 trillion"),
+  ] {
+    tab.click(css("#meal-{meal}"))
+    expect tab.texts(css(".meals [aria-pressed=true] small")) == ["{victims} fish"]
+    expect hosts(tab) == "-".repeat(victims) and figures(tab)[2] == nestings
+  }
+}
+
+test "a dinner is waiting after another meal, and on the next visit" {
+  tab = open_lunch()
+  ask(tab, "Dragonfish", "Fangtooth")
+  put(tab, "Fangtooth", "Eelpout")
+  pick(tab, "Fangtooth")
+  tab.click(css("#meal-snack"))
+  expect notes(tab).is_empty() and picked(tab).is_empty() and tab.is_disabled("Undo")
+  tab.click(css("#meal-lunch"))
+  expect notes(tab) == ["D & F meet in E"] and hosts(tab) == "-----E"
+  tab.visit("/")
+  expect tab.address() == "/?dinner=lunch-1" and hosts(tab) == "-----E"
+}
+
+test "a new dinner is confirmed if there are notes to leave, and Back returns to them" {
+  tab = open_lunch()
+  ask(tab, "Dragonfish", "Fangtooth")
+  tab.click("New dinner")
+  tab.click("Keep going")
+  expect tab.address() == "/?dinner=lunch-1"
+  tab.click("New dinner")
+  tab.click("Start")
+  expect tab.address() != "/?dinner=lunch-1" and notes(tab).is_empty()
+  tab.back()
+  expect notes(tab) == ["D & F meet in E"]
+}
+
+test "changing meal in the middle of the coughing stops it" {
+  tab = open_lunch()
+  tab.click(cough)
+  tab.click("Give up")
+  wait(4s)
+  tab.click(css("#meal-snack"))
+  wait(4s)
+  expect hosts(tab) == "----" and tab.is_visible(cough) and tab.count(css(".verdict")) == 0
+}
+
+test "going Back from the question about giving up ends neither dinner" {
+  tab = open_lunch()
+  tab.click(css("#meal-snack"))
+  tab.click(cough)
+  expect tab.is_visible("Give up")
+  tab.back()
+  expect not tab.is_visible("Give up") and tab.is_visible(cough) and hosts(tab) == "------"
+  tab.forward()
+  expect tab.is_visible(cough) and hosts(tab) == "----"
+}
+
+test "stars are kept once the coughing is over, and a friend gets the same dinner unspoiled" {
+  tab = open_lunch()
+  draw_lunch(tab)
+  tab.click(cough)
+  tab.click("Gamble")
+  expect best(tab, "lunch") == "0 of 3 stars"
+  tab.click("Skip")
+  tab.click("Challenge a friend")
+  expect (tab.copied() else "").ends_with("/?dinner=lunch-1")
+  tab.click("Another lunch")
+  expect best(tab, "lunch") == "3 of 3 stars" and best(tab, "snack") == "0 of 3 stars"
+  expect tab.is_visible(cough)
+
+  friend = open_tab("/?dinner=lunch-1", browser: "friend")
+  ask(friend, "Dragonfish", "Fangtooth")
+  expect notes(friend) == ["D & F meet in E"] and hosts(friend) == "------"
+}

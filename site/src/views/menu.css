@@ -1,0 +1,6 @@
+.meals button { flex-direction: column; gap: 0; height: auto; padding: 0.2rem 0.75rem; line-height: 1.2; }
+.meals span { font: bold 1rem var(--font-heading); }
+.meals small { display: flex; gap: 0.3rem; align-items: center; font-size: 0.72rem; color: inherit; }
+
+.next { display: flex; flex: none; gap: 0.5rem; }
+.next button { flex: 1; height: 2.75rem; }
