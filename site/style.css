@@ -47,3 +47,24 @@ h1 { margin: 0 auto 0 0; font-size: 1.7rem; color: #fff8e6; }
   background: linear-gradient(90deg, #e6d6ad, #f7edd2 0.9rem);
   border-radius: 0.3rem 1rem 1rem 0.3rem;
 }
+
+.segmented { background: #0e2036; }
+.segmented > [aria-pressed="true"] { color: #fff8e6; background: #24476f; }
+.segmented > [aria-pressed="false"] { color: var(--mist); }
+
+/* In a narrow window the notebook goes under the tank, and the page scrolls. */
+@media (max-width: 1000px) {
+  .page { height: auto; }
+  .page > main { grid-template-columns: minmax(0, 1fr); }
+  .sea { height: clamp(20rem, 100svh - 12.5rem, 40rem); }
+  .paper { border-radius: 1rem; }
+}
+
+@media (max-width: 600px) {
+  .page { padding: 0 0.4rem 1rem; }
+  .page > header { gap: 0.3rem 0; padding: 0.4rem 0; }
+  .page > main { gap: 0.5rem; }
+  h1 { padding-left: 0.3rem; font-size: 1.35rem; }
+  .sea { height: clamp(22rem, 100svh - 16.5rem, 130vw); }
+  .paper { padding: 0.9rem 0.7rem; background: #f7edd2; }
+}

@@ -2,6 +2,7 @@
 import widgets/dialog
 import widgets/toasts
 
+import ./picture/scenery { Scenery }
 import ./state/carrying
 import ./state/game
 import ./views/menu { Meals, NewButton }
@@ -16,7 +17,7 @@ view Page() {
     <main>
       <div class="deep">
         <div class="sea">
-          <Water/>if not game.round.is_over { <UndoButtons/> }
+          <Scenery/><Water/>if not game.round.is_over { <UndoButtons/> }
         </div>
         <Naturalist/>
       </div>

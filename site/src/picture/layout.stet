@@ -18,12 +18,17 @@ const largest_scale = 1.3
 // How a belly's contents are packed, and how round it is.
 type Figure { aspect: F64, plumpness: F64 }
 
+// How the loose fish are packed, and how far apart.
+type Spread { aspect: F64, gap: F64 }
+
 // Bellies and loose fish are tried in all of these shapes. The earlier ones win a tie.
 const figures = [0.16, 0.1, 0.05, 0.0].flat_map(plumpness => {
   [2.4, 4.0, 1.2, 0.6, 0.3].map(aspect => Figure { aspect, plumpness })
 })
 
-const sea_aspects = [0.3, 0.6, 1.0, 1.6, 2.6, 5.0]
+const spreads = [40.0, 16.0, 0.0].flat_map(gap => {
+  [0.3, 0.6, 1.0, 1.6, 2.6, 5.0].map(aspect => Spread { aspect, gap })
+})
 
 // Some fish that have been placed, measured from the middle of their top edge.
 type Shoal { extent: Extent, members: List<Member> = [] }
@@ -43,15 +48,16 @@ pub fn arrange(nesting: Nesting, tank: Tank, spare_room: Extent) -> List<Pose> {
 
 pub const no_room = Extent { width: 0.0, height: 0.0 }
 
-// The best shapes are those that draw the fish largest, though round bellies are worth a little.
+// The best shapes are those that draw the fish largest, though round bellies and some water between
+// the loose fish are each worth a little.
 fn best_shoal(nesting: Nesting, tank: Tank, spare_room: Extent) -> Shoal {
   var best = Shoal { extent: no_room }, best_merit = 0.0
   for figure in figures {
     host = mouthful(nesting, swallower, figure, spare_room)
     loose = nesting.loose().map(fish => mouthful(nesting, fish, figure, no_room))
-    for sea_aspect in sea_aspects {
-      shoal = surround(host, loose, tank, sea_aspect)
-      merit = scale_for(shoal, tank) * (1.0 + figure.plumpness)
+    for spread in spreads {
+      shoal = surround(host, loose.map(it => it.padded(spread.gap)), tank, spread.aspect)
+      merit = scale_for(shoal, tank) * (1.0 + 0.8 * figure.plumpness + 0.002 * spread.gap)
       if merit > best_merit { (best, best_merit) = (shoal, merit) }
     }
   }
@@ -115,6 +121,12 @@ fn line_up(shoals: [Shoal]) -> Shoal {
     left += shoal.extent.width
   }
 
+  whole
+}
+
+fn Shoal.padded(self, gap: F64) -> Shoal {
+  var whole = Shoal { extent: Extent { width: @extent.width + gap, height: @extent.height + gap } }
+  whole.add(self, 0.0, gap / 2.0)
   whole
 }
 

@@ -9,7 +9,7 @@ import ./game
 const glide_ms = 500.0
 const spare_room = Extent { width: 250.0, height: 170.0 }
 
-pub live tank = Tank.wide
+pub var tank = tank_for_window()
 
 pub live nesting = finale.show?.sea else exhibited()
 
@@ -33,6 +33,18 @@ fn exhibited() -> Nesting {
     :freed => Nesting(game.size)
     :truth => truth
     :drawing => game.round.drawing
+  }
+}
+
+// style.css gives the tank a tall box at this same width.
+fn tank_for_window() -> Tank {
+  if Window.size().0 <= 600 { :tall } else { :wide }
+}
+
+task follow_window {
+  loop {
+    await Window.wait_for(["resize"])
+    @tank = tank_for_window()
   }
 }
 

@@ -35,6 +35,9 @@ action cough() {
   }
 
   finale.begin()
+
+  // On a phone this button is a long way below the tank.
+  Window.scroll("html", 0, 0)
 }
 
 pub view CoughButton() {

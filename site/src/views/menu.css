@@ -4,3 +4,9 @@
 
 .next { display: flex; flex: none; gap: 0.5rem; }
 .next button { flex: 1; height: 2.75rem; }
+
+@media (max-width: 600px) {
+  .meals { order: 1; width: 100%; }
+  .meals button { flex: 1; padding-inline: 0; }
+  .meals small { gap: 0.15rem; font-size: 0.66rem; }
+}

@@ -12,3 +12,9 @@
 .speech p { margin: 0; }
 .headline { font: 1.2rem/1.25 var(--font-heading); color: #fff8e6; }
 .speech .detail { margin-top: 0.25rem; font-size: 0.92rem; line-height: 1.3; color: var(--mist); }
+
+@media (max-width: 600px) {
+  .naturalist { grid-template: 1fr auto / 3rem 1fr; gap: 0.25rem 0.6rem; height: auto; min-height: 9.75rem; padding: 0.4rem 0.6rem 0.6rem; }
+  .headline { font-size: 1.02rem; line-height: 1.2; }
+  .speech .detail { font-size: 0.82rem; }
+}

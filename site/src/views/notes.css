@@ -31,3 +31,5 @@ li::before { counter-increment: note; content: counter(note); flex: 0 0 1.1rem; 
 .mark.clashes { color: var(--bad); }
 .mark:not(.undrawn) :global(svg) { stroke-width: 3.5; }
 li:has(.clashes) { background: #b3302a1f; }
+.tag.pale { background: #56679a; }
+.tag.pale b { color: white; }

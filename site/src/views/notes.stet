@@ -56,7 +56,7 @@ view Shorthand(clue: Clue) {
 }
 
 view Tag(fish: Fish) {
-  <span class="tag" style.color={species_of(fish).color}>
+  <span class="tag" class.pale={fish == swallower} style.color={species_of(fish).color}>
     <b>{initial_of(fish)}</b>
     <svg viewBox={if fish == swallower { "-126 -64 252 128" } else { "-58 -32 116 64" }}>
       <Body fish={fish} is_still/>

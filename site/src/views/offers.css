@@ -5,3 +5,11 @@
 .ask { height: 3.25rem; min-width: 6rem; font-size: 1.1rem; }
 
 .undo { position: absolute; top: 0.5rem; left: 0.5rem; display: flex; }
+
+@media (max-width: 600px) {
+  .offers { grid-column: 1 / -1; justify-content: end; }
+  .moves { flex: 1; grid-auto-flow: column; grid-auto-columns: 1fr; }
+  .moves button { height: 2.75rem; padding: 0 0.3rem; font-size: 0.8rem; line-height: 1.15; white-space: normal; }
+  .ask { height: 2.75rem; min-width: 4.5rem; }
+  .undo { top: 0; left: 0; }
+}

@@ -29,8 +29,8 @@ fn remark_on(news: game.News) -> Remark {
   match news {
     :arrived if not game.clues.is_empty() => remark_on_drawing()
     :arrived => Remark {
-      headline: "This swallower has eaten all {game.size - 1} of these fish, and some had eaten each other first.",
-      detail: "Pick two, and I’ll name the innermost fish that is or contains both. Then drag fish into bellies to draw what you learn.",
+      headline: "The swallower ate all {game.size - 1} of these fish. Some had already dined.",
+      detail: "Pick any two, and I’ll name the innermost fish that is or contains both.",
     }
     :refused(fish, host) => Remark {
       headline: "The {name_of(fish)} can’t go inside a fish that it holds.",

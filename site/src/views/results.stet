@@ -51,6 +51,6 @@ fn postscript(score: Score) -> Text {
     (true, true) => "You left nothing to chance."
     (true, false) => "Your gamble paid off: {fitting} nestings still fit your notes."
     (false, true) => "Your notes were enough, but your drawing didn’t follow them."
-    (false, false) => "{fitting} nestings still fit your notes."
+    (false, false) => "Your notes still allowed {fitting} nestings."
   }
 }

@@ -21,3 +21,6 @@
   font: italic bold 18px var(--font-heading);
   text-anchor: middle;
 }
+
+.hint { fill: var(--mist); font: italic 19px var(--font-heading); text-anchor: middle; animation: appear 900ms ease-in; }
+@keyframes appear { from, 50% { opacity: 0; } }

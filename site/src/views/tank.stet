@@ -30,6 +30,7 @@ pub view Water() {
       <Wall fish={fish} pose={stage.poses[fish]} is_lit={@lit == fish}/>
     }
 
+    if not game.round.is_over and stage.nesting.belly(swallower).is_empty() { <Hint/> }
     for fish, pose in stage.poses key fish { <Swimmer fish={fish} pose={pose}/> }
     if finale.show?.beat is some(:spitting(cough)) {
       <Splutter cough={cough} host={stage.poses[cough.host]}/>
@@ -77,6 +78,18 @@ view Swimmer(fish: Fish, pose: Pose) {
       <Badge fish={fish} is_right={not finale.misplaced.has(fish)}/>
     }
   </g>
+}
+
+view Hint() {
+  live pose = stage.poses[swallower]
+
+  <text
+    class="hint"
+    transform={placement(@pose)}
+    y={(@pose.belly.shoulder + @pose.belly.depth) / 2.0}
+  >
+    "Drag fish in here,"<tspan x="0" dy="24">"or into each other"</tspan>
+  </text>
 }
 
 view Carried(load: carrying.Load) {

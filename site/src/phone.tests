@@ -1,0 +1,32 @@
+import test_tabs { css, open_blank_tab, role }
+
+import ./playing { ask, cough, pick, settle }
+
+with test_tabs
+
+test "a banquet fits a phone, with every fish and the Ask button on the first screen" {
+  tab = open_blank_tab()
+  tab.resize(360, 740)
+  tab.set_frame_rate(5)
+  tab.visit("/?dinner=banquet-1")
+  expect tab.attribute(css("#tank"), "viewBox") == "0 0 440 580"
+  pick(tab, "Hatchetfish")
+  pick(tab, "Lanternfish")
+  for box in tab.bounding_boxes(css(".swimmer, .offers button")) {
+    expect box.x >= 0.0 and box.x + box.width <= 360.0 and box.y + box.height <= 740.0
+    expect box.width >= 44.0 and box.height >= 40.0
+  }
+
+  tab.click("Ask")
+  expect not tab.overflows_horizontally(css("html, .notes"))
+  tab.click(cough)
+  tab.click("Give up")
+  settle()
+  expect tab.bounding_box(css("#tank")).y >= 0.0
+  tab.click("Skip")
+  expect not tab.overflows_horizontally(css("html, .notes"))
+
+  tab.resize(1280, 800)
+  settle()
+  expect tab.attribute(css("#tank"), "viewBox") == "0 0 960 620"
+}
