@@ -48,6 +48,10 @@ h1 { margin: 0 auto 0 0; font-size: 1.7rem; color: #fff8e6; }
   border-radius: 0.3rem 1rem 1rem 0.3rem;
 }
 
+dialog { background: #0b1f38; }
+dialog h2 { font: bold 1.4rem var(--font-heading); }
+dialog p { color: #d5e2ec; }
+
 .segmented { background: #0e2036; }
 .segmented > [aria-pressed="true"] { color: #fff8e6; background: #24476f; }
 .segmented > [aria-pressed="false"] { color: var(--mist); }

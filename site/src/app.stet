@@ -3,8 +3,9 @@ import widgets/dialog
 import widgets/toasts
 
 import ./picture/scenery { Scenery }
-import ./state/carrying
 import ./state/game
+import ./state/keys
+import ./views/help { HelpButton }
 import ./views/menu { Meals, NewButton }
 import ./views/naturalist { Naturalist }
 import ./views/notebook { Notebook }
@@ -12,8 +13,8 @@ import ./views/offers { UndoButtons }
 import ./views/tank { Water }
 
 view Page() {
-  <div class="page dark" on.keydown.escape={carrying.abandon()}>
-    <header><h1>"Who Swallowed Whom"</h1><Meals/><NewButton/></header>
+  <div class="page dark" on.keydown={keys.press(event)}>
+    <header><h1>"Who Swallowed Whom"</h1><Meals/><NewButton/><HelpButton/></header>
     <main>
       <div class="deep">
         <div class="sea">

@@ -20,7 +20,7 @@ fn has_middle_of(box: BoundingBox, other: BoundingBox) -> Bool {
 
 // The victims that are on screen within this fish's belly.
 fn seen_inside(tab: BrowserTab, host: Int) -> List<Int> {
-  belly = tab.bounding_box(css("#belly-{host}"))
+  belly = tab.bounding_box(css(".wall[data-fish='{host}']"))
   [1, 2, 3, 4, 5, 6].filter(
     fish => fish != host and has_middle_of(belly, tab.bounding_box(css("#fish-{fish}")))
   )

@@ -42,7 +42,7 @@ pub view Name(fish: Fish) {
 pub view Wall(fish: Fish, pose: Pose, is_lit: Bool = false) {
   if pose.belly.width > 1.0 {
     <path
-      id="belly-{fish}"
+      data-fish={fish}
       class="wall"
       class.lit={is_lit}
       color={species_of(fish).color}

@@ -59,6 +59,8 @@ pub fn pick(fish: Fish) {
   @picked.push(fish)
 }
 
+pub fn let_go() { @picked = [] }
+
 pub fn ask() {
   asked = @question else return
   is_free = @round.is_free(asked)

@@ -23,14 +23,21 @@ view Progress() {
   <Certainty/>
   <h2>"Notes"</h2>
   if game.clues.is_empty() {
-    <p class="blank">
-      "Every answer is written down here. Size is no guide, so you’ll have to ask."
-    </p>
+    <Directions/>
   } else {
     <Notes clues={game.clues} drawing={game.round.drawing} label="Your notes"/>
   }
 
   if not game.round.is_over { <CoughButton/> }
+}
+
+view Directions() {
+  <p class="blank">"Nothing yet. Size is no guide, so you’ll have to ask."</p>
+  <ol class="directions">
+    <li><b>"Ask."</b>" Pick two fish, and learn the smallest belly that holds them both."</li>
+    <li><b>"Draw."</b>" Drag each fish into the one that swallowed it. Moves are free."</li>
+    <li><b>"Cough."</b>" You get one try. Can you get there in as few questions as the solver?"</li>
+  </ol>
 }
 
 // A good question divides the count, so the bar goes by its logarithm.

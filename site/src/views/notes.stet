@@ -20,7 +20,7 @@ pub view Notes(clues: List<Clue>, drawing: Nesting, label: Str) {
         on.blur={spotlight.point_at(none)}
       >
         <span class="sr-only sentence">{answer_sentence(clue)}</span>
-        <span class="shorthand" aria-hidden="true"><Shorthand clue={clue}/></span>
+        <Shorthand clue={clue}/>
         <Mark agreement={clue.compare_with(drawing)}/>
       </li>
     }
@@ -43,16 +43,18 @@ view Mark(agreement: Agreement) {
   </span>
 }
 
-view Shorthand(clue: Clue) {
-  if held_fish(clue) is some(held) {
-    <Tag fish={clue.answer}/>" holds "<Tag fish={held}/>
-  } else {
-    <Tag fish={clue.question.first}/>
-    " & "
-    <Tag fish={clue.question.second}/>
-    " meet in "
-    <Tag fish={clue.answer}/>
-  }
+pub view Shorthand(clue: Clue) {
+  <span class="shorthand" aria-hidden="true">
+    if held_fish(clue) is some(held) {
+      <Tag fish={clue.answer}/>" holds "<Tag fish={held}/>
+    } else {
+      <Tag fish={clue.question.first}/>
+      " & "
+      <Tag fish={clue.question.second}/>
+      " meet in "
+      <Tag fish={clue.answer}/>
+    }
+  </span>
 }
 
 view Tag(fish: Fish) {

@@ -1,0 +1,47 @@
+import test_tabs { BrowserTab, css, role }
+
+import ./playing { hosts, notes, open_lunch, picked }
+
+with test_tabs
+
+fn type_keys(tab: BrowserTab, keys: Str) {
+  for key in keys.words() { tab.press(key) }
+}
+
+test "initials pick fish, and the other keys ask, move, undo and let go" {
+  tab = open_lunch()
+  type_keys(tab, "d f q  f e p  e s p")
+  expect notes(tab) == ["D & F meet in E"] and hosts(tab) == "----SE"
+  type_keys(tab, "e o")
+  expect hosts(tab) == "-----E"
+  type_keys(tab, "ctrl+z ctrl+z ctrl+shift+z a")
+  expect hosts(tab) == "----SE" and picked(tab) == ["Anglerfish"]
+  type_keys(tab, "escape")
+  expect picked(tab).is_empty()
+}
+
+test "keys that don't apply do nothing, and nor does the initial of a fish that isn't here" {
+  tab = open_lunch()
+  type_keys(tab, "q p o l a q p")
+  expect notes(tab).is_empty() and hosts(tab) == "------" and picked(tab) == ["Anglerfish"]
+}
+
+test "Enter and Space pick the fish that has the focus" {
+  tab = open_lunch()
+  tab.press_in(role(:button, "Eelpout"), "enter")
+  tab.press_in(role(:button, "Barreleye"), "space")
+  expect picked(tab) == ["Barreleye", "Eelpout"]
+}
+
+test "the help works through an example, and keeps its keys from the game" {
+  tab = open_lunch()
+  tab.click("How to play")
+  expect notes(tab) == ["C & D meet in A", "A holds D", "C & E meet in S"]
+  type_keys(tab, "a b q escape")
+  expect tab.count(css("dialog")) == 0 and notes(tab).is_empty() and picked(tab).is_empty()
+}
+
+test "no run of clicks, keys and reloads breaks the page" {
+  set_time_limit(2m)
+  open_lunch().run_random_steps(80)
+}

@@ -1,0 +1,38 @@
+// The keyboard's shortcuts. One list feeds both the keys and the help.
+import widgets/shortcuts { Command }
+
+import ../picture/species { initial_of, name_of }
+import ../rules/nesting { Fish }
+import ./carrying
+import ./game
+
+pub type Order = pick(Fish) | ask | put | take_out | let_go | undo | redo
+
+// None of these letters is a fish's initial.
+pub const commands: List<Command<Order>> = [
+  Command { id: :ask, label: "Ask about the two that are picked", keys: "q" },
+  Command { id: :put, label: "Put the first that was picked in the second", keys: "p" },
+  Command { id: :take_out, label: "Take the picked fish out of its belly", keys: "o" },
+  Command { id: :let_go, label: "Let go", keys: "escape" },
+  Command { id: :undo, label: "Undo", keys: "mod+z" },
+  Command { id: :redo, label: "Redo", keys: "mod+shift+z" },
+]
+
+live picks: List<Command<Order>> = List.filled_by(game.size, fish => {
+  Command { id: :pick(fish), label: name_of(fish), keys: initial_of(fish).lower_ascii() }
+})
+
+var listener = shortcuts.Listener()
+
+pub fn press(event: KeyEvent) {
+  order = @listener.press(event, commands + @picks) else return
+  match order {
+    :pick(fish) => if not event.repeat { game.pick(fish) }
+    :ask => game.ask()
+    :put => if game.picked is [fish, host] { game.move(fish, host) }
+    :take_out => if game.picked is [fish] { game.move(fish, none) }
+    :let_go => if carrying.load is none { game.let_go() } else { carrying.abandon() }
+    :undo => game.undo_move()
+    :redo => game.redo_move()
+  }
+}
