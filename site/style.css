@@ -28,7 +28,14 @@ body { background: none; }
 .page > header { display: flex; flex-wrap: wrap; gap: 0.5rem 1rem; align-items: center; padding: 0.65rem 0.25rem; }
 h1 { margin: 0 auto 0 0; font-size: 1.7rem; color: #fff8e6; }
 
-.deep { display: grid; grid-template-rows: minmax(0, 1fr) auto; overflow: clip; border: 1px solid #ffffff1f; border-radius: 1rem; }
+.deep {
+  container-type: inline-size;
+  display: grid;
+  grid-template: minmax(0, 1fr) auto / minmax(0, 1fr);
+  overflow: clip;
+  border: 1px solid #ffffff1f;
+  border-radius: 1rem;
+}
 .sea {
   position: relative;
   overflow: clip;
@@ -60,7 +67,7 @@ dialog p { color: #d5e2ec; }
 @media (max-width: 1000px) {
   .page { height: auto; }
   .page > main { grid-template-columns: minmax(0, 1fr); }
-  .sea { height: clamp(20rem, 100svh - 12.5rem, 40rem); }
+  .sea { height: clamp(20rem, 100svh - 15.5rem, 40rem); }
   .paper { border-radius: 1rem; }
 }
 

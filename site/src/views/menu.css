@@ -5,8 +5,11 @@
 .next { display: flex; flex: none; gap: 0.5rem; }
 .next button { flex: 1; height: 2.75rem; }
 
-@media (max-width: 600px) {
+@media (max-width: 1000px) {
   .meals { order: 1; width: 100%; }
   .meals button { flex: 1; padding-inline: 0; }
+}
+
+@media (max-width: 600px) {
   .meals small { gap: 0.15rem; font-size: 0.66rem; }
 }

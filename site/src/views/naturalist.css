@@ -3,7 +3,7 @@
   grid-template-columns: 5.5rem 1fr auto;
   gap: 0.5rem 1rem;
   align-items: center;
-  height: 7.25rem;
+  min-height: 7.25rem;
   padding: 0 1.25rem;
   background: #071221;
   border-top: 1px solid #ffffff1f;
@@ -13,8 +13,8 @@
 .headline { font: 1.2rem/1.25 var(--font-heading); color: #fff8e6; }
 .speech .detail { margin-top: 0.25rem; font-size: 0.92rem; line-height: 1.3; color: var(--mist); }
 
-@media (max-width: 600px) {
-  .naturalist { grid-template: 1fr auto / 3rem 1fr; gap: 0.25rem 0.6rem; height: auto; min-height: 9.75rem; padding: 0.4rem 0.6rem 0.6rem; }
+@container (max-width: 45rem) {
+  .naturalist { grid-template: 1fr auto / 3rem 1fr; gap: 0.25rem 0.6rem; min-height: 9.75rem; padding: 0.4rem 0.6rem 0.6rem; }
   .headline { font-size: 1.02rem; line-height: 1.2; }
   .speech .detail { font-size: 0.82rem; }
 }

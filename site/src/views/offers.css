@@ -6,7 +6,7 @@
 
 .undo { position: absolute; top: 0.5rem; left: 0.5rem; display: flex; }
 
-@media (max-width: 600px) {
+@container (max-width: 45rem) {
   .offers { grid-column: 1 / -1; justify-content: end; }
   .moves { flex: 1; grid-auto-flow: column; grid-auto-columns: 1fr; }
   .moves button { height: 2.75rem; padding: 0 0.3rem; font-size: 0.8rem; line-height: 1.15; white-space: normal; }

@@ -1,6 +1,6 @@
 import test_tabs { css, open_blank_tab, role }
 
-import ./playing { ask, cough, pick, settle }
+import ./playing { ask, cough, open_lunch, pick, settle }
 
 with test_tabs
 
@@ -29,4 +29,16 @@ test "a banquet fits a phone, with every fish and the Ask button on the first sc
   tab.resize(1280, 800)
   settle()
   expect tab.attribute(css("#tank"), "viewBox") == "0 0 960 620"
+}
+
+test "the tank holds still while the naturalist's words and buttons change" {
+  tab = open_lunch()
+  tab.resize(each(390, 768, 1024, 1180, 1440), 800)
+  whole = tab.bounding_box(css(".deep")).height
+  sea = tab.bounding_box(css(".sea")).height
+  for key in ["d", "f", "q"] {
+    tab.press(key)
+    expect tab.bounding_box(css(".deep")).height == whole
+      and tab.bounding_box(css(".sea")).height == sea
+  }
 }
