@@ -51,12 +51,14 @@ pub const no_room = Extent { width: 0.0, height: 0.0 }
 // The best shapes are those that draw the fish largest, though round bellies and some water between
 // the loose fish are each worth a little.
 fn best_shoal(nesting: Nesting, tank: Tank, spare_room: Extent) -> Shoal {
+  // A fish keeps to its own side, so that it's where the player last saw it.
+  on_left = nesting.loose().count(fish => fish <= nesting.size() / 2)
   var best = Shoal { extent: no_room }, best_merit = 0.0
   for figure in figures {
     host = mouthful(nesting, swallower, figure, spare_room)
     loose = nesting.loose().map(fish => mouthful(nesting, fish, figure, no_room))
     for spread in spreads {
-      shoal = surround(host, loose.map(it => it.padded(spread.gap)), tank, spread.aspect)
+      shoal = surround(host, loose.map(it => it.padded(spread.gap)), on_left, tank, spread.aspect)
       merit = scale_for(shoal, tank) * (1.0 + 0.8 * figure.plumpness + 0.002 * spread.gap)
       if merit > best_merit { (best, best_merit) = (shoal, merit) }
     }
@@ -95,10 +97,9 @@ fn gather(shoals: [Shoal], aspect: F64) -> Shoal {
 }
 
 // The loose fish swim on both sides of the swallower in a wide tank, and under it in a tall one.
-fn surround(host: Shoal, loose: [Shoal], tank: Tank, aspect: F64) -> Shoal {
+fn surround(host: Shoal, loose: [Shoal], on_left: Size, tank: Tank, aspect: F64) -> Shoal {
   if tank == :tall { return stack([host, gather(loose, aspect)]) }
-  half = loose.size / 2
-  line_up([gather(loose[..half], aspect), host, gather(loose[half..], aspect)])
+  line_up([gather(loose[..on_left], aspect), host, gather(loose[on_left..], aspect)])
 }
 
 fn stack(shoals: [Shoal]) -> Shoal {

@@ -87,3 +87,12 @@ test "so it is for an empty drawing, the longest chain and the fullest belly" {
     expect_true_picture(nested([0, 1, 1, 1, 1, 1, 1, 1, 1, 1, 1, 1]), tank)
   }
 }
+
+test "a loose fish stays on its side of the swallower while the others are moved" {
+  var drawing = Nesting(7)
+  for fish in [4, 5] {
+    drawing.move(Size(fish), 2)
+    poses = arrange(drawing, :wide, room)
+    expect poses[3].at.x < poses[0].at.x < poses[6].at.x
+  }
+}
