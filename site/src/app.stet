@@ -1,6 +1,7 @@
 // The page's frame.
 import widgets/dialog
 import widgets/toasts
+import widgets/tooltips
 
 import ./picture/scenery { Scenery }
 import ./state/game
@@ -26,5 +27,6 @@ view Page() {
     </main>
     <dialog.ConfirmDialog/>
     <toasts.ToastList/>
+    <tooltips.Tooltips/>
   </div>
 }

@@ -66,6 +66,14 @@ test "a drawing that can't be right is called giving up, with the reason" {
   expect tab.has_text(role(:dialog), "contradicts 1 of your notes") and tab.is_visible("Give up")
 }
 
+test "pressing Enter twice doesn't give up by accident" {
+  tab = open_lunch()
+  tab.press_in(cough, "enter")
+  expect tab.is_visible("Give up")
+  tab.press("enter")
+  expect not tab.is_visible("Give up") and tab.is_visible(cough)
+}
+
 test "once the truth is out nothing can be asked or moved, and the show can be watched again" {
   tab = open_lunch()
   put(tab, "Eelpout", "Coffinfish")

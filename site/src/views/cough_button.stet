@@ -30,7 +30,7 @@ action cough() {
 
   if @warning is some(doubt) {
     is_sure =
-      await dialog.confirm(doubt.title, doubt.detail, accept: doubt.accept, decline: "Keep going")
+      await dialog.confirm(doubt.title, doubt.detail, accept: doubt.accept, decline: "Keep going", is_destructive: true)
     if not is_sure { return }
   }
 

@@ -34,7 +34,7 @@ view Mark(agreement: Agreement) {
     :clashes => "Your drawing contradicts this"
   }
 
-  <span class="mark {agreement.name}" role="img" aria-label={@label} title={@label}>
+  <span class="mark {agreement.name}" role="img" aria-label={@label} data-tip={@label}>
     match agreement {
       :agrees => <Icon name={icons.check}/>
       :undrawn => <Icon name={icons.circle_dashed}/>

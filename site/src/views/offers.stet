@@ -19,6 +19,10 @@ pub view Offers() {
 }
 
 view ExhibitButtons() {
+  // This isn't where Skip was, so a double click on that doesn't start the show over.
+  <button class="ghost icon" aria-label="Watch again" data-tip="Watch again" on.click={finale.play()}>
+    <Icon name={icons.rotate_ccw}/>
+  </button>
   <div class="segmented" role="group" aria-label="What the tank shows">
     for exhibit in finale.Exhibit.all {
       <button aria-pressed={finale.exhibit == exhibit} on.click={finale.choose(exhibit)}>
@@ -26,9 +30,6 @@ view ExhibitButtons() {
       </button>
     }
   </div>
-  <button class="ghost icon" aria-label="Watch again" title="Watch again" on.click={finale.play()}>
-    <Icon name={icons.rotate_ccw}/>
-  </button>
 }
 
 view PlayButtons() {
@@ -62,7 +63,7 @@ pub view UndoButtons() {
     <button
       class="ghost icon"
       aria-label="Undo"
-      title="Undo"
+      data-tip="Undo"
       disabled={not game.can_undo}
       on.click={game.undo_move()}
     >
@@ -71,7 +72,7 @@ pub view UndoButtons() {
     <button
       class="ghost icon"
       aria-label="Redo"
-      title="Redo"
+      data-tip="Redo"
       disabled={not game.can_redo}
       on.click={game.redo_move()}
     >
