@@ -35,3 +35,10 @@ proof fn agree_on_enclosing(one: Nesting, other: Nesting, outer: Fish, inner: Fi
   require one.innermost(outer, inner) == other.innermost(outer, inner)
   claim encloses(one, outer, inner) == encloses(other, outer, inner)
 }
+
+// Any nesting can be drawn: a victim can be taken out, or put in any fish that it doesn't hold.
+pub proof fn only_circles_are_refused(drawing: Nesting, fish: Fish, host: Fish) {
+  require 0 < fish < drawing.size() and host < drawing.size()
+  claim drawing.can_move(fish, none)
+  claim drawing.can_move(fish, host) == not encloses(drawing, fish, host)
+}

@@ -2,7 +2,7 @@
 import ./clues { Clue, Question, consult }
 import ./nesting { Fish, Nesting, swallower }
 
-// No other file can read `secret`. It only comes out through `ask`, and through `truth` at the end.
+// No other file can read `secret`. A round only gives answers about it until it's over.
 pub type Round {
   secret: Nesting,
   pub readonly clues: List<Clue> = [],
@@ -21,6 +21,8 @@ pub type Round {
 
 pub fn Round.new(take secret: Nesting) -> Round {
   require secret.is_complete()
+  claim result.secret == secret and result.clues.is_empty() and not result.is_over
+  claim every host in result.drawing.hosts { host is none }
 
   Round { drawing: Nesting(secret.size()), secret }
 }
