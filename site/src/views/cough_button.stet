@@ -29,8 +29,13 @@ action cough() {
   skip if running
 
   if @warning is some(doubt) {
-    is_sure =
-      await dialog.confirm(doubt.title, doubt.detail, accept: doubt.accept, decline: "Keep going", is_destructive: true)
+    is_sure = await dialog.confirm(
+      doubt.title,
+      doubt.detail,
+      accept: doubt.accept,
+      decline: "Keep going",
+      is_destructive: true,
+    )
     if not is_sure { return }
   }
 

@@ -20,7 +20,12 @@ pub view Offers() {
 
 view ExhibitButtons() {
   // This isn't where Skip was, so a double click on that doesn't start the show over.
-  <button class="ghost icon" aria-label="Watch again" data-tip="Watch again" on.click={finale.play()}>
+  <button
+    class="ghost icon"
+    aria-label="Watch again"
+    data-tip="Watch again"
+    on.click={finale.play()}
+  >
     <Icon name={icons.rotate_ccw}/>
   </button>
   <div class="segmented" role="group" aria-label="What the tank shows">
