@@ -41,6 +41,7 @@ pub fn consult(dinner: Nesting, question: Question) -> Clue {
   claim result.question == question and result.is_true_of(dinner)
   claim never panics
 
+  // The swallower holds both fish, so there's always an answer.
   proof fairness.swallower_holds_everyone(dinner, question.first)
   proof fairness.swallower_holds_everyone(dinner, question.second)
   answer = dinner.innermost(question.first, question.second) else never

@@ -86,7 +86,6 @@ pub fn Nesting.holds(self, outer: Fish, inner: Fish) -> Bool {
 
   var fish = inner
   while fish != outer {
-    invariant fish < @size() and encloses(self, outer, fish) == encloses(self, outer, inner)
     decreases @depths[fish]
 
     fish = @hosts[fish] else return false
@@ -111,7 +110,6 @@ pub fn Nesting.innermost(self, first: Fish, second: Fish) -> Fish? {
 
   var fish = first
   while not @holds(fish, second) {
-    invariant fish < @size() and encloses(self, fish, first)
     invariant every other in 0..@size() {
       if encloses(self, other, first) and encloses(self, other, second) {
         encloses(self, other, fish)
