@@ -46,6 +46,7 @@ test "each answer narrows the count, down to one" {
   ask(tab, "Anglerfish", "Eelpout")
   expect figures(tab) == ["2", "8", "103"]
   expect tab.attribute(role(:progressbar), "aria-valuenow") == "52"
+  expect (tab.attribute(css(".certainty div"), "style") else "").contains("52.3")
   ask(tab, "Coffinfish", "Barreleye")
   ask(tab, "Barreleye", "Dragonfish")
   ask(tab, "Barreleye", "Fangtooth")

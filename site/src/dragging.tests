@@ -86,3 +86,14 @@ test "a finger can tap and drag, and a touch that's interrupted moves nothing" {
     expect hosts(tab) == if is_interrupted { "------" } else { "----S-" }
   }
 }
+
+test "going Back to a smaller dinner in the middle of a drag drops nothing" {
+  tab = open_lunch()
+  tab.click(css("#meal-banquet"))
+  carry(tab, "Lanternfish", 480.0, 400.0)
+  expect tab.count(css(".carried")) == 1
+  tab.back()
+  expect tab.count(css(".carried")) == 0
+  tab.pointer_up()
+  expect hosts(tab) == "------"
+}

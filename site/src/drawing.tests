@@ -31,7 +31,11 @@ test "the picture shows each fish in the bellies that it was put in, and drawing
   expect hosts(tab) == "------" and seen_inside(tab, 0).is_empty()
   draw_lunch(tab)
   expect hosts(tab) == "SESBAE" and figures(tab)[0] == "0"
-  expect tab.count(css(".wall")) == 4
+
+  // The outer bellies are painted first, or they'd cover the inner ones.
+  walls =
+    [1, 2, 3, 4].map(place => tab.attribute(css(".wall:nth-child({place})"), "data-fish") else "")
+  expect walls.join("") == "0152" and tab.count(css(".wall")) == 4
   expect seen_inside(tab, 0) == [1, 2, 3, 4, 5, 6] and seen_inside(tab, 1) == [2, 4, 5, 6]
   expect seen_inside(tab, 5) == [2, 4, 6] and seen_inside(tab, 2) == [4]
 }

@@ -45,6 +45,7 @@ test "as many questions as the solver is a tie, and one more loses a star" {
   finish(tab)
   expect verdict(tab)[0] == if is_tie { "You tied the solver!" } else { "Dinner unpacked" }
   expect verdict(tab)[2] == if is_tie { "3 of 3 stars" } else { "2 of 3 stars" }
+  expect tab.count(css("aside .earned")) == if is_tie { 3 } else { 2 }
 }
 
 test "a lucky guess wins, and is called one" {
@@ -68,4 +69,6 @@ test "a wrong drawing gets no stars, and can be compared with the truth and the 
   tab.click(role(:tab, "The solver’s notes"))
   expect notes(tab).size == 8
     and notes(tab)[..3] == ["A & C meet in S", "E holds D", "D & F meet in E"]
+  tab.hover(css(".notes li:nth-child(3)"))
+  expect tab.texts(css(".answer")) == ["Eelpout"]
 }
