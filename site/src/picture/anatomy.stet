@@ -22,13 +22,14 @@ pub const clearance = 4.0
 // width, on each side, that's only there to make it round. An empty belly is all zeros.
 pub data Belly { width: F64 = 0.0, slack: F64 = 0.0, shoulder: F64 = 0.0, depth: F64 = 0.0 }
 
-// A wider belly needs longer to swell out, and sags more. `plumpness` is its slack for each unit
-// of height.
-pub fn belly_around(fish: Fish, contents: Extent, plumpness: F64) -> Belly {
+// `narrowest` is the width of the narrowest thing in it, and `plumpness` is its slack for each unit
+// of height. Things that lie side by side reach into its corners, so it droops to clear them.
+pub fn belly_around(fish: Fish, contents: Extent, narrowest: F64, plumpness: F64) -> Belly {
   if contents.width == 0.0 { return Belly {} }
   slack = plumpness * contents.height
-  shoulder = build_of(fish).below + 0.03 * contents.width
-  depth = shoulder + contents.height + lining + 0.04 * contents.width
+  droop = 5.0 + (0.045 + 0.2 * plumpness) * (contents.width - narrowest)
+  shoulder = build_of(fish).below + droop
+  depth = shoulder + contents.height + lining + droop
   Belly { width: contents.width + 2.0 * (lining + slack), slack, shoulder, depth }
 }
 
@@ -49,7 +50,7 @@ pub fn Belly.wall(self, fish: Fish) -> [Curve; 3] {
   half = @width / 2.0
   neck = min(build_of(fish).neck, half)
   room = @depth - @shoulder
-  hip = Point { x: half, y: @shoulder + min(0.55 * room, 48.0 + 3.5 * @slack) }
+  hip = Point { x: half, y: @shoulder + min(0.55 * room, 44.0 + 3.0 * @slack) }
   knee = Point { x: half, y: @depth - min(0.45 * room, 75.0 + 3.0 * @slack) }
   swell = Curve {
     from: Point { x: neck, y: 0.0 },

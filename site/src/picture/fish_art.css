@@ -24,8 +24,8 @@
 .black .fins { fill: #171c35; stroke: currentColor; stroke-width: 0.7; }
 .black .lines { stroke: currentColor; stroke-width: 0.9; stroke-opacity: 0.7; }
 
-.name { fill: #e4eef5; font: 16px var(--font-heading); text-anchor: middle; }
-.name tspan { font-size: 19px; font-weight: bold; }
+.name { fill: #e4eef5; font-family: var(--font-heading); text-anchor: middle; }
+.name tspan { font-size: 1.18em; font-weight: bold; }
 
 .wall {
   fill: color-mix(in srgb, currentColor 20%, #050b1c);

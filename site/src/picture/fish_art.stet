@@ -32,8 +32,13 @@ pub view Body(fish: Fish, is_still: Bool = false) {
   </g>
 }
 
-pub view Name(fish: Fish) {
-  <text class="name" y={build_of(fish).below - 8.0}>
+// A name shrinks less than its fish does, so that it can still be read deep in a banquet.
+pub view Name(fish: Fish, scale: F64) {
+  <text
+    class="name"
+    font-size={(15.0 / scale).clamp(16.0, 20.0).to_fixed(1)}
+    y={build_of(fish).below - 8.0}
+  >
     <tspan fill={species_of(fish).color}>{initial_of(fish)}</tspan>
     {name_of(fish)[1..]}
   </text>

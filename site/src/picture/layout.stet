@@ -78,7 +78,8 @@ fn mouthful(nesting: Nesting, fish: Fish, figure: Figure, spare_room: Extent) ->
   eaten = nesting.belly(fish).map(victim => mouthful(nesting, victim, figure, no_room))
   contents = gather(eaten, figure.aspect)
   room = if eaten.is_empty() { spare_room } else { contents.extent }
-  belly = belly_around(fish, room, figure.plumpness)
+  narrowest = eaten.map(shoal => shoal.extent.width).min() else 0.0
+  belly = belly_around(fish, room, narrowest, figure.plumpness)
   build = build_of(fish)
   width = max(build.width, belly.width + 2.0 * clearance)
   height = build.above + max(build.below, belly.depth + clearance)

@@ -88,6 +88,14 @@ test "so it is for an empty drawing, the longest chain and the fullest belly" {
   }
 }
 
+test "a fish in the corner of a wide belly doesn't poke through it" {
+  var drawing = Dinner { meal: :banquet, number: 2 }.deal()
+  drawing.move(12, 2)
+  expect_true_picture(drawing, :wide)
+  expect_true_picture(nested([0, 0, 10, 6, 1, 1, 1, 0, 0, 0, 4, 5]), :wide)
+  expect_true_picture(nested([7, 0, 7, 0, 0, 0, 9, 4, 0, 0, 8, 9]), :wide)
+}
+
 test "a loose fish stays on its side of the swallower while the others are moved" {
   var drawing = Nesting(7)
   for fish in [4, 5] {

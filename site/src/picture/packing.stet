@@ -10,7 +10,7 @@ type Column { boxes: List<Size> = [], width: F64 = 0.0, height: F64 = 0.0 }
 
 // Aims for a whole that's `aspect` times as wide as it's high. No two boxes overlap.
 pub fn pack(boxes: [Extent], aspect: F64) -> Packing {
-  columns = into_columns(boxes, aspect)
+  columns = even_columns(boxes, aspect)
   width = columns.sum(column => column.width)
   height = columns.map(column => column.height).max() else 0.0
 
@@ -28,11 +28,16 @@ pub fn pack(boxes: [Extent], aspect: F64) -> Packing {
   Packing { extent: Extent { width, height }, tops }
 }
 
-// Takes the boxes from the tallest down, and puts each in the first column that has room.
-fn into_columns(boxes: [Extent], aspect: F64) -> List<Column> {
-  tallest = boxes.map(box => box.height).max() else 0.0
-  limit = max(tallest, (boxes.sum(box => box.width * box.height) / aspect).sqrt())
+// The aspect decides how many columns there are, and the boxes are then shared evenly if they fit.
+fn even_columns(boxes: [Extent], aspect: F64) -> List<Column> {
+  filled = into_columns(boxes, (boxes.sum(box => box.width * box.height) / aspect).sqrt())
+  shared = into_columns(boxes, boxes.sum(box => box.height) / F64(max(filled.size, 1)) + 1.0)
+  if shared.size == filled.size { shared } else { filled }
+}
 
+// Takes the boxes from the tallest down, and puts each in the first column that has room.
+fn into_columns(boxes: [Extent], height: F64) -> List<Column> {
+  limit = max(height, boxes.map(box => box.height).max() else 0.0)
   var columns = List<Column>()
   for index in List.filled_by(boxes.size, it => it).sorted_by(it => -boxes[it].height) {
     box = boxes[index]
@@ -44,4 +49,9 @@ fn into_columns(boxes: [Extent], aspect: F64) -> List<Column> {
   }
 
   columns
+}
+
+test "six equal boxes in two columns go three and three" {
+  boxes = List.filled(6, Extent { width: 10.0, height: 10.0 })
+  expect pack(boxes, 0.2).extent == Extent { width: 20.0, height: 30.0 }
 }

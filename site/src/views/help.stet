@@ -78,7 +78,7 @@ view Example() {
     >
       for fish in example.outermost_first() { <Wall fish={fish} pose={@poses[fish]}/> }
       for fish, pose in @poses key fish {
-        <g transform={placement(pose)}><Body fish={fish}/><Name fish={fish}/></g>
+        <g transform={placement(pose)}><Body fish={fish}/><Name fish={fish} scale={pose.scale}/></g>
       }
     </svg>
     <ul>

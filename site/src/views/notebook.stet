@@ -23,9 +23,9 @@ view Progress() {
   <Certainty/>
   <h2>"Notes"</h2>
   if game.clues.is_empty() {
-    <Directions/>
+    if not game.round.is_over { <Directions/> }
   } else {
-    <Notes clues={game.clues} drawing={game.round.drawing} label="Your notes"/>
+    <Notes clues={game.clues} drawing={game.round.drawing} label="Your notes" is_growing/>
   }
 
   if not game.round.is_over { <CoughButton/> }

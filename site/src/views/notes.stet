@@ -8,9 +8,10 @@ import ../rules/nesting { Fish, Nesting, swallower }
 import ../state/spotlight
 import ./wording { answer_sentence, held_fish }
 
-// Each note is marked with how `drawing` stands against it.
-pub view Notes(clues: List<Clue>, drawing: Nesting, label: Str) {
-  <ol class="notes" aria-label={label} follow={clues.size}>
+// Each note is marked with how `drawing` stands against it. A list that's growing stays
+// scrolled to its newest note.
+pub view Notes(clues: List<Clue>, drawing: Nesting, label: Str, is_growing: Bool = false) {
+  <ol class="notes" aria-label={label} follow={if is_growing { clues.size }}>
     for index, clue in clues key index {
       <li
         tabindex="0"

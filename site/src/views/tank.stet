@@ -73,7 +73,7 @@ view Swimmer(fish: Fish, pose: Pose) {
       rx="22"
     />
     <Body fish={fish}/>
-    <Name fish={fish}/>
+    <Name fish={fish} scale={pose.scale}/>
     if @is_judged {
       <Badge fish={fish} is_right={not finale.misplaced.has(fish)}/>
     }
