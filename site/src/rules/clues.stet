@@ -19,6 +19,10 @@ pub fn Question.is_proper(self, size: Size) -> Bool {
 
 // It doesn't matter which fish is named first.
 pub fn Question.is_same_as(self, other: Question) -> Bool {
+  claim result
+    == (min(@first, @second) == min(other.first, other.second)
+      and max(@first, @second) == max(other.first, other.second))
+
   self == other or (@first == other.second and @second == other.first)
 }
 
