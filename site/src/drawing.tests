@@ -1,17 +1,12 @@
 import test_tabs { BoundingBox, BrowserTab, css, wait }
 
-import ./playing { settle, ask, draw_lunch, figures, hosts, open_lunch, pick, picked, put, speech }
+import ./playing {
+  settle, ask, draw_lunch, figures, hosts, marks, open_lunch, pick, picked, put, speech,
+}
 
 with test_tabs
 
 fn offers(tab: BrowserTab) -> List<Text> { tab.texts(css(".moves button")) }
-
-fn marks(tab: BrowserTab) -> List<Text> {
-  List.filled_by(
-    tab.count(css(".mark")),
-    index => tab.name_of(css("li:nth-child({index + 1}) .mark")),
-  )
-}
 
 fn has_middle_of(box: BoundingBox, other: BoundingBox) -> Bool {
   (x, y) = (other.x + other.width / 2.0, other.y + other.height / 2.0)

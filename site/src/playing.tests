@@ -29,6 +29,13 @@ pub fn figures(tab: BrowserTab) -> List<Text> { tab.texts(css(".figures dd")) }
 
 pub fn notes(tab: BrowserTab) -> List<Text> { tab.texts(css(".shorthand")) }
 
+pub fn marks(tab: BrowserTab) -> List<Text> {
+  List.filled_by(
+    tab.count(css(".mark")),
+    index => tab.name_of(css("li:nth-child({index + 1}) .mark")),
+  )
+}
+
 pub fn put(tab: BrowserTab, name: Str, host: Str) {
   pick(tab, name)
   pick(tab, host)
