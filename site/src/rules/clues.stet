@@ -2,7 +2,7 @@
 import json { Json }
 
 import ./fairness
-import ./nesting { Fish, Nesting }
+import ./nesting { Fish, Nesting, finishes }
 
 pub data Question { first: Fish, second: Fish }
 pub data Clue { question: Question, answer: Fish }
@@ -34,6 +34,8 @@ pub fn Clue.is_true_of(self, dinner: Nesting) -> Bool {
 pub fn Clue.compare_with(self, drawing: Nesting) -> Agreement {
   require @question.is_proper(drawing.size())
   claim (result == :agrees) == @is_true_of(drawing)
+  claim (result == :clashes)
+    == not any finished: Nesting { finishes(finished, drawing) and @is_true_of(finished) }
 
   drawn = drawing.innermost(@question.first, @question.second) else return :undrawn
   if drawn == @answer { :agrees } else { :clashes }

@@ -40,6 +40,13 @@ proof fn enclosing_is_transitive(nesting: Nesting, outer: Fish, middle: Fish, in
   }
 }
 
+// To finish a drawing is to put each fish in open water inside some fish, and move nothing else.
+pub spec fn finishes(finished: Nesting, drawing: Nesting) -> Bool {
+  finished.size() == drawing.size()
+    and finished.is_complete()
+    and every fish, host in drawing.hosts { host is none or finished.hosts[fish] == host }
+}
+
 // Makes a sea in which nobody has swallowed anybody.
 pub fn Nesting.new(size: Size) -> Nesting {
   require size > 0
