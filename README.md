@@ -15,6 +15,12 @@ Dinners have 4, 6, 9 or 12 victims. Each has its own link, and the browser remem
 
 It's written in Stet, and needs Node 22.15 or later to build. Stet's pages are experimental, and this one has only been tried in Chromium.
 
+## How a drawing is checked
+
+A fish drawn in a belly is directly inside that belly's owner. To *finish* a drawing is to put each fish in open water, with all that it holds, inside some fish, and move nothing else.
+
+A note gets a tick if it's true of the drawing already, and a cross if no way of finishing the drawing makes it true. Any other note is "Not drawn yet". That goes for both lists of notes after the round, too.
+
 ## What the brief left open
 
 - A question that's repeated, or that names the swallower, is answered for free. One that your notes merely imply still counts.
@@ -33,6 +39,7 @@ These are **proved**, for the code in site/src/rules. The claims are about calls
 - The naturalist's answer is always the innermost fish that is or contains both.
 - Questions are enough: two nestings that give all the same answers are the same nesting.
 - A move changes one fish's host and no other's. A victim can go in any fish but itself and those that it holds.
+- A note is ticked exactly when it's true of the drawing, and crossed exactly when no way of finishing the drawing makes it true. The mark depends only on the note and the drawing.
 - A round's notebook has only true answers, and no question twice. Once a round is over it takes no more questions or moves, and only then does it give out the truth.
 - The solver gets true answers from the same naturalist. What it asks, and when it stops, depend only on the number of fish and its earlier answers.
 - There's a fish to cough up for as long as any is inside another, and the one that coughs is always free itself.

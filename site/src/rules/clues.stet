@@ -2,6 +2,7 @@
 import json { Json }
 
 import ./fairness
+import ./finishing
 import ./nesting { Fish, Nesting, finishes }
 
 pub data Question { first: Fish, second: Fish }
@@ -9,7 +10,7 @@ pub data Clue { question: Question, answer: Fish }
 
 pub Question is Json
 
-// A clue is undrawn while its two fish are in separate pieces of the drawing.
+// A clue is undrawn if it isn't true of the drawing yet, but could be once that's finished.
 pub type Agreement = agrees | undrawn | clashes
 
 // Whether it names two different fish, out of `size`.
@@ -37,8 +38,15 @@ pub fn Clue.compare_with(self, drawing: Nesting) -> Agreement {
   claim (result == :clashes)
     == not any finished: Nesting { finishes(finished, drawing) and @is_true_of(finished) }
 
-  drawn = drawing.innermost(@question.first, @question.second) else return :undrawn
-  if drawn == @answer { :agrees } else { :clashes }
+  Question { first, second } = @question
+  if drawing.innermost(first, second) is some(drawn) {
+    proof finishing.joined_fish_keep_their_answer(drawing, first, second)
+    return if drawn == @answer { :agrees } else { :clashes }
+  }
+
+  proof finishing.separate_fish_can_meet(drawing, first, second, @answer)
+  can_meet = drawing.can_come_to_hold(@answer, first) and drawing.can_come_to_hold(@answer, second)
+  if can_meet { :undrawn } else { :clashes }
 }
 
 // What the naturalist says. Both the player and the solver get their answers here.

@@ -29,7 +29,7 @@ pub spec fn encloses(nesting: Nesting, outer: Int, inner: Int) -> Bool {
   outer == inner or (nesting.hosts[inner] is some(host) and encloses(nesting, outer, host))
 }
 
-proof fn enclosing_is_transitive(nesting: Nesting, outer: Fish, middle: Fish, inner: Fish) {
+pub proof fn enclosing_is_transitive(nesting: Nesting, outer: Fish, middle: Fish, inner: Fish) {
   require middle < nesting.size() and inner < nesting.size()
   require encloses(nesting, outer, middle) and encloses(nesting, middle, inner)
   claim encloses(nesting, outer, inner)
@@ -37,6 +37,22 @@ proof fn enclosing_is_transitive(nesting: Nesting, outer: Fish, middle: Fish, in
 
   if middle != inner and nesting.hosts[inner] is some(host) {
     enclosing_is_transitive(nesting, outer, middle, host)
+  }
+}
+
+// There's a fish at each depth on the way down to this one, so no depth can overflow.
+proof fn depth_is_below_size(nesting: Nesting, fish: Fish) {
+  require fish < nesting.size()
+  claim nesting.depths[fish] < nesting.depths.count(depth => depth <= nesting.depths[fish])
+  decreases nesting.depths[fish]
+
+  if nesting.hosts[fish] is some(host) {
+    depth_is_below_size(nesting, host)
+    prove every n in 0..=nesting.size() {
+      nesting.depths[..n].count(depth => depth <= nesting.depths[host])
+          + (if fish < n { 1 } else { 0 })
+        <= nesting.depths[..n].count(depth => depth <= nesting.depths[fish])
+    }
   }
 }
 
@@ -101,6 +117,15 @@ pub fn Nesting.holds(self, outer: Fish, inner: Fish) -> Bool {
   true
 }
 
+// The fish whose piece of a drawing this one is in: the swallower, or one in open water.
+pub fn Nesting.outermost(self, inner: Fish) -> Fish {
+  require inner < @size()
+  claim result < @size() and @hosts[result] is none and encloses(self, result, inner)
+  decreases @depths[inner]
+
+  if @hosts[inner] is some(host) { @outermost(host) } else { inner }
+}
+
 // The naturalist's answer: the innermost fish that is or contains both. It's none if no fish does,
 // as in a drawing that's still in pieces.
 pub fn Nesting.innermost(self, first: Fish, second: Fish) -> Fish? {
@@ -140,12 +165,24 @@ pub fn Nesting.can_move(self, fish: Fish, host: Fish?) -> Bool {
     and (host is not some(outer) or (outer < @size() and not @holds(fish, outer)))
 }
 
+// Whether `outer` holds `inner` already, or could be given the whole piece that `inner` is in.
+pub fn Nesting.can_come_to_hold(self, outer: Fish, inner: Fish) -> Bool {
+  require inner < @size()
+
+  @holds(outer, inner) or @can_move(@outermost(inner), outer)
+}
+
 // Moves a fish, with all that it holds, into a belly, or out into open water if `host` is none.
 // Returns false, and changes nothing, if it can't go there.
 pub fn Nesting.move(edit self, fish: Fish, host: Fish?) -> ignorable Bool {
   claim result == old @can_move(fish, host) and @size() == old @size()
   claim if result { @hosts[fish] == host } else { identical(self, old self) }
   claim every other in 0..@size() { other == fish or @hosts[other] == (old @hosts)[other] }
+  claim never panics
+
+  prove every other in 0..@size() { @depths[other] < @size() } by {
+    depth_is_below_size(self, other)
+  }
 
   if not @can_move(fish, host) { return false }
   new_depth = if host is some(outer) { @depths[outer] + 1 } else { 0 }

@@ -21,7 +21,7 @@ test "naming the swallower is free, and naming one fish twice or a stranger is r
   expect round.clues.is_empty()
 }
 
-test "a clue is undrawn until its fish are joined, and then agrees or clashes" {
+test "a clue is undrawn in an empty drawing, and agrees or clashes with a finished one" {
   clue = consult(nested(hosts), Question { first: 1, second: 2 })
   expect clue.compare_with(Nesting(6)) == :undrawn
   expect clue.compare_with(nested([3, 3, 0, 0, 0])) == :agrees
