@@ -1,12 +1,8 @@
-import test_tabs { BrowserTab, css, role }
+import test_tabs { css, role }
 
-import ./playing { hosts, notes, open_lunch, picked }
+import ./playing { hosts, notes, open_lunch, picked, type_keys }
 
 with test_tabs
-
-fn type_keys(tab: BrowserTab, keys: Str) {
-  for key in keys.words() { tab.press(key) }
-}
 
 test "initials pick fish, and the other keys ask, move, undo and let go" {
   tab = open_lunch()

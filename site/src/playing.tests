@@ -20,6 +20,10 @@ pub fn ask(tab: BrowserTab, first: Str, second: Str) {
   tab.click("Ask")
 }
 
+pub fn type_keys(tab: BrowserTab, keys: Str) {
+  for key in keys.words() { tab.press(key) }
+}
+
 pub fn picked(tab: BrowserTab) -> List<Text> { tab.texts(css(".swimmer[aria-pressed=true]")) }
 
 pub fn speech(tab: BrowserTab) -> List<Text> { tab.texts(css(".speech p")) }
