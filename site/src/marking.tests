@@ -1,7 +1,14 @@
 // The marks beside the notes, and what the naturalist says of a drawing that isn't finished.
+import random
 import test_tabs { open_tab, role }
 
-import ./playing { ask, cough, figures, marks, notes, open_lunch, put, speech, type_keys }
+import ./playing {
+  ask, cough, figures, marks, notes, open_lunch, pick_both, put, speech, type_keys,
+}
+import ./rules/clues { Clue, Question }
+import ./rules/dinner { Dinner, DinnerNumber }
+import ./rules/nesting { Fish, Nesting, every_finishing }
+import ./rules/round { Round }
 
 with test_tabs
 
@@ -96,4 +103,60 @@ test "both lists of notes are marked in the same way after the round" {
   tab.click(role(:tab, "The solver’s notes"))
   expect notes(tab)[..3] == ["A & C meet in S", "E holds D", "D & F meet in E"]
   expect marks(tab)[..3] == [undrawn, undrawn, cross]
+}
+
+// The marks and the headline that are due, found by trying every way of finishing. It isn't given
+// the hidden dinner, so a page that agrees with it gives nothing away.
+fn due(clues: [Clue], drawing: Nesting) -> (List<Text>, Text) {
+  finishings = every_finishing(drawing)
+  due_marks: List<Text> = clues.map(clue => {
+    if clue.is_true_of(drawing) { return tick }
+    if finishings.any(finished => clue.is_true_of(finished)) { undrawn } else { cross }
+  })
+
+  crosses = due_marks.count(mark => mark == cross)
+  if crosses > 0 {
+    return (due_marks, "That drawing contradicts {crosses} of your notes.")
+  }
+
+  if drawing.is_complete() {
+    return (due_marks, "Everyone has a place, and every note agrees.")
+  }
+
+  can_fit = finishings.any(finished => clues.all(clue => clue.is_true_of(finished)))
+  (due_marks, if can_fit { approval } else { ruled_out })
+}
+
+fn any_fish(edit rng: random.Rng, size: Size) -> Fish { Fish(rng.below(size)) }
+
+test "after any questions and moves, she says what trying every way of finishing would" (
+  number: DinnerNumber,
+) {
+  set_time_limit(2m)
+  dinner = Dinner { meal: :lunch, number }
+  tab = open_tab("/?dinner={dinner.code()}")
+  tab.set_frame_rate(2)
+  var rng = random.new(number), round = Round(dinner.deal())
+  for _ in 0..30 {
+    (first, second) = (any_fish(edit rng, round.size()), any_fish(edit rng, round.size()))
+    var drawing = round.drawing
+    if first == second or drawing.hosts[first] == second { continue }
+    if round.clues.size < 3 or rng.below(8) == 0 {
+      _ = round.ask(Question { first, second })
+      pick_both(tab, first, second)
+      tab.press("q")
+    } else if drawing.move(first, second) {
+      pick_both(tab, first, second)
+      tab.press("p")
+      (due_marks, headline) = due(round.clues, drawing)
+      expect marks(tab) == due_marks and speech(tab)[0] == headline
+
+      // Most mistakes are taken back, or nearly every drawing would soon have a cross.
+      if headline == approval or rng.below(4) == 0 {
+        round.redraw(drawing)
+      } else {
+        tab.press("ctrl+z")
+      }
+    }
+  }
 }

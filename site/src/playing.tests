@@ -1,6 +1,9 @@
 // Steps and readings that the page's tests share.
 import test_tabs { BrowserTab, css, open_tab, role, wait }
 
+import ./picture/species { initial_of }
+import ./rules/nesting { Fish }
+
 // In this dinner the Swallower holds the Anglerfish and the Coffinfish. Inside the Anglerfish is
 // the Eelpout, which holds the Barreleye and the Fangtooth. The Barreleye holds the Dragonfish.
 pub fn open_lunch() -> BrowserTab {
@@ -22,6 +25,10 @@ pub fn ask(tab: BrowserTab, first: Str, second: Str) {
 
 pub fn type_keys(tab: BrowserTab, keys: Str) {
   for key in keys.words() { tab.press(key) }
+}
+
+pub fn pick_both(tab: BrowserTab, first: Fish, second: Fish) {
+  for fish in [first, second] { tab.press(initial_of(fish).lower_ascii()) }
 }
 
 pub fn picked(tab: BrowserTab) -> List<Text> { tab.texts(css(".swimmer[aria-pressed=true]")) }

@@ -1,16 +1,10 @@
-import test_tabs { BrowserTab, css, open_tab }
+import test_tabs { css, open_tab }
 
-import ./picture/species { initial_of }
-import ./playing { cough, figures, hosts }
+import ./playing { cough, figures, hosts, pick_both }
 import ./rules/dinner { Dinner }
-import ./rules/nesting { Fish }
 import ./rules/solver { solve }
 
 with test_tabs
-
-fn pick_both(tab: BrowserTab, first: Fish, second: Fish) {
-  for fish in [first, second] { tab.press(initial_of(fish).lower_ascii()) }
-}
 
 test "a player who asks the solver's questions at a banquet is sure just as soon, and ties" {
   set_time_limit(2m)

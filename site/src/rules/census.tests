@@ -1,28 +1,10 @@
 import ./clues { Question, consult }
-import ./nesting { nested }
+import ./nesting { every_finishing, nested }
 
 type Victim = Fish where 1 <= it <= 5
 type AnyFish = Fish where it <= 5
 
-// The slow way to list every nesting is to try each host for each fish.
-fn every_nesting(size: Size) -> List<Nesting> {
-  var found: List<Nesting> = [Nesting(size)]
-  for fish in 1..size {
-    var longer = List<Nesting>()
-    for partial in found {
-      for host in 0..size {
-        var next = partial
-        if next.move(fish, host) { longer.push(next) }
-      }
-    }
-
-    found = longer
-  }
-
-  found
-}
-
-const six_fish = every_nesting(6)
+const six_fish = every_finishing(Nesting(6))
 
 type Place = Size where it < 1296
 

@@ -5,6 +5,24 @@ pub fn nested(hosts: [Fish]) -> Nesting {
   nesting
 }
 
+// The slow way to list every way of finishing a drawing is to try each host for each loose fish.
+pub fn every_finishing(drawing: Nesting) -> List<Nesting> {
+  var found: List<Nesting> = [drawing]
+  for fish in drawing.loose() {
+    var longer = List<Nesting>()
+    for partial in found {
+      for host in 0..drawing.size() {
+        var next = partial
+        if next.move(fish, host) { longer.push(next) }
+      }
+    }
+
+    found = longer
+  }
+
+  found
+}
+
 // The swallower holds 3 and 5. Fish 3 holds 1 and 4, and fish 4 holds 2.
 fn example() -> Nesting { nested([3, 4, 0, 3, 0]) }
 
