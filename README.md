@@ -21,6 +21,10 @@ A fish drawn in a belly is directly inside that belly's owner. To *finish* a dra
 
 A note gets a tick if it's true of the drawing already, and a cross if no way of finishing the drawing makes it true. Any other note is "Not drawn yet". That goes for both lists of notes after the round, too.
 
+When the naturalist remarks on a drawing, she counts the crosses if there are any. If there are none, but no way of finishing fits all the notes at once, she says "Taken together, your notes rule out that drawing", and that a fish already placed will have to move. She says "Nothing there contradicts your notes" only when some way of finishing fits them all.
+
+The marks and these remarks depend only on the notes and the drawing, so moving fish tells you nothing more about the hidden dinner.
+
 ## What the brief left open
 
 - A question that's repeated, or that names the swallower, is answered for free. One that your notes merely imply still counts.
@@ -47,9 +51,12 @@ These are **proved**, for the code in site/src/rules. The claims are about calls
 
 That a third of the victims have eaten is checked on every deal, which is made again until it's so.
 
+That a drawing can be finished to fit all the notes is checked each time that the naturalist approves an unfinished one, by finding a finished drawing that does.
+
 These are **only tested**.
 
 - The count of nestings that fit, and so the naturalist's "That settles it". It's compared with trying every nesting of six fish, and with Cayley's formula at every size.
+- That she never says "Taken together" of a drawing that can be finished to fit. That's compared with trying every way of finishing random drawings of six and seven fish, and tried on ten banquets as they're rightly drawn. The page's marks and remarks are compared with a model that sees only the notes and the drawing.
 - That the solver finishes, with only the true nesting left and no question wasted. That's tried on every nesting of five fish, and on three dinners of each size.
 - That the deal is even, which is measured on snacks.
 - That the picture shows each fish in just the bellies that hold it, and that a drop lands where it says.

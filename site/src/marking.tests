@@ -6,7 +6,7 @@ import ./playing {
   ask, cough, figures, marks, notes, open_lunch, pick_both, put, speech, type_keys,
 }
 import ./rules/clues { Clue, Question }
-import ./rules/dinner { Dinner, DinnerNumber }
+import ./rules/dinner { Dinner }
 import ./rules/nesting { Fish, Nesting, every_finishing }
 import ./rules/round { Round }
 
@@ -129,10 +129,9 @@ fn due(clues: [Clue], drawing: Nesting) -> (List<Text>, Text) {
 
 fn any_fish(edit rng: random.Rng, size: Size) -> Fish { Fish(rng.below(size)) }
 
-test "after any questions and moves, she says what trying every way of finishing would" (
-  number: DinnerNumber,
-) {
+test "after any questions and moves, she says what trying every way of finishing would" {
   set_time_limit(2m)
+  number = each(1..=6)
   dinner = Dinner { meal: :lunch, number }
   tab = open_tab("/?dinner={dinner.code()}")
   tab.set_frame_rate(2)

@@ -5,23 +5,38 @@
 // and only if, it has both of the fish that were named. So whether a group of victims may be a
 // mouthful doesn't depend on how the rest is arranged, and there are at most 2^12 groups to count.
 import ./clues { Clue }
-import ./nesting { Fish, Nesting, swallower }
+import ./nesting { Fish, Nesting, finishes, swallower }
 
 pub const most_fish = 13
 
 // A set of victims, with one bit for each.
 type Group = u16
 
-// Both lists have an entry for each group. One says in how many ways it can be a single mouthful,
-// and the other in how many ways it can fill a belly, as any number of mouthfuls.
-pub type Census { size: Size, mouthfuls: List<Int>, bellies: List<Int> }
+// A fish that has to sit directly inside a certain host.
+data Placement { fish: Fish, host: Fish }
 
-pub fn Census.new(size: Size, clues: [Clue]) -> Census {
-  require 0 < size <= most_fish
+// The last two lists have an entry for each group. One says in how many ways it can be a single
+// mouthful, and the other in how many ways it can fill a belly, as any number of mouthfuls.
+pub type Census {
+  size: Size,
+  placements: List<Placement>,
+  mouthfuls: List<Int>,
+  bellies: List<Int>,
+}
+
+pub fn Census.new(size: Size, clues: [Clue]) -> Census { Census.finishing(Nesting(size), clues) }
+
+// Counts only the nestings that leave each fish in the belly that it's drawn in.
+fn Census.finishing(drawing: Nesting, clues: [Clue]) -> Census {
+  require drawing.size() <= most_fish
+
+  size = drawing.size()
+  placements =
+    drawing.everyone().filter_map(fish => Placement { fish, host: try drawing.hosts[fish] })
 
   // The empty group fills a belly in one way. Each other group builds on its own subsets, which
   // have smaller numbers.
-  var census = Census { size, mouthfuls: [0], bellies: [1] }
+  var census = Census { size, placements, mouthfuls: [0], bellies: [1] }
   for group in 1..=all_victims(size) {
     census.mouthfuls.push(if fits(group, clues) { census.count_mouthfuls(group) } else { 0 })
     census.bellies.push(census.count_bellies(group))
@@ -56,11 +71,17 @@ fn fits(group: Group, clues: [Clue]) -> Bool {
   })
 }
 
-// Any member can be the outer fish, with the others in its belly.
+// Whether `outer` can have the rest of `group` in its belly. A nesting keeps a placement exactly
+// when each of its mouthfuls has the host if, and only if, the fish is in that mouthful's belly.
+fn Census.can_be_outer(self, outer: Fish, group: Group) -> Bool {
+  has(group, outer)
+    and @placements.all(it => has(group, it.host) == has(group ^ only(outer), it.fish))
+}
+
 fn Census.count_mouthfuls(self, group: Group) -> Int {
   var total = 0
   for outer in 1..@size {
-    if has(group, outer) { total += @bellies[group ^ only(outer)] }
+    if @can_be_outer(outer, group) { total += @bellies[group ^ only(outer)] }
   }
 
   total
@@ -102,7 +123,7 @@ fn Census.fill_belly(self, edit found: Nesting, host: Fish, group: Group, rank: 
 fn Census.add_mouthful(self, edit found: Nesting, host: Fish, group: Group, rank: Int) {
   var rest = rank
   for outer in 1..@size {
-    if not has(group, outer) { continue }
+    if not @can_be_outer(outer, group) { continue }
     eaten = group ^ only(outer)
     if rest < @bellies[eaten] {
       found.move(outer, host)
@@ -117,4 +138,27 @@ fn Census.add_mouthful(self, edit found: Nesting, host: Fish, group: Group, rank
 // How many nestings fit before any question, after the first, after the second and so on.
 pub fn countdown(size: Size, clues: [Clue]) -> List<Int> {
   List.filled_by(clues.size + 1, asked => Census(size, clues[..asked]).count())
+}
+
+// Whether some way of finishing the drawing fits all the clues at once.
+pub fn can_finish(drawing: Nesting, clues: [Clue]) -> Bool {
+  require drawing.size() <= most_fish
+  claim if result {
+    any finished: Nesting {
+      finishes(finished, drawing) and every clue in clues { clue.is_true_of(finished) }
+    }
+  }
+
+  census = Census.finishing(drawing, clues)
+  if census.count() == 0 { return false }
+
+  // The count isn't proved, so a yes has to be borne out by an example.
+  example = census.nesting_at(0)
+  is_borne_out = example.size() == drawing.size()
+    and example.is_complete()
+    and drawing.everyone()
+      .all(fish => drawing.hosts[fish] is none or example.hosts[fish] == drawing.hosts[fish])
+    and clues.all(clue => clue.is_true_of(example))
+  if not is_borne_out { panic("the census counted a nesting that doesn't fit") }
+  true
 }

@@ -1,4 +1,5 @@
 import ./clues { Question, consult }
+import ./dinner { Dinner }
 import ./nesting { every_finishing, nested }
 
 type Victim = Fish where 1 <= it <= 5
@@ -37,4 +38,42 @@ test "a banquet that's one long chain is settled by asking about each link" {
   clues = List.filled_by(11, link => consult(chain, Question { first: link + 1, second: link + 2 }))
   expect Census(13, clues).count() == 1 and Census(13, clues).nesting_at(0) == chain
   expect Census(13, clues[1..]).count() > 1
+}
+
+test "it finds just the ways of finishing a drawing that trying them all does" (
+  secret: Place,
+  pairs: List<(Victim, AnyFish)>,
+  moves: List<(Victim, AnyFish)>,
+) {
+  questions = pairs.map(((first, second)) => Question { first, second })
+  clues = questions.filter(it => it.is_proper(6)).map(it => consult(six_fish[secret], it))
+  var drawing = Nesting(6)
+  for (fish, host) in moves {
+    drawing.move(fish, host)
+    fitting = every_finishing(drawing).filter(it => clues.all(clue => clue.is_true_of(it)))
+    expect can_finish(drawing, clues) == not fitting.is_empty()
+
+    census = Census.finishing(drawing, clues)
+    expect census.count() == fitting.size
+    found = Set.of(List.filled_by(fitting.size, rank => census.nesting_at(rank).hosts))
+    expect fitting.all(candidate => found.has(candidate.hosts))
+  }
+}
+
+// A banquet has too many nestings to try, but the counts for each host of a fish have to add up.
+test "a banquet that's drawn rightly is never ruled out, and no way of finishing goes missing" {
+  secret = Dinner { meal: :banquet, number: each(1..=10) }.deal()
+  clues = List.filled_by(6, it => consult(secret, Question { first: it + 1, second: it + 7 }))
+  var drawing = Nesting(13)
+  for fish in drawing.loose() {
+    var total = 0
+    for host in 0..13 {
+      var next = copy drawing
+      if next.move(fish, host) { total += Census.finishing(next, clues).count() }
+    }
+
+    expect total == Census.finishing(drawing, clues).count()
+    drawing.move(fish, secret.hosts[fish])
+    expect can_finish(drawing, clues)
+  }
 }

@@ -1,7 +1,7 @@
 // The dinner that's being played, and what the player can do to it.
 import extra/undo
 
-import ../rules/census { countdown }
+import ../rules/census { can_finish, countdown }
 import ../rules/clues { Clue, Question }
 import ../rules/diary { Sitting }
 import ../rules/dinner { Dinner }
@@ -40,6 +40,7 @@ pub live fitting_count = @nestings_left[@clues.size]
 pub live solver_clues = solve(@dinner.deal())
 
 pub live clash_count = @clues.count(clue => clue.compare_with(@round.drawing) == :clashes)
+pub live is_ruled_out = not can_finish(@round.drawing, @clues)
 
 pub live score = @round.misplaced().map(wrong => {
   Score { is_right: wrong.is_empty(), asked: @clues.size, solver_asked: @solver_clues.size }

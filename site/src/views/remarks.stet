@@ -53,6 +53,13 @@ fn remark_on_drawing() -> Remark {
     }
   }
 
+  if game.is_ruled_out {
+    return Remark {
+      headline: "Taken together, your notes rule out that drawing.",
+      detail: "A fish already placed will have to move.",
+    }
+  }
+
   loose = game.round.drawing.loose().size
   if loose > 0 {
     return Remark {
