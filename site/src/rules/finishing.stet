@@ -38,18 +38,19 @@ pub proof fn separate_fish_can_meet(drawing: Nesting, first: Fish, second: Fish,
     }
 
     finished = with_rest_swallowed(joined)
-    prove finishes(finished, drawing)
     pieces_meet(finished, drawing, first, second, answer)
   } else {
     prove every finished: Nesting {
       if finishes(finished, drawing) { finished.innermost(first, second) != answer }
     } by {
+      // The answer has to hold both fish.
       held_only_with_its_piece(finished, drawing, answer, first)
       held_only_with_its_piece(finished, drawing, answer, second)
     }
   }
 }
 
+// The next three build the finished drawings that the proofs above give as examples.
 fn with_piece_in(drawing: Nesting, fish: Fish, host: Fish) -> Nesting {
   require fish < drawing.size()
 
@@ -67,15 +68,13 @@ fn with_rest_swallowed(drawing: Nesting) -> Nesting {
 
   var finished = drawing
   for fish in 1..drawing.size() {
-    invariant builds_on(finished, drawing)
-    invariant every earlier in 1..fish { finished.hosts[earlier] is not none }
-
     if finished.hosts[fish] is none { finished.move(fish, swallower) }
   }
 
   finished
 }
 
+// As `finishes`, but there may still be fish in open water.
 spec fn builds_on(later: Nesting, drawing: Nesting) -> Bool {
   later.size() == drawing.size()
     and every fish, host in drawing.hosts { host is none or later.hosts[fish] == host }
@@ -127,13 +126,12 @@ proof fn answer_stays(later: Nesting, drawing: Nesting, first: Fish, second: Fis
   claim later.innermost(first, second) == drawing.innermost(first, second)
 
   if drawing.innermost(first, second) is some(drawn) {
+    // The drawn answer still holds both fish, and no new fish can get inside it to do so.
     bellies_stay(later, drawing, drawn, first)
     bellies_stay(later, drawing, drawn, second)
     if later.innermost(first, second) is some(found) {
-      prove encloses(later, drawn, found)
       nothing_comes_between(later, drawing, found, drawn, first)
       nothing_comes_between(later, drawing, found, drawn, second)
-      bellies_stay(later, drawing, found, drawn)
     }
   }
 }
@@ -142,6 +140,7 @@ proof fn held_only_with_its_piece(later: Nesting, drawing: Nesting, outer: Fish,
   require builds_on(later, drawing) and inner < drawing.size()
   claim if encloses(later, outer, inner) { drawing.can_come_to_hold(outer, inner) }
 
+  // A new holder is outside the whole piece, so it can't be one of the piece's own fish.
   nothing_comes_between(later, drawing, outer, drawing.outermost(inner), inner)
   if outer < drawing.size() {
     bellies_stay(later, drawing, drawing.outermost(inner), outer)
@@ -159,12 +158,13 @@ proof fn pieces_meet(later: Nesting, drawing: Nesting, first: Fish, second: Fish
     if encloses(drawing, answer, first) { answer } else { drawing.outermost(first) },
     if encloses(drawing, answer, second) { answer } else { drawing.outermost(second) },
   )
+
+  // The answer holds both fish, by way of their pieces.
   bellies_stay(later, drawing, one, first)
   bellies_stay(later, drawing, other, second)
   enclosing_is_transitive(later, answer, one, first)
   enclosing_is_transitive(later, answer, other, second)
   if later.innermost(first, second) is some(found) {
-    prove encloses(later, answer, found)
     nothing_comes_between(later, drawing, found, one, first)
     nothing_comes_between(later, drawing, found, other, second)
   }

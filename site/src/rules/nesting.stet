@@ -46,14 +46,7 @@ proof fn depth_is_below_size(nesting: Nesting, fish: Fish) {
   claim nesting.depths[fish] < nesting.depths.count(depth => depth <= nesting.depths[fish])
   decreases nesting.depths[fish]
 
-  if nesting.hosts[fish] is some(host) {
-    depth_is_below_size(nesting, host)
-    prove every n in 0..=nesting.size() {
-      nesting.depths[..n].count(depth => depth <= nesting.depths[host])
-          + (if fish < n { 1 } else { 0 })
-        <= nesting.depths[..n].count(depth => depth <= nesting.depths[fish])
-    }
-  }
+  if nesting.hosts[fish] is some(host) { depth_is_below_size(nesting, host) }
 }
 
 // To finish a drawing is to put each fish in open water inside some fish, and move nothing else.
