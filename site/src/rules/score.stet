@@ -10,6 +10,9 @@ pub fn Score.stars(self) -> Stars {
   claim (result > 0) == @is_right
   claim (result == 3) == (@is_right and @asked <= @solver_asked)
 
+  // Half of an odd number isn't rounded up: against the solver's 7, 10 gets two stars and 11 one.
+  claim (result >= 2) == (@is_right and 2 * @asked <= 3 * @solver_asked)
+
   if not @is_right { return 0 }
   if @asked <= @solver_asked { return 3 }
   if @asked <= @two_star_limit() { 2 } else { 1 }
@@ -26,4 +29,9 @@ test "the stars change just after the solver's score, and just after half as man
   stars =
     [7, 8, 9, 12, 13].map(asked => Int(Score { is_right: true, asked, solver_asked: 8 }.stars()))
   expect stars == [3, 3, 2, 2, 1]
+}
+
+test "half of an odd score is rounded down" {
+  stars = [7, 8, 10, 11].map(asked => Int(Score { is_right: true, asked, solver_asked: 7 }.stars()))
+  expect stars == [3, 2, 2, 1]
 }
