@@ -5,12 +5,9 @@
 // and only if, it has both of the fish that were named. So whether a group of victims may be a
 // mouthful doesn't depend on how the rest is arranged, and there are at most 2^12 groups to count.
 import ./clues { Clue }
+import ./groups { Group, all_victims, has, most_fish, only }
+import ./mouthfuls
 import ./nesting { Fish, Nesting, finishes, swallower }
-
-pub const most_fish = 13
-
-// A set of victims, with one bit for each.
-type Group = u16
 
 // A fish that has to sit directly inside a certain host.
 data Placement { fish: Fish, host: Fish }
@@ -55,14 +52,6 @@ pub fn Census.nesting_at(self, rank: Int) -> Nesting {
   @fill_belly(edit found, swallower, all_victims(@size), rank)
   found
 }
-
-fn all_victims(size: Size) -> Group { (Group(1) << (size - 1)) - 1 }
-
-fn only(fish: Fish) -> Group {
-  if fish == swallower { 0 } else { Group(1) << (fish - 1) }
-}
-
-fn has(group: Group, fish: Fish) -> Bool { group & only(fish) != 0 }
 
 fn fits(group: Group, clues: [Clue]) -> Bool {
   clues.all(clue => {

@@ -27,9 +27,17 @@ pub fn Question.is_same_as(self, other: Question) -> Bool {
   self == other or (@first == other.second and @second == other.first)
 }
 
+// Whether the question is proper, and the answer is one of the same fish.
+pub fn Clue.is_proper(self, size: Size) -> Bool { @question.is_proper(size) and @answer < size }
+
 pub fn Clue.is_true_of(self, dinner: Nesting) -> Bool {
   @question.is_proper(dinner.size())
     and dinner.innermost(@question.first, @question.second) == @answer
+}
+
+// Whether a nesting finishes the drawing, and makes all the clues true.
+pub spec fn fits(nesting: Nesting, drawing: Nesting, clues: [Clue]) -> Bool {
+  finishes(nesting, drawing) and every clue in clues { clue.is_true_of(nesting) }
 }
 
 pub fn Clue.compare_with(self, drawing: Nesting) -> Agreement {

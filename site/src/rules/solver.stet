@@ -1,8 +1,9 @@
 // The solver that the player is compared with.
 import random
 
-import ./census { Census, most_fish }
+import ./census { Census }
 import ./clues { Clue, Question, consult }
+import ./groups { most_fish }
 import ./nesting { Nesting }
 
 // How many of the nestings that still fit are weighed for each question.

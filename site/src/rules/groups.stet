@@ -1,0 +1,60 @@
+// Sets of victims, with one bit for each. The lemmas say what the bits mean in terms of fish.
+import ./nesting { Fish, swallower }
+
+pub const most_fish = 13
+
+pub type Group = u16
+
+// The swallower is in no group.
+pub spec fn is_in(group: Group, fish: Int) -> Bool {
+  opaque
+
+  claim if result { 1 <= fish <= 16 and group != 0 }
+
+  1 <= fish <= 16 and (group >> (fish - 1)) & 1 == 1
+}
+
+pub spec fn is_part_of(part: Group, group: Group) -> Bool { part & group == part }
+
+pub fn all_victims(size: Size) -> Group {
+  require 0 < size <= most_fish
+  claim every fish in 0..17 { is_in(result, fish) == (0 < fish < size) }
+
+  (Group(1) << (size - 1)) - 1
+}
+
+pub fn only(fish: Fish) -> Group {
+  require fish < most_fish
+  claim every other in 0..17 {
+    is_in(result, other) == (other == fish and fish != swallower)
+  }
+
+  if fish == swallower { 0 } else { Group(1) << (fish - 1) }
+}
+
+pub fn has(group: Group, fish: Fish) -> Bool {
+  require fish < most_fish
+  claim result == is_in(group, fish)
+
+  group & only(fish) != 0
+}
+
+// The fish that are in just one of two groups. Joining and taking away are both done this way.
+pub proof fn members_of_difference(one: Group, other: Group) {
+  claim every fish in 0..17 {
+    is_in(one ^ other, fish) == (is_in(one, fish) != is_in(other, fish))
+  }
+}
+
+pub proof fn members_of_part(part: Group, group: Group) {
+  claim is_part_of(part, group)
+    == every fish in 0..17 { is_in(group, fish) or not is_in(part, fish) }
+}
+
+pub proof fn members_settle_a_group(one: Group, other: Group) {
+  require every fish in 0..17 { is_in(one, fish) == is_in(other, fish) }
+  claim one == other
+
+  members_of_part(one, other)
+  members_of_part(other, one)
+}
