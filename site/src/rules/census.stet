@@ -5,8 +5,11 @@
 // and only if, it has both of the fish that were named. So whether a group of victims may be a
 // mouthful doesn't depend on how the rest is arranged, and there are at most 2^12 groups to count.
 import ./clues { Clue }
-import ./groups { Group, all_victims, has, most_fish, only }
-import ./mouthfuls
+import ./groups {
+  Group, all_victims, has, has_lowest_of, is_in, is_part_of, members_of_difference, most_fish, only,
+}
+import ./mouthfuls { Puzzle, can_be_mouthful, keeps_every_clue, puzzle_of }
+import ./ways { belly_ways, belly_ways_from, mouthful_ways_from, ways_with_first }
 import ./nesting { Fish, Nesting, finishes, swallower }
 
 // A fish that has to sit directly inside a certain host.
@@ -19,13 +22,25 @@ pub type Census {
   placements: List<Placement>,
   mouthfuls: List<Int>,
   bellies: List<Int>,
+  pub readonly puzzle: ProofOnly<Puzzle>,
 }
+  claim @size == @puzzle.drawing.size()
+  claim every it in @placements {
+    it.fish < @size and @puzzle.drawing.hosts[it.fish] == it.host
+  }
+  claim every fish, drawn in @puzzle.drawing.hosts {
+    drawn is not some(host) or @placements.has(Placement { fish, host })
+  }
+  claim @mouthfuls.size <= 4096 and @bellies.size <= 4096
+  claim every group, ways in @mouthfuls { ways == mouthful_ways_from(@puzzle, Group(group), 1) }
+  claim every group, ways in @bellies { ways == belly_ways(@puzzle, Group(group)) }
 
 pub fn Census.new(size: Size, clues: [Clue]) -> Census { Census.finishing(Nesting(size), clues) }
 
 // Counts only the nestings that leave each fish in the belly that it's drawn in.
 fn Census.finishing(drawing: Nesting, clues: [Clue]) -> Census {
-  require drawing.size() <= most_fish
+  require drawing.size() <= most_fish and every clue in clues { clue.is_proper(drawing.size()) }
+  claim result.puzzle.drawing == drawing and result.puzzle.clues == clues
 
   size = drawing.size()
   placements =
@@ -33,9 +48,18 @@ fn Census.finishing(drawing: Nesting, clues: [Clue]) -> Census {
 
   // The empty group fills a belly in one way. Each other group builds on its own subsets, which
   // have smaller numbers.
-  var census = Census { size, placements, mouthfuls: [0], bellies: [1] }
+  var census = Census {
+    size,
+    placements,
+    mouthfuls: [0],
+    bellies: [1],
+    puzzle: proof_only(puzzle_of(drawing, clues)),
+  }
+
   for group in 1..=all_victims(size) {
-    census.mouthfuls.push(if fits(group, clues) { census.count_mouthfuls(group) } else { 0 })
+    invariant census.mouthfuls.size == group and census.bellies.size == group
+
+    census.mouthfuls.push(if keeps_clues(group, clues) { census.count_mouthfuls(group) } else { 0 })
     census.bellies.push(census.count_bellies(group))
   }
 
@@ -53,7 +77,9 @@ pub fn Census.nesting_at(self, rank: Int) -> Nesting {
   found
 }
 
-fn fits(group: Group, clues: [Clue]) -> Bool {
+fn keeps_clues(group: Group, clues: [Clue]) -> Bool {
+  claim result == keeps_every_clue(group, clues)
+
   clues.all(clue => {
     has_both = has(group, clue.question.first) and has(group, clue.question.second)
     has(group, clue.answer) == has_both
@@ -63,13 +89,27 @@ fn fits(group: Group, clues: [Clue]) -> Bool {
 // Whether `outer` can have the rest of `group` in its belly. A nesting keeps a placement exactly
 // when each of its mouthfuls has the host if, and only if, the fish is in that mouthful's belly.
 fn Census.can_be_outer(self, outer: Fish, group: Group) -> Bool {
+  require outer < @size
+  claim if keeps_every_clue(group, @puzzle.clues) {
+    result == can_be_mouthful(@puzzle, outer, group)
+  }
+
+  proof members_of_difference(group, only(outer))
   has(group, outer)
     and @placements.all(it => has(group, it.host) == has(group ^ only(outer), it.fish))
 }
 
 fn Census.count_mouthfuls(self, group: Group) -> Int {
+  claim if keeps_every_clue(group, @puzzle.clues) {
+    result == mouthful_ways_from(@puzzle, group, 1)
+  }
+
   var total = 0
   for outer in 1..@size {
+    invariant if keeps_every_clue(group, @puzzle.clues) {
+      total + mouthful_ways_from(@puzzle, group, outer) == mouthful_ways_from(@puzzle, group, 1)
+    }
+
     if @can_be_outer(outer, group) { total += @bellies[group ^ only(outer)] }
   }
 
@@ -77,8 +117,14 @@ fn Census.count_mouthfuls(self, group: Group) -> Int {
 }
 
 fn Census.count_bellies(self, group: Group) -> Int {
+  claim result == belly_ways_from(@puzzle, group, group)
+
   var total = 0, part = group
   while part != 0 {
+    invariant is_part_of(part, group)
+    invariant total + belly_ways_from(@puzzle, group, part)
+      == belly_ways_from(@puzzle, group, group)
+
     total += @count_with_first(group, part)
     part = (part - 1) & group
   }
@@ -89,8 +135,9 @@ fn Census.count_bellies(self, group: Group) -> Int {
 // The ways to fill a belly with `group` in which `part` is the first mouthful. Neighbors have no
 // order, so to count each belly once, the first is always the one with the lowest-numbered fish.
 fn Census.count_with_first(self, group: Group, part: Group) -> Int {
-  lowest = group ^ (group & (group - 1))
-  if part & lowest == 0 { 0 } else { @mouthfuls[part] * @bellies[group ^ part] }
+  claim if is_part_of(part, group) and part != 0 { result == ways_with_first(@puzzle, group, part) }
+
+  if has_lowest_of(part, group) { @mouthfuls[part] * @bellies[group ^ part] } else { 0 }
 }
 
 // These two go through the same choices as the counts do, and stop at the one that `rank` falls in.

@@ -39,6 +39,23 @@ pub fn has(group: Group, fish: Fish) -> Bool {
   group & only(fish) != 0
 }
 
+// The lowest-numbered fish of a group.
+pub spec fn lowest_of(group: Group) -> Fish {
+  opaque
+
+  require group != 0
+  claim is_in(group, result)
+
+  group.trailing_zeros() + 1
+}
+
+pub fn has_lowest_of(part: Group, group: Group) -> Bool {
+  require group != 0
+  claim result == is_in(part, lowest_of(group))
+
+  part & (group ^ (group & (group - 1))) != 0
+}
+
 // The fish that are in just one of two groups. Joining and taking away are both done this way.
 pub proof fn members_of_difference(one: Group, other: Group) {
   claim every fish in 0..17 {

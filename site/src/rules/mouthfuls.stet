@@ -10,6 +10,12 @@ import ./nesting { Fish, Nesting, encloses, enclosing_is_transitive, swallower }
 pub spec type Puzzle { pub readonly drawing: Nesting, pub readonly clues: List<Clue> }
   claim @drawing.size() <= most_fish and every clue in @clues { clue.is_proper(@drawing.size()) }
 
+pub spec fn puzzle_of(drawing: Nesting, clues: [Clue]) -> Puzzle {
+  require drawing.size() <= most_fish and every clue in clues { clue.is_proper(drawing.size()) }
+
+  Puzzle { drawing, clues }
+}
+
 pub spec fn mouthful(nesting: Nesting, outer: Fish) -> Group {
   opaque
 
@@ -34,20 +40,26 @@ spec fn held_below(nesting: Nesting, outer: Fish, end: Size) -> Group {
 }
 
 // A mouthful has a clue's answer just when it has both of the fish that were named.
-pub spec fn keeps_clue(group: Group, clue: Clue) -> Bool {
+spec fn keeps_clue(group: Group, clue: Clue) -> Bool {
   is_in(group, clue.answer)
     == (is_in(group, clue.question.first) and is_in(group, clue.question.second))
 }
 
+pub spec fn keeps_every_clue(group: Group, clues: [Clue]) -> Bool {
+  opaque
+
+  every clue in clues { keeps_clue(group, clue) }
+}
+
 // A mouthful has a fish's host just when that fish is in its belly.
-pub spec fn keeps_host(group: Group, outer: Fish, fish: Int, host: Fish) -> Bool {
+spec fn keeps_host(group: Group, outer: Fish, fish: Int, host: Fish) -> Bool {
   is_in(group, host) == (is_in(group, fish) and fish != outer)
 }
 
 // Whether `outer` may have the rest of `group` in its belly.
 pub spec fn can_be_mouthful(puzzle: Puzzle, outer: Fish, group: Group) -> Bool {
   is_in(group, outer)
-    and (every clue in puzzle.clues { keeps_clue(group, clue) })
+    and keeps_every_clue(group, puzzle.clues)
     and every fish, drawn in puzzle.drawing.hosts {
       drawn is not some(host) or keeps_host(group, outer, fish, host)
     }
