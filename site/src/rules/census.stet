@@ -7,10 +7,15 @@
 import ./clues { Clue }
 import ./groups {
   Group, all_victims, has, has_lowest_of, is_in, is_part_of, members_of_difference, most_fish, only,
+  taking_a_fish_out, taking_a_part_out,
 }
 import ./mouthfuls { Puzzle, can_be_mouthful, keeps_every_clue, puzzle_of }
+import ./ranks {
+  Split, host_in_belly, host_in_mouthful, mouthful_ways, one_outer_for_a_rank, one_split_for_a_rank,
+  ranks_before_outer, ranks_before_part,
+}
 import ./ways { belly_ways, belly_ways_from, mouthful_ways_from, ways_with_first }
-import ./nesting { Fish, Nesting, finishes, swallower }
+import ./nesting { Fish, Nesting, an_empty_belly_holds_nobody, finishes, swallower }
 
 // A fish that has to sit directly inside a certain host.
 data Placement { fish: Fish, host: Fish }
@@ -71,6 +76,10 @@ pub fn Census.count(self) -> Int { @bellies[all_victims(@size)] }
 // Each rank gives a different one of the nestings that fit.
 pub fn Census.nesting_at(self, rank: Int) -> Nesting {
   require 0 <= rank < @count()
+  claim result.size() == @size
+  claim every fish in 1..@size {
+    result.hosts[fish] == host_in_belly(@puzzle, swallower, all_victims(@size), rank, fish)
+  }
 
   var found = Nesting(@size)
   @fill_belly(edit found, swallower, all_victims(@size), rank)
@@ -140,12 +149,42 @@ fn Census.count_with_first(self, group: Group, part: Group) -> Int {
   if has_lowest_of(part, group) { @mouthfuls[part] * @bellies[group ^ part] } else { 0 }
 }
 
+// Whether there's room to fill the belly of `host` with a group: none of its fish has eaten yet.
+spec fn is_ready(found: Nesting, host: Fish, group: Group) -> Bool {
+  host < found.size()
+    and not is_in(group, host)
+    and every drawn in found.hosts { drawn is not some(eater) or not is_in(group, eater) }
+}
+
 // These two go through the same choices as the counts do, and stop at the one that `rank` falls in.
 fn Census.fill_belly(self, edit found: Nesting, host: Fish, group: Group, rank: Int) {
+  proved require found.size() == @size and is_ready(found, host, group)
+  proved require 0 <= rank < belly_ways(@puzzle, group)
+  claim found.size() == @size
+  claim every fish in 0..@size {
+    found.hosts[fish]
+      == if is_in(group, fish) {
+        some(host_in_belly(@puzzle, host, group, rank, fish))
+      } else {
+        (old found).hosts[fish]
+      }
+  }
+
   var rest = rank, part = group
   while part != 0 {
+    invariant is_part_of(part, group) and identical(found, old found)
+    invariant 0 <= rest and rest == rank - ranks_before_part(@puzzle, group, part)
+
     ways = @count_with_first(group, part)
     if rest < ways {
+      spec split = Split {
+        first: part,
+        first_rank: rest % @mouthfuls[part],
+        others_rank: rest / @mouthfuls[part],
+      }
+
+      proof one_split_for_a_rank(@puzzle, group, split)
+      proof taking_a_part_out(group, part)
       @add_mouthful(edit found, host, part, rest % @mouthfuls[part])
       @fill_belly(edit found, host, group ^ part, rest / @mouthfuls[part])
       return
@@ -157,11 +196,29 @@ fn Census.fill_belly(self, edit found: Nesting, host: Fish, group: Group, rank: 
 }
 
 fn Census.add_mouthful(self, edit found: Nesting, host: Fish, group: Group, rank: Int) {
+  proved require found.size() == @size and is_ready(found, host, group)
+  proved require 0 <= rank < mouthful_ways(@puzzle, group)
+  claim found.size() == @size
+  claim every fish in 0..@size {
+    found.hosts[fish]
+      == if is_in(group, fish) {
+        some(host_in_mouthful(@puzzle, host, group, rank, fish))
+      } else {
+        (old found).hosts[fish]
+      }
+  }
+
   var rest = rank
   for outer in 1..@size {
+    invariant identical(found, old found)
+    invariant 0 <= rest and rest == rank - ranks_before_outer(@puzzle, group, outer)
+
     if not @can_be_outer(outer, group) { continue }
     eaten = group ^ only(outer)
     if rest < @bellies[eaten] {
+      proof one_outer_for_a_rank(@puzzle, group, rank, outer)
+      proof taking_a_fish_out(group, outer)
+      proof an_empty_belly_holds_nobody(found, outer, host)
       found.move(outer, host)
       @fill_belly(edit found, outer, eaten, rest)
       return

@@ -63,6 +63,28 @@ pub proof fn members_of_difference(one: Group, other: Group) {
   }
 }
 
+pub proof fn taking_a_fish_out(group: Group, fish: Fish) {
+  require is_in(group, fish) and fish < most_fish
+  claim group ^ only(fish) < group
+  claim every other in 0..17 {
+    is_in(group ^ only(fish), other) == (is_in(group, other) and other != fish)
+  }
+
+  members_of_difference(group, only(fish))
+}
+
+pub proof fn taking_a_part_out(group: Group, part: Group) {
+  require is_part_of(part, group) and part != 0
+  claim group ^ part < group and part <= group
+  claim every fish in 0..17 { is_in(group, fish) or not is_in(part, fish) }
+  claim every fish in 0..17 {
+    is_in(group ^ part, fish) == (is_in(group, fish) and not is_in(part, fish))
+  }
+
+  members_of_part(part, group)
+  members_of_difference(group, part)
+}
+
 pub proof fn members_of_part(part: Group, group: Group) {
   claim is_part_of(part, group)
     == every fish in 0..17 { is_in(group, fish) or not is_in(part, fish) }

@@ -49,6 +49,14 @@ proof fn depth_is_below_size(nesting: Nesting, fish: Fish) {
   if nesting.hosts[fish] is some(host) { depth_is_below_size(nesting, host) }
 }
 
+pub proof fn an_empty_belly_holds_nobody(nesting: Nesting, outer: Fish, inner: Fish) {
+  require inner < nesting.size() and every host in nesting.hosts { host != outer }
+  claim encloses(nesting, outer, inner) == (outer == inner)
+  decreases nesting.depths[inner]
+
+  if nesting.hosts[inner] is some(host) { an_empty_belly_holds_nobody(nesting, outer, host) }
+}
+
 // To finish a drawing is to put each fish in open water inside some fish, and move nothing else.
 pub spec fn finishes(finished: Nesting, drawing: Nesting) -> Bool {
   finished.size() == drawing.size()
