@@ -10,6 +10,7 @@ import ./groups {
   taking_a_fish_out, taking_a_part_out,
 }
 import ./mouthfuls { Puzzle, can_be_mouthful, keeps_every_clue, puzzle_of }
+import ./numbering
 import ./ranks {
   Split, host_in_belly, host_in_mouthful, mouthful_ways, one_outer_for_a_rank, one_split_for_a_rank,
   ranks_before_outer, ranks_before_part,
