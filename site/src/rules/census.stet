@@ -4,19 +4,22 @@
 // a "mouthful". A nesting fits a clue exactly when each of its mouthfuls has the clue's answer if,
 // and only if, it has both of the fish that were named. So whether a group of victims may be a
 // mouthful doesn't depend on how the rest is arranged, and there are at most 2^12 groups to count.
-import ./clues { Clue }
+import ./clues { Clue, fits }
+import ./counting { Roll, is_count, lists_all }
 import ./groups {
   Group, all_victims, has, has_lowest_of, is_in, is_part_of, members_of_difference, most_fish, only,
   taking_a_fish_out, taking_a_part_out,
 }
 import ./mouthfuls { Puzzle, can_be_mouthful, keeps_every_clue, puzzle_of }
-import ./numbering
+import ./numbering {
+  each_fit_has_a_rank, each_rank_fits, has_rank, one_nesting_for_a_rank, rank_of,
+}
 import ./ranks {
   Split, host_in_belly, host_in_mouthful, mouthful_ways, one_outer_for_a_rank, one_split_for_a_rank,
   ranks_before_outer, ranks_before_part,
 }
 import ./ways { belly_ways, belly_ways_from, mouthful_ways_from, ways_with_first }
-import ./nesting { Fish, Nesting, an_empty_belly_holds_nobody, finishes, swallower }
+import ./nesting { Fish, Nesting, an_empty_belly_holds_nobody, hosts_settle_a_nesting, swallower }
 
 // A fish that has to sit directly inside a certain host.
 data Placement { fish: Fish, host: Fish }
@@ -37,7 +40,7 @@ pub type Census {
   claim every fish, drawn in @puzzle.drawing.hosts {
     drawn is not some(host) or @placements.has(Placement { fish, host })
   }
-  claim @mouthfuls.size <= 4096 and @bellies.size <= 4096
+  claim @bellies.size <= @mouthfuls.size <= 4096
   claim every group, ways in @mouthfuls { ways == mouthful_ways_from(@puzzle, Group(group), 1) }
   claim every group, ways in @bellies { ways == belly_ways(@puzzle, Group(group)) }
 
@@ -77,14 +80,47 @@ pub fn Census.count(self) -> Int { @bellies[all_victims(@size)] }
 // Each rank gives a different one of the nestings that fit.
 pub fn Census.nesting_at(self, rank: Int) -> Nesting {
   require 0 <= rank < @count()
-  claim result.size() == @size
-  claim every fish in 1..@size {
-    result.hosts[fish] == host_in_belly(@puzzle, swallower, all_victims(@size), rank, fish)
-  }
+  claim has_rank(result, @puzzle, rank)
+  claim terminates
+  claim never panics except ["deep recursion"]
 
   var found = Nesting(@size)
   @fill_belly(edit found, swallower, all_victims(@size), rank)
   found
+}
+
+// Listing the nesting at each rank lists all that fit.
+pub proof fn count_is_exact(census: Census) {
+  require census.count() returns _
+  claim is_count(census.count(), census.puzzle.drawing, census.puzzle.clues)
+
+  (puzzle, count) = (census.puzzle, census.count())
+  prove every rank in 0..count { census.nesting_at(rank) returns _ }
+  roll = Roll { nestings: range_list(0, count).map(rank => census.nesting_at(rank)) }
+  prove every rank, listed in roll.nestings { has_rank(listed, puzzle, rank) }
+  prove every rank, listed in roll.nestings {
+    fits(listed, puzzle.drawing, puzzle.clues) and rank_of(listed, puzzle) == rank
+  } by {
+    each_rank_fits(listed, puzzle, rank)
+  }
+
+  prove every later in 0..count {
+    every earlier in 0..later { roll.nestings[later].hosts != roll.nestings[earlier].hosts }
+  } by {
+    if roll.nestings[later].hosts == roll.nestings[earlier].hosts {
+      hosts_settle_a_nesting(roll.nestings[later], roll.nestings[earlier])
+    }
+  }
+
+  prove every nesting: Nesting {
+    if fits(nesting, puzzle.drawing, puzzle.clues) { roll.nestings.has(nesting) }
+  } by {
+    each_fit_has_a_rank(nesting, puzzle)
+    rank = rank_of(nesting, puzzle)
+    one_nesting_for_a_rank(nesting, roll.nestings[rank], puzzle, rank)
+  }
+
+  prove lists_all(roll, puzzle.drawing, puzzle.clues)
 }
 
 fn keeps_clues(group: Group, clues: [Clue]) -> Bool {
@@ -160,7 +196,7 @@ spec fn is_ready(found: Nesting, host: Fish, group: Group) -> Bool {
 // These two go through the same choices as the counts do, and stop at the one that `rank` falls in.
 fn Census.fill_belly(self, edit found: Nesting, host: Fish, group: Group, rank: Int) {
   proved require found.size() == @size and is_ready(found, host, group)
-  proved require 0 <= rank < belly_ways(@puzzle, group)
+  proved require group < @bellies.size and 0 <= rank < belly_ways(@puzzle, group)
   claim found.size() == @size
   claim every fish in 0..@size {
     found.hosts[fish]
@@ -171,10 +207,14 @@ fn Census.fill_belly(self, edit found: Nesting, host: Fish, group: Group, rank: 
       }
   }
 
+  claim terminates
+  claim never panics except ["deep recursion"]
+  decreases (group, 1)
+
   var rest = rank, part = group
   while part != 0 {
     invariant is_part_of(part, group) and identical(found, old found)
-    invariant 0 <= rest and rest == rank - ranks_before_part(@puzzle, group, part)
+    invariant 0 <= rest <= rank and rest == rank - ranks_before_part(@puzzle, group, part)
 
     ways = @count_with_first(group, part)
     if rest < ways {
@@ -198,7 +238,7 @@ fn Census.fill_belly(self, edit found: Nesting, host: Fish, group: Group, rank: 
 
 fn Census.add_mouthful(self, edit found: Nesting, host: Fish, group: Group, rank: Int) {
   proved require found.size() == @size and is_ready(found, host, group)
-  proved require 0 <= rank < mouthful_ways(@puzzle, group)
+  proved require group < @bellies.size and 0 <= rank < mouthful_ways(@puzzle, group)
   claim found.size() == @size
   claim every fish in 0..@size {
     found.hosts[fish]
@@ -209,10 +249,14 @@ fn Census.add_mouthful(self, edit found: Nesting, host: Fish, group: Group, rank
       }
   }
 
+  claim terminates
+  claim never panics except ["deep recursion"]
+  decreases (group, 0)
+
   var rest = rank
   for outer in 1..@size {
     invariant identical(found, old found)
-    invariant 0 <= rest and rest == rank - ranks_before_outer(@puzzle, group, outer)
+    invariant 0 <= rest <= rank and rest == rank - ranks_before_outer(@puzzle, group, outer)
 
     if not @can_be_outer(outer, group) { continue }
     eaten = group ^ only(outer)
@@ -231,28 +275,25 @@ fn Census.add_mouthful(self, edit found: Nesting, host: Fish, group: Group, rank
 
 // How many nestings fit before any question, after the first, after the second and so on.
 pub fn countdown(size: Size, clues: [Clue]) -> List<Int> {
-  List.filled_by(clues.size + 1, asked => Census(size, clues[..asked]).count())
+  claim result.size == clues.size + 1
+  claim every asked, count in result { is_count(count, Nesting(size), clues[..asked]) }
+
+  List.filled_by(clues.size + 1, asked => count_fitting(Nesting(size), clues[..asked]))
+}
+
+fn count_fitting(drawing: Nesting, clues: [Clue]) -> Int {
+  claim is_count(result, drawing, clues)
+
+  census = Census.finishing(drawing, clues)
+  count = census.count()
+  proof count_is_exact(census)
+  count
 }
 
 // Whether some way of finishing the drawing fits all the clues at once.
 pub fn can_finish(drawing: Nesting, clues: [Clue]) -> Bool {
   require drawing.size() <= most_fish
-  claim if result {
-    any finished: Nesting {
-      finishes(finished, drawing) and every clue in clues { clue.is_true_of(finished) }
-    }
-  }
+  claim result == any nesting: Nesting { fits(nesting, drawing, clues) }
 
-  census = Census.finishing(drawing, clues)
-  if census.count() == 0 { return false }
-
-  // The count isn't proved, so a yes has to be borne out by an example.
-  example = census.nesting_at(0)
-  is_borne_out = example.size() == drawing.size()
-    and example.is_complete()
-    and drawing.everyone()
-      .all(fish => drawing.hosts[fish] is none or example.hosts[fish] == drawing.hosts[fish])
-    and clues.all(clue => clue.is_true_of(example))
-  if not is_borne_out { panic("the census counted a nesting that doesn't fit") }
-  true
+  count_fitting(drawing, clues) > 0
 }

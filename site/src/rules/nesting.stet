@@ -57,6 +57,24 @@ pub proof fn an_empty_belly_holds_nobody(nesting: Nesting, outer: Fish, inner: F
   if nesting.hosts[inner] is some(host) { an_empty_belly_holds_nobody(nesting, outer, host) }
 }
 
+// The depths follow from the hosts, so they never make two nestings differ.
+pub proof fn hosts_settle_a_nesting(one: Nesting, other: Nesting) {
+  require one.hosts == other.hosts
+  claim one == other
+
+  prove every fish in 0..one.size() { one.depths[fish] == other.depths[fish] } by {
+    hosts_settle_a_depth(one, other, fish)
+  }
+}
+
+proof fn hosts_settle_a_depth(one: Nesting, other: Nesting, fish: Fish) {
+  require one.hosts == other.hosts and fish < one.size()
+  claim one.depths[fish] == other.depths[fish]
+  decreases one.depths[fish]
+
+  if one.hosts[fish] is some(host) { hosts_settle_a_depth(one, other, host) }
+}
+
 // To finish a drawing is to put each fish in open water inside some fish, and move nothing else.
 pub spec fn finishes(finished: Nesting, drawing: Nesting) -> Bool {
   finished.size() == drawing.size()

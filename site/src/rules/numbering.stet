@@ -8,7 +8,7 @@ import ./groups {
   taking_a_part_out,
 }
 import ./mouthfuls { Puzzle, can_be_mouthful, mouthful, mouthfuls_decide }
-import ./nesting { Fish, Nesting, swallower }
+import ./nesting { Fish, Nesting, hosts_settle_a_nesting, swallower }
 import ./ranks {
   Split, host_in_belly, host_in_mouthful, joined, mouthful_ways, one_outer_for_a_rank,
   one_split_for_a_rank, outer_at, ranks_before_outer, split_at,
@@ -40,6 +40,15 @@ pub proof fn each_fit_has_a_rank(nesting: Nesting, puzzle: Puzzle) {
 
   mouthfuls_decide(nesting, puzzle)
   allowed_belly_is_ranked(nesting, puzzle, swallower, all_victims(nesting.size()))
+}
+
+pub proof fn one_nesting_for_a_rank(one: Nesting, other: Nesting, puzzle: Puzzle, rank: Int) {
+  require has_rank(one, puzzle, rank) and has_rank(other, puzzle, rank)
+  claim one == other
+
+  prove every fish in 0..one.size() { one.hosts[fish] == other.hosts[fish] }
+
+  hosts_settle_a_nesting(one, other)
 }
 
 spec fn has_belly_rank(
