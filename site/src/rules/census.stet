@@ -4,28 +4,31 @@
 // a "mouthful". A nesting fits a clue exactly when each of its mouthfuls has the clue's answer if,
 // and only if, it has both of the fish that were named. So whether a group of victims may be a
 // mouthful doesn't depend on how the rest is arranged, and there are at most 2^12 groups to count.
+//
+// The proof is in reasons/, and reads best in this order: counting, mouthfuls, ways, ranks, bellies
+// and numbering. `count_is_exact`, below, puts them together.
 import ./clues { Clue, fits }
-import ./counting { Roll, is_count, lists_all }
 import ./groups {
   Group, all_victims, has, has_lowest_of, is_in, is_part_of, members_of_difference, most_fish, only,
   taking_a_fish_out, taking_a_part_out,
 }
-import ./mouthfuls { Puzzle, can_be_mouthful, keeps_every_clue, puzzle_of }
-import ./numbering {
+import ./nesting { Fish, Nesting, an_empty_belly_holds_nobody, hosts_settle_a_nesting, swallower }
+import ./reasons/counting { Roll, is_count, lists_all }
+import ./reasons/mouthfuls { Puzzle, can_be_mouthful, keeps_every_clue, puzzle_of }
+import ./reasons/numbering {
   each_fit_has_a_rank, each_rank_fits, has_rank, one_nesting_for_a_rank, rank_of,
 }
-import ./ranks {
+import ./reasons/ranks {
   Split, host_in_belly, host_in_mouthful, mouthful_ways, one_outer_for_a_rank, one_split_for_a_rank,
   ranks_before_outer, ranks_before_part,
 }
-import ./ways { belly_ways, belly_ways_from, mouthful_ways_from, ways_with_first }
-import ./nesting { Fish, Nesting, an_empty_belly_holds_nobody, hosts_settle_a_nesting, swallower }
+import ./reasons/ways { belly_ways, belly_ways_from, mouthful_ways_from, ways_with_first }
 
 // A fish that has to sit directly inside a certain host.
 data Placement { fish: Fish, host: Fish }
 
-// The last two lists have an entry for each group. One says in how many ways it can be a single
-// mouthful, and the other in how many ways it can fill a belly, as any number of mouthfuls.
+// `mouthfuls` and `bellies` have an entry for each group. One says in how many ways it can be a
+// single mouthful, and the other in how many ways it can fill a belly, as any number of mouthfuls.
 pub type Census {
   size: Size,
   placements: List<Placement>,

@@ -1,9 +1,9 @@
 // Questions, their answers, and how a drawing stands against them.
 import json { Json }
 
-import ./fairness
-import ./finishing
 import ./nesting { Fish, Nesting, finishes }
+import ./reasons/fairness
+import ./reasons/finishing
 
 pub data Question { first: Fish, second: Fish }
 pub data Clue { question: Question, answer: Fish }

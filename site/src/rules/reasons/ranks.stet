@@ -1,8 +1,8 @@
 // Which nesting each rank stands for. A belly's ranks are shared out among its possible first
 // mouthfuls, and a mouthful's among its possible outermost fish. Nothing here runs.
-import ./groups { Group, is_in, is_part_of, lowest_of, only, taking_a_fish_out, taking_a_part_out }
+import ../groups { Group, is_in, is_part_of, lowest_of, only, taking_a_fish_out, taking_a_part_out }
 import ./mouthfuls { Puzzle, can_be_mouthful }
-import ./nesting { Fish }
+import ../nesting { Fish }
 import ./ways { belly_ways, belly_ways_from, mouthful_ways_from, ways_with_first, ways_with_outer }
 
 pub spec fn mouthful_ways(puzzle: Puzzle, group: Group) -> Int {

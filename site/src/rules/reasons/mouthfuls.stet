@@ -1,10 +1,10 @@
 // Why nestings can be counted a mouthful at a time. A mouthful is a victim with all that it holds,
 // and whether a nesting fits is settled by looking at each of its mouthfuls alone. Nothing here
 // runs.
-import ./clues { Clue, fits }
+import ../clues { Clue, fits }
 import ./fairness { swallower_holds_everyone }
-import ./groups { Group, is_in, members_of_difference, most_fish, only }
-import ./nesting { Fish, Nesting, encloses, enclosing_is_transitive, swallower }
+import ../groups { Group, is_in, members_of_difference, most_fish, only }
+import ../nesting { Fish, Nesting, encloses, enclosing_is_transitive, swallower }
 
 // What a nesting has to fit.
 pub spec type Puzzle { pub readonly drawing: Nesting, pub readonly clues: List<Clue> }

@@ -1,5 +1,5 @@
 // Why the game can always be won. Nothing here runs.
-import ./nesting { Fish, Nesting, encloses, swallower }
+import ../nesting { Fish, Nesting, encloses, swallower }
 
 // In a complete nesting the swallower holds everyone, so every question has an answer.
 pub proof fn swallower_holds_everyone(dinner: Nesting, fish: Fish) {

@@ -2,13 +2,13 @@
 import ./bellies {
   is_in_belly, one_outer_makes_a_mouthful, opening_a_mouthful, outer_of, taking_a_mouthful_out,
 }
-import ./clues { fits }
-import ./groups {
+import ../clues { fits }
+import ../groups {
   Group, all_victims, is_in, is_part_of, lowest_of, most_fish, only, taking_a_fish_out,
   taking_a_part_out,
 }
 import ./mouthfuls { Puzzle, can_be_mouthful, mouthful, mouthfuls_decide }
-import ./nesting { Fish, Nesting, hosts_settle_a_nesting, swallower }
+import ../nesting { Fish, Nesting, hosts_settle_a_nesting, swallower }
 import ./ranks {
   Split, host_in_belly, host_in_mouthful, joined, mouthful_ways, one_outer_for_a_rank,
   one_split_for_a_rank, outer_at, ranks_before_outer, split_at,

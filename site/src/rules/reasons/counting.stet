@@ -1,6 +1,6 @@
 // What it means to count the nestings that fit, whatever way it's done. Nothing here runs.
-import ./clues { Clue, fits }
-import ./nesting { Nesting }
+import ../clues { Clue, fits }
+import ../nesting { Nesting }
 
 // A list of nestings that may be longer than any machine could hold.
 pub spec data Roll { nestings: List<Nesting> }

@@ -1,7 +1,7 @@
 // The numbers that a census works out, defined with no tables. Nothing here runs.
-import ./groups { Group, is_in, is_part_of, lowest_of, only }
+import ../groups { Group, is_in, is_part_of, lowest_of, only }
 import ./mouthfuls { Puzzle, can_be_mouthful, keeps_every_clue }
-import ./nesting { Fish }
+import ../nesting { Fish }
 
 // The ways in which a group can fill a belly, as any number of mouthfuls.
 pub spec fn belly_ways(puzzle: Puzzle, group: Group) -> Int {

@@ -1,5 +1,5 @@
 // Which answers can still come true when a drawing is finished. Nothing here runs.
-import ./nesting { Fish, Nesting, encloses, enclosing_is_transitive, finishes, swallower }
+import ../nesting { Fish, Nesting, encloses, enclosing_is_transitive, finishes, swallower }
 
 // Two fish in the same piece have their answer already, however the drawing is finished.
 pub proof fn joined_fish_keep_their_answer(drawing: Nesting, first: Fish, second: Fish) {

@@ -1,10 +1,10 @@
 // How the contents of a belly come apart into mouthfuls. Nothing here runs.
-import ./groups {
+import ../groups {
   Group, is_in, is_part_of, members_of_part, members_settle_a_group, most_fish, only,
   taking_a_fish_out, taking_a_part_out,
 }
 import ./mouthfuls { mouthful }
-import ./nesting { Fish, Nesting, encloses }
+import ../nesting { Fish, Nesting, encloses }
 
 // Whether a group is made of whole mouthfuls, all directly inside `host`. They needn't be all of
 // its belly.
