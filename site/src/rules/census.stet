@@ -7,7 +7,7 @@
 //
 // The proof is in reasons/, and reads best in this order: counting, mouthfuls, ways, ranks, bellies
 // and numbering. `count_is_exact`, below, puts them together.
-import ./clues { Clue, fits }
+import ./clues { Clue, fits, is_possible }
 import ./groups {
   Group, all_victims, has, has_lowest_of, is_in, is_part_of, members_of_difference, most_fish, only,
   taking_a_fish_out, taking_a_part_out,
@@ -47,7 +47,15 @@ pub type Census {
   claim every group, ways in @mouthfuls { ways == mouthful_ways_from(@puzzle, Group(group), 1) }
   claim every group, ways in @bellies { ways == belly_ways(@puzzle, Group(group)) }
 
-pub fn Census.new(size: Size, clues: [Clue]) -> Census { Census.finishing(Nesting(size), clues) }
+pub fn Census.new(size: Size, clues: [Clue]) -> Census {
+  claim every nesting: Nesting { result.counts(nesting) == is_possible(nesting, size, clues) }
+
+  Census.finishing(Nesting(size), clues)
+}
+
+pub spec fn Census.counts(self, nesting: Nesting) -> Bool {
+  fits(nesting, @puzzle.drawing, @puzzle.clues)
+}
 
 // Counts only the nestings that leave each fish in the belly that it's drawn in.
 fn Census.finishing(drawing: Nesting, clues: [Clue]) -> Census {
@@ -84,11 +92,13 @@ pub fn Census.count(self) -> Int { @bellies[all_victims(@size)] }
 pub fn Census.nesting_at(self, rank: Int) -> Nesting {
   require 0 <= rank < @count()
   claim has_rank(result, @puzzle, rank)
+  claim @counts(result) and rank_of(result, @puzzle) == rank
   claim terminates
   claim never panics except ["deep recursion"]
 
   var found = Nesting(@size)
   @fill_belly(edit found, swallower, all_victims(@size), rank)
+  proof each_rank_fits(found, @puzzle, rank)
   found
 }
 
@@ -100,11 +110,8 @@ pub proof fn count_is_exact(census: Census) {
   (puzzle, count) = (census.puzzle, census.count())
   prove every rank in 0..count { census.nesting_at(rank) returns _ }
   roll = Roll { nestings: range_list(0, count).map(rank => census.nesting_at(rank)) }
-  prove every rank, listed in roll.nestings { has_rank(listed, puzzle, rank) }
   prove every rank, listed in roll.nestings {
-    fits(listed, puzzle.drawing, puzzle.clues) and rank_of(listed, puzzle) == rank
-  } by {
-    each_rank_fits(listed, puzzle, rank)
+    has_rank(listed, puzzle, rank) and census.counts(listed) and rank_of(listed, puzzle) == rank
   }
 
   prove every later in 0..count {

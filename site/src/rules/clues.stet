@@ -27,6 +27,12 @@ pub fn Question.is_same_as(self, other: Question) -> Bool {
   self == other or (@first == other.second and @second == other.first)
 }
 
+pub spec fn Question.tells_apart(self, one: Nesting, other: Nesting) -> Bool {
+  @is_proper(one.size())
+    and @is_proper(other.size())
+    and one.innermost(@first, @second) != other.innermost(@first, @second)
+}
+
 // Whether the question is proper, and the answer is one of the same fish.
 pub fn Clue.is_proper(self, size: Size) -> Bool { @question.is_proper(size) and @answer < size }
 
@@ -38,6 +44,33 @@ pub fn Clue.is_true_of(self, dinner: Nesting) -> Bool {
 // Whether a nesting finishes the drawing, and makes all the clues true.
 pub spec fn fits(nesting: Nesting, drawing: Nesting, clues: [Clue]) -> Bool {
   finishes(nesting, drawing) and every clue in clues { clue.is_true_of(nesting) }
+}
+
+// Whether a nesting could be the dinner, for all that its size and the clues tell.
+pub spec fn is_possible(nesting: Nesting, size: Size, clues: [Clue]) -> Bool {
+  nesting.size() == size
+    and nesting.is_complete()
+    and every clue in clues { clue.is_true_of(nesting) }
+}
+
+// Whether the clues allow no two nestings.
+pub spec fn is_settled(size: Size, clues: [Clue]) -> Bool {
+  every one: Nesting {
+    every other: Nesting {
+      if is_possible(one, size, clues) and is_possible(other, size, clues) { one == other }
+    }
+  }
+}
+
+// Whether the clues leave a question's answer in doubt.
+pub spec fn is_open(question: Question, size: Size, clues: [Clue]) -> Bool {
+  any one: Nesting {
+    any other: Nesting {
+      is_possible(one, size, clues)
+        and is_possible(other, size, clues)
+        and question.tells_apart(one, other)
+    }
+  }
 }
 
 pub fn Clue.compare_with(self, drawing: Nesting) -> Agreement {

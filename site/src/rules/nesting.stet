@@ -140,6 +140,7 @@ pub fn Nesting.holds(self, outer: Fish, inner: Fish) -> Bool {
 pub fn Nesting.outermost(self, inner: Fish) -> Fish {
   require inner < @size()
   claim result < @size() and @hosts[result] is none and encloses(self, result, inner)
+  claim terminates
   decreases @depths[inner]
 
   if @hosts[inner] is some(host) { @outermost(host) } else { inner }

@@ -1,5 +1,6 @@
 // Why the game can always be won. Nothing here runs.
-import ../nesting { Fish, Nesting, encloses, swallower }
+import ../clues { Question }
+import ../nesting { Fish, Nesting, encloses, hosts_settle_a_nesting, swallower }
 
 // In a complete nesting the swallower holds everyone, so every question has an answer.
 pub proof fn swallower_holds_everyone(dinner: Nesting, fish: Fish) {
@@ -28,6 +29,43 @@ pub proof fn answers_settle_the_nesting(one: Nesting, other: Nesting, fish: Fish
 
     // Each of the two hosts then encloses the other, so they're the same fish.
     prove encloses(one, rival, host) and encloses(one, host, rival)
+  }
+}
+
+// It's enough to ask about two victims, in either order.
+pub proof fn some_question_tells_apart(one: Nesting, other: Nesting) {
+  require one.is_complete() and other.is_complete() and one.size() == other.size() and one != other
+  claim any question: Question {
+    0 < question.first < question.second and question.tells_apart(one, other)
+  }
+
+  if every first in 0..one.size() {
+    every second in 0..one.size() {
+      one.innermost(first, second) == other.innermost(first, second)
+    }
+  } {
+    prove every fish in 0..one.size() { one.hosts[fish] == other.hosts[fish] } by {
+      answers_settle_the_nesting(one, other, fish)
+    }
+
+    hosts_settle_a_nesting(one, other)
+  } else {
+    prove every first in 0..one.size() {
+      every second in 0..one.size() {
+        if one.innermost(first, second) != other.innermost(first, second) {
+          0 < first
+            and 0 < second
+            and Question { first: min(first, second), second: max(first, second) }.tells_apart(
+              one, other,
+            )
+        }
+      }
+    } by {
+      swallower_holds_everyone(one, first)
+      swallower_holds_everyone(one, second)
+      swallower_holds_everyone(other, first)
+      swallower_holds_everyone(other, second)
+    }
   }
 }
 
