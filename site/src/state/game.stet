@@ -1,7 +1,7 @@
 // The dinner that's being played, and what the player can do to it.
 import extra/undo
 
-import ../rules/census { can_finish, countdown }
+import ../rules/advice { Evidence }
 import ../rules/clues { Clue, Question }
 import ../rules/diary { Sitting }
 import ../rules/dinner { Dinner }
@@ -35,12 +35,13 @@ pub live can_redo = @history.can_redo()
 pub live size = @round.size()
 pub live clues = @round.clues
 
-pub live nestings_left = countdown(@size, @clues)
-pub live fitting_count = @nestings_left[@clues.size]
+pub live evidence = Evidence(@size, @clues)
+pub live nestings_left = @evidence.counts
+pub live fitting_count = @evidence.fitting_count()
 pub live solver_clues = solve(@dinner.deal())
 
-pub live clash_count = @clues.count(clue => clue.compare_with(@round.drawing) == :clashes)
-pub live is_ruled_out = not can_finish(@round.drawing, @clues)
+pub live standing = @evidence.standing(@round.drawing)
+pub live doubt = @evidence.doubt(@round.drawing)
 
 pub live score = @round.misplaced().map(wrong => {
   Score { is_right: wrong.is_empty(), asked: @clues.size, solver_asked: @solver_clues.size }

@@ -1,28 +1,32 @@
 // The button that ends a round. There's only one try, so it warns of any doubt first.
 import widgets/dialog
 
+import ../rules/advice { Doubt }
 import ../state/finale
 import ../state/game
 
 data Warning { title: Text, detail: Text, accept: Text }
 
-live warning = find_warning()
+live warning = game.doubt.map(warning_of)
 
-fn find_warning() -> Warning? {
-  loose = game.round.drawing.loose().size
-  if loose > 0 {
-    detail = "Your drawing has {loose} fish in open water, so it can’t be right yet."
-    return Warning { title: "Give up on this dinner?", detail, accept: "Give up" }
+fn warning_of(doubt: Doubt) -> Warning {
+  match doubt {
+    :unfinished(loose) => giving_up("Your drawing has {loose} fish in open water")
+    :contradicted(crosses) => giving_up("Your drawing contradicts {crosses} of your notes")
+    :gamble(among) => Warning {
+      title: "Gamble on this drawing?",
+      detail: "Yours is one of {among.with_commas()} nestings that fit your notes, and you only get one try.",
+      accept: "Gamble",
+    }
   }
+}
 
-  if game.clash_count > 0 {
-    detail = "Your drawing contradicts {game.clash_count} of your notes, so it can’t be right yet."
-    return Warning { title: "Give up on this dinner?", detail, accept: "Give up" }
+fn giving_up(reason: Str) -> Warning {
+  Warning {
+    title: "Give up on this dinner?",
+    detail: "{reason}, so it can’t be right yet.",
+    accept: "Give up",
   }
-
-  if game.fitting_count == 1 { return none }
-  detail = "Yours is one of {game.fitting_count.with_commas()} nestings that fit your notes, and you only get one try."
-  Warning { title: "Gamble on this drawing?", detail, accept: "Gamble" }
 }
 
 action cough() {

@@ -46,45 +46,37 @@ fn remark_on(news: game.News) -> Remark {
 }
 
 fn remark_on_drawing() -> Remark {
-  if game.clash_count > 0 {
-    return Remark {
-      headline: "That drawing contradicts {game.clash_count} of your notes.",
+  all_placed = "Everyone has a place, and every note agrees."
+  match game.standing {
+    :contradicted(crosses) => Remark {
+      headline: "That drawing contradicts {crosses} of your notes.",
       detail: "I’ve put a cross beside each. Point at one to see which fish it’s about.",
     }
-  }
-
-  if game.is_ruled_out {
-    return Remark {
+    :ruled_out => Remark {
       headline: "Taken together, your notes rule out that drawing.",
       detail: "A fish already placed will have to move.",
     }
-  }
-
-  loose = game.round.drawing.loose().size
-  if loose > 0 {
-    return Remark {
+    :unfinished(loose) => Remark {
       headline: "Nothing there contradicts your notes.",
       detail: "You have {loose} more fish to put inside someone.",
     }
-  }
-
-  Remark {
-    headline: "Everyone has a place, and every note agrees.",
-    detail: if game.fitting_count == 1 {
-      "No other nesting fits. Make the swallower cough!"
-    } else {
-      "But it’s only one of {game.fitting_count.with_commas()} nestings that fit. Ask again, or gamble."
-    },
+    :gamble(among) => Remark {
+      headline: all_placed,
+      detail: "But it’s only one of {among.with_commas()} nestings that fit. Ask again, or gamble.",
+    }
+    :certain => Remark {
+      headline: all_placed,
+      detail: "No other nesting fits. Make the swallower cough!",
+    }
   }
 }
 
 fn progress() -> Text {
-  if game.nestings_left is [.., before, after] and before == after {
-    return "Your notes had implied as much, I’m afraid."
+  match game.evidence.progress() {
+    :implied => "Your notes had implied as much, I’m afraid."
+    :settled => "That settles it. Only one nesting fits your notes."
+    :narrowed(left) => "That leaves {left.with_commas()} possible nestings."
   }
-
-  if game.fitting_count == 1 { return "That settles it. Only one nesting fits your notes." }
-  "That leaves {game.fitting_count.with_commas()} possible nestings."
 }
 
 fn remark_on_beat(beat: finale.Beat) -> Remark {

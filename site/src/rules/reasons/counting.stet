@@ -34,3 +34,32 @@ pub proof fn one_leaves_no_doubt(count: Int, drawing: Nesting, clues: [Clue]) {
     }
   }
 }
+
+// A clue leaves the count as it was just when the earlier ones implied it.
+pub proof fn same_count_means_implied(before: Int, after: Int, drawing: Nesting, clues: [Clue]) {
+  require clues.size > 0
+
+  spec earlier = clues[..clues.size - 1]
+
+  require is_count(before, drawing, earlier) and is_count(after, drawing, clues)
+
+  claim (before == after) == every nesting: Nesting {
+    if fits(nesting, drawing, earlier) { fits(nesting, drawing, clues) }
+  }
+
+  prove every wide: Roll {
+    every narrow: Roll {
+      if lists_all(wide, drawing, earlier) and lists_all(narrow, drawing, clues) {
+        (wide.nestings.size == narrow.nestings.size)
+          == every nesting in wide.nestings { narrow.nestings.has(nesting) }
+      }
+    }
+  } by {
+    if lists_all(wide, drawing, earlier) and lists_all(narrow, drawing, clues) {
+      pigeonhole(narrow.nestings, nesting => nesting, wide.nestings)
+      if every nesting in wide.nestings { narrow.nestings.has(nesting) } {
+        pigeonhole(wide.nestings, nesting => nesting, narrow.nestings)
+      }
+    }
+  }
+}

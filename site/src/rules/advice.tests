@@ -1,0 +1,59 @@
+import ./clues { Question, consult }
+import ./dinner { Dinner }
+import ./nesting { Fish, every_finishing, nested }
+
+const seven_fish = every_finishing(Nesting(7))
+
+type Victim = Fish where 1 <= it <= 6
+
+test "at a lunch she counts and remarks as trying all 16,807 nestings would" (
+  number: u8,
+  pairs: List<(Victim, Victim)>,
+) {
+  set_time_limit(2m)
+  secret = Dinner { meal: :lunch, number: Int(number) + 1 }.deal()
+  var clues = List<Clue>(), fitting = copy seven_fish
+  for (first, second) in pairs {
+    if first == second { continue }
+    clue = consult(secret, Question { first, second })
+    before = fitting.size
+    clues.push(clue)
+    fitting.retain(nesting => clue.is_true_of(nesting))
+
+    evidence = Evidence(7, clues)
+    expect evidence.fitting_count() == fitting.size
+    expect evidence.progress()
+      == if fitting.size == before {
+        Progress.implied
+      } else if fitting.size == 1 {
+        :settled
+      } else {
+        :narrowed(fitting.size)
+      }
+
+    expect evidence.doubt(secret)
+      == if fitting.size == 1 { none } else { some(Doubt.gamble(fitting.size)) }
+  }
+}
+
+// The swallower holds 1 and 3, and 1 holds 2.
+fn notes_on(pairs: [(Fish, Fish)]) -> Evidence {
+  Evidence(4, pairs.map(((first, second)) => consult(nested([0, 1, 0]), Question {
+    first,
+    second,
+  })))
+}
+
+test "a drawing goes from unfinished, to a gamble, to certain" {
+  expect notes_on([]).standing(Nesting(4)) == :unfinished(3)
+  expect notes_on([]).standing(nested([0, 1, 0])) == :gamble(16)
+  expect notes_on([(1, 2)]).standing(nested([0, 1, 0])) == :gamble(5)
+  expect notes_on([(1, 2), (1, 3)]).standing(nested([0, 1, 0])) == :certain
+}
+
+test "notes that settle the dinner don't excuse a drawing that goes against them" {
+  settled = notes_on([(1, 2), (1, 3)])
+  expect settled.standing(nested([0, 0, 1])) == :contradicted(2)
+  expect settled.doubt(nested([0, 0, 0])) == :contradicted(1)
+  expect settled.doubt(Nesting(4)) == :unfinished(3)
+}
