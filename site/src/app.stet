@@ -4,14 +4,29 @@ import widgets/toasts
 import widgets/tooltips
 
 import ./picture/scenery { Scenery }
+import ./rules/dinner { Dinner }
+import ./rules/round { Round }
 import ./state/game
 import ./state/keys
+import ./views/cough_button
 import ./views/help { HelpButton }
 import ./views/menu { Meals, NewButton }
 import ./views/naturalist { Naturalist }
 import ./views/notebook { Notebook }
 import ./views/offers { UndoButtons }
 import ./views/tank { Water }
+
+// No view or handler can deal the hidden dinner for itself. The page gets only the player's Round
+// and the solver's Rival, whose claims say what they give out.
+claim never uses Dinner.deal except [game.saved_round, game.take_up, game.rival_for]
+claim never uses Round.new except [game.saved_round, game.take_up]
+
+// Nor can one question or finish a copy of the round, where the player wouldn't pay for it.
+claim never uses Round.ask except [game.ask, game.saved_round, game.take_up]
+claim never uses Round.finish except [game.finish, game.saved_round, game.take_up]
+
+// Only the cough button ends a round, and so lets the truth out.
+claim never uses game.finish except [cough_button.cough]
 
 view Page() {
   <div class="page dark" on.keydown={keys.press(event)}>

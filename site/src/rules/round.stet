@@ -1,6 +1,7 @@
 // One dinner, from the first question to the cough.
-import ./clues { Clue, Question, consult }
+import ./clues { Clue, Question, consult, is_possible }
 import ./nesting { Fish, Nesting, swallower }
+import ./reasons/fairness { swallower_holds_everyone }
 
 // No other file can read `secret`. A round only gives answers about it until it's over.
 pub type Round {
@@ -18,6 +19,22 @@ pub type Round {
       not @clues[earlier].question.is_same_as(@clues[later].question)
     }
   }
+  // The dinner never changes, no note is ever taken back, and there's no second try.
+  claim every method {
+    @secret == old @secret
+      and @clues.starts_with(old @clues)
+      and (not old @is_over or identical(self, old self))
+  }
+
+// Until it's over, a round shows just what it would for any other dinner that its notes allow.
+pub proof fn tells_only_its_notes(round: Round, rival: Nesting) {
+  require not round.is_over and is_possible(rival, round.size(), round.clues)
+
+  spec other = Round { ..round, secret: rival }
+  claim other.size() == round.size() and other.truth() == round.truth()
+  claim other.misplaced() == round.misplaced()
+  claim every question: Question { other.is_free(question) == round.is_free(question) }
+}
 
 pub fn Round.new(take secret: Nesting) -> Round {
   require secret.is_complete()
@@ -50,8 +67,22 @@ pub fn Round.ask(edit self, question: Question) -> Clue? {
 
   claim identical(self, Round { ..old self, clues: @clues })
 
+  // A free answer tells nothing new: it's true of every dinner that the notes allow.
+  claim if result is some(clue) {
+    every rival: Nesting {
+      if is_possible(rival, @size(), @clues) { clue.is_true_of(rival) }
+    }
+  }
+
   if @is_over or not question.is_proper(@size()) { return none }
   clue = consult(@secret, question)
+  prove every rival: Nesting {
+    if @is_free(question) and is_possible(rival, @size(), @clues) { clue.is_true_of(rival) }
+  } by {
+    swallower_holds_everyone(rival, question.first)
+    swallower_holds_everyone(rival, question.second)
+  }
+
   if not @is_free(question) { @clues.push(clue) }
   clue
 }

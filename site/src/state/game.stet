@@ -6,9 +6,9 @@ import ../rules/clues { Clue, Question }
 import ../rules/diary { Sitting }
 import ../rules/dinner { Dinner }
 import ../rules/nesting { Fish, Nesting }
+import ../rules/rival { Rival }
 import ../rules/round { Round }
 import ../rules/score { Score }
-import ../rules/solver { solve }
 import ./address
 import ./saved
 
@@ -21,7 +21,7 @@ pub type News =
   | refused(fish: Fish, host: Fish)
 
 pub var dinner = address.first_dinner()
-pub var round = saved.diary.round_for(@dinner)
+pub var round = saved_round(@dinner)
 pub var news = News.arrived
 
 // The fish that the player has named, oldest first. There are never more than two.
@@ -38,13 +38,16 @@ pub live clues = @round.clues
 pub live evidence = Evidence(@size, @clues)
 pub live nestings_left = @evidence.counts
 pub live fitting_count = @evidence.fitting_count()
-pub live solver_clues = solve(@dinner.deal())
+
+live rival = rival_for(@dinner)
+pub live solver_score = @rival.score()
+pub live solver_clues = @rival.notes_after(@round) else []
 
 pub live standing = @evidence.standing(@round.drawing)
 pub live doubt = @evidence.doubt(@round.drawing)
 
 pub live score = @round.misplaced().map(wrong => {
-  Score { is_right: wrong.is_empty(), asked: @clues.size, solver_asked: @solver_clues.size }
+  Score { is_right: wrong.is_empty(), asked: @clues.size, solver_asked: @solver_score }
 })
 
 pub live question: Question? = if @picked is [first, second] {
@@ -114,10 +117,15 @@ pub fn finish() {
 
 pub fn open(dinner: Dinner) {
   @dinner = dinner
-  @round = saved.diary.round_for(dinner)
+  @round = saved_round(dinner)
   start_afresh()
   save()
 }
+
+// app.stet claims that only these and `take_up` lead to a deal, so they have to stay private.
+fn saved_round(dinner: Dinner) -> Round { saved.diary.round_for(dinner) }
+
+fn rival_for(dinner: Dinner) -> Rival { Rival(dinner) }
 
 fn start_afresh() {
   @history.clear()
@@ -134,8 +142,10 @@ fn save() { saved.record(@sitting) }
 task catch_up {
   restart on @saved_sitting
 
-  if @saved_sitting is some(newer) and newer != @sitting {
-    @round = newer.replay()
-    start_afresh()
-  }
+  if @saved_sitting is some(newer) and newer != @sitting { take_up(newer) }
+}
+
+fn take_up(newer: Sitting) {
+  @round = newer.replay()
+  start_afresh()
 }

@@ -14,9 +14,7 @@ pub live clue: Clue? = if @pointed_at is some(note) and is_listed(note) {
 pub fn point_at(note: Clue?) { @pointed_at = note }
 
 // A note that's removed from under the pointer never hears it leave.
-fn is_listed(note: Clue) -> Bool {
-  game.clues.has(note) or (game.round.is_over and game.solver_clues.has(note))
-}
+fn is_listed(note: Clue) -> Bool { game.clues.has(note) or game.solver_clues.has(note) }
 
 fn fresh_answer() -> Clue? {
   if not game.picked.is_empty() { return none }

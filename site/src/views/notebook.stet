@@ -17,7 +17,7 @@ pub view Notebook() {
 view Progress() {
   <dl class="figures">
     <div><dt>"You’ve asked"</dt><dd>{game.clues.size}</dd></div>
-    <div><dt>"Solver needs"</dt><dd>{game.solver_clues.size}</dd></div>
+    <div><dt>"Solver needs"</dt><dd>{game.solver_score}</dd></div>
     <div><dt>"Nestings that fit"</dt><dd>{short_count(game.fitting_count)}</dd></div>
   </dl>
   <Certainty/>
