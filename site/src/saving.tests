@@ -1,4 +1,4 @@
-import test_tabs { css, open_blank_tab, wait }
+import test_tabs { BrowserTab, css, open_blank_tab, open_tab, wait }
 
 import ./playing { ask, cough, figures, hosts, notes, open_lunch, put }
 
@@ -31,6 +31,50 @@ test "two tabs on one dinner share its notes, and Undo can't erase the other's w
   expect one.is_disabled("Undo") and other.is_enabled("Undo")
 }
 
+const diary_key = "who-swallowed-whom"
+
+// Gives a tab the diary that was written elsewhere, unheard, as if it had been asleep meanwhile.
+fn sleep_through(tab: BrowserTab, play: fn(BrowserTab)) {
+  awake = open_tab(tab.address(), browser: "awake")
+  awake.set_frame_rate(5)
+  play(awake)
+  tab.store(:local, diary_key, awake.stored(:local, diary_key), is_heard: false)
+}
+
+test "a tab that slept through the end of a round doesn't give a second try" {
+  tab = open_lunch()
+  sleep_through(tab, awake => {
+    awake.click(cough)
+    awake.click("Give up")
+  })
+
+  put(tab, "Fangtooth", "Eelpout")
+  expect tab.is_visible("Not this time") and not tab.is_visible(cough)
+  tab.reload()
+  expect tab.is_visible("Not this time") and not tab.is_visible(cough)
+}
+
+test "a tab that slept through some questions doesn't wipe them off the score" {
+  tab = open_lunch()
+  sleep_through(tab, awake => {
+    ask(awake, "Dragonfish", "Fangtooth")
+    ask(awake, "Anglerfish", "Eelpout")
+  })
+
+  ask(tab, "Eelpout", "Anglerfish")
+  expect notes(tab) == ["D & F meet in E", "A holds E"] and figures(tab) == ["2", "8", "103"]
+}
+
+test "a saved question that makes no sense is passed over, and doesn't interrupt the game" {
+  tab = open_lunch()
+  ask(tab, "Dragonfish", "Fangtooth")
+  saved = tab.stored(:local, diary_key) else ""
+  expect saved.contains(`"second":6`)
+  tab.store(:local, diary_key, saved.replace(`"second":6`, `"second":60`))
+  put(tab, "Fangtooth", "Eelpout")
+  expect notes(tab).is_empty() and hosts(tab) == "-----E" and tab.is_enabled("Undo")
+}
+
 test "the game goes on when storage is full" {
   tab = open_lunch()
   ask(tab, "Dragonfish", "Fangtooth")
@@ -42,7 +86,7 @@ test "the game goes on when storage is full" {
 
 test "storage that can't be read is passed over" {
   tab = open_blank_tab()
-  tab.store(:local, "who-swallowed-whom", "[fish")
+  tab.store(:local, diary_key, "[fish")
   tab.visit("/")
   expect figures(tab)[0] == "0"
 }

@@ -28,6 +28,8 @@ pub fn Sitting.new(dinner: Dinner, round: Round) -> Sitting {
 }
 
 pub fn Sitting.replay(self) -> Round {
+  claim result.is_over == @is_over
+
   var round = Round(@dinner.deal())
   for question in @questions { _ = round.ask(question) }
 
@@ -38,9 +40,37 @@ pub fn Sitting.replay(self) -> Round {
   round
 }
 
+// A tab that was asleep may have missed what another did, so its news is added to what's saved.
+fn Sitting.followed_by(self, news: Sitting) -> Sitting {
+  if @is_over { return self }
+  unheard = news.questions.filter(asked => not @questions.any(it => it.is_same_as(asked)))
+  Sitting { ..news, questions: @questions + unheard }
+}
+
 pub fn Diary.record(edit self, sitting: Sitting) {
+  // There's no second try, and no question that was paid for is forgotten.
+  claim if old @sitting_for(sitting.dinner) is some(before) {
+    @sitting_for(sitting.dinner) is some(after)
+      and after.questions.starts_with(before.questions)
+      and (not before.is_over or after == before)
+  }
+
+  // Until a round is over, all that the player does is saved.
+  claim if old @sitting_for(sitting.dinner)?.is_over != true {
+    @sitting_for(sitting.dinner) is some(after)
+      and after.hosts == sitting.hosts
+      and after.is_over == sitting.is_over
+      and every asked in sitting.questions { after.questions.any(it => it.is_same_as(asked)) }
+  }
+
+  kept = if @sitting_for(sitting.dinner) is some(saved) {
+    saved.followed_by(sitting)
+  } else {
+    sitting
+  }
+
   @sittings.retain(other => other.dinner != sitting.dinner)
-  @sittings.push(sitting)
+  @sittings.push(kept)
   if @sittings.size > most_sittings { _ = @sittings.remove(0) }
 }
 

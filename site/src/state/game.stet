@@ -146,6 +146,8 @@ task catch_up {
 }
 
 fn take_up(newer: Sitting) {
-  @round = newer.replay()
+  replayed = newer.replay()
+  if replayed == @round { return }
+  @round = replayed
   start_afresh()
 }
