@@ -58,6 +58,17 @@ test "changing meal in the middle of the coughing stops it" {
   expect hosts(tab) == "----" and tab.is_visible(cough) and tab.count(css(".verdict")) == 0
 }
 
+test "stars aren't lost by leaving in the middle of the coughing" {
+  tab = open_lunch()
+  draw_lunch(tab)
+  tab.click(cough)
+  tab.click("Gamble")
+  wait(3s)
+  expect best(tab, "lunch") == "0 of 3 stars"
+  tab.click(css("#meal-snack"))
+  expect best(tab, "lunch") == "3 of 3 stars" and best(tab, "snack") == "0 of 3 stars"
+}
+
 test "going Back from the question about giving up ends neither dinner" {
   tab = open_lunch()
   tab.click(css("#meal-snack"))

@@ -93,6 +93,9 @@ pub fn Diary.best(self, meal: Meal) -> Stars {
 }
 
 pub fn Diary.award(edit self, meal: Meal, stars: Stars) {
+  claim @best(meal) == max(old @best(meal), stars) and @sittings == old @sittings
+  claim every other: Meal { other == meal or @best(other) == old @best(other) }
+
   if stars <= @best(meal) { return }
   @bests.retain(best => best.meal != meal)
   @bests.push(Best { meal, stars })

@@ -11,6 +11,9 @@ task follow_address {
 
   wanted = address.named_dinner else return address.correct_to(game.dinner)
   if wanted == game.dinner { return }
+
+  // A player who leaves during the coughing has still earned the stars.
+  if game.score is some(score) { saved.award(game.dinner.meal, score.stars()) }
   finale.reset()
   carrying.abandon()
   game.open(wanted)
