@@ -1,6 +1,9 @@
-import test_tabs { BrowserTab, css, role }
+import test_tabs { BrowserTab, css, open_tab, role }
 
-import ./playing { ask, cough, draw_lunch, hosts, notes, open_lunch, pin_down_lunch, put }
+import ./playing {
+  ask, cough, draw_lunch, hosts, notes, open_lunch, pick_both, pin_down_lunch, put, type_keys,
+}
+import ./rules/dinner { Dinner }
 
 with test_tabs
 
@@ -46,6 +49,35 @@ test "as many questions as the solver is a tie, and one more loses a star" {
   expect verdict(tab)[0] == if is_tie { "You tied the solver!" } else { "Dinner unpacked" }
   expect verdict(tab)[2] == if is_tie { "3 of 3 stars" } else { "2 of 3 stars" }
   expect tab.count(css("aside .earned")) == if is_tie { 3 } else { 2 }
+}
+
+test "against a solver's 3, four questions get two stars and five get one" {
+  asked = each(4, 5)
+  tab = open_tab("/?dinner=snack-6")
+  tab.set_frame_rate(2)
+  for keys in ["a b q", "a c q", "a d q", "b c q", "b d q"][..asked] { type_keys(tab, keys) }
+  for fish, host in (Dinner { meal: :snack, number: 6 }).deal().hosts {
+    pick_both(tab, fish, host else continue)
+    tab.press("p")
+  }
+
+  finish(tab)
+  expect verdict(tab)[1].starts_with("You asked {asked} questions, and the solver asked 3.")
+  expect verdict(tab)[2] == if asked == 4 { "2 of 3 stars" } else { "1 of 3 stars" }
+}
+
+test "a wrong drawing is blamed on the notes only if they left a doubt" {
+  is_settled = each(true, false)
+  tab = open_lunch()
+  if is_settled { pin_down_lunch(tab) } else { ask(tab, "Dragonfish", "Fangtooth") }
+  finish(tab, accept: "Give up")
+  expect verdict(tab)[1].ends_with(
+    if is_settled {
+      "Your notes were enough, but your drawing didn’t follow them."
+    } else {
+      "Your notes still allowed 787 nestings."
+    }
+  )
 }
 
 test "a lucky guess wins, and is called one" {
