@@ -3,8 +3,8 @@
 import ./census { can_finish, countdown }
 import ./clues { Clue, fits, is_possible, is_settled }
 import ./groups { most_fish }
-import ./nesting { Nesting, finishes, hosts_settle_a_nesting }
-import ./reasons/counting { is_count, one_leaves_no_doubt, same_count_means_implied }
+import ./nesting { Nesting, finishes }
+import ./reasons/counting { is_count, same_count_means_implied }
 
 // The notes, and how many nestings fit before any of them, after the first, and so on.
 pub type Evidence { size: Size, clues: List<Clue>, pub readonly counts: List<Int> }
@@ -22,9 +22,7 @@ pub fn Evidence.fitting_count(self) -> Int {
   claim is_count(result, Nesting(@size), @clues)
   claim (result <= 1) == is_settled(@size, @clues)
 
-  count = @counts[@clues.size]
-  proof one_leaves_no_doubt(count, Nesting(@size), @clues)
-  count
+  @counts[@clues.size]
 }
 
 // What the latest answer did.
@@ -125,12 +123,6 @@ fn Evidence.crosses(self, drawing: Nesting) -> Size {
   require drawing.size() == @size
   claim result == @clues.count(clue => clue.compare_with(drawing) == :clashes)
   claim if drawing.is_complete() { (result == 0) == is_possible(drawing, @size, @clues) }
-
-  prove every finished: Nesting {
-    if drawing.is_complete() and finishes(finished, drawing) { finished == drawing }
-  } by {
-    hosts_settle_a_nesting(finished, drawing)
-  }
 
   @clues.count(clue => clue.compare_with(drawing) == :clashes)
 }

@@ -265,7 +265,6 @@ fn Census.add_mouthful(self, edit found: Nesting, host: Fish, group: Group, rank
 
   var rest = rank
   for outer in 1..@size {
-    invariant identical(found, old found)
     invariant 0 <= rest <= rank and rest == rank - ranks_before_outer(@puzzle, group, outer)
 
     if not @can_be_outer(outer, group) { continue }

@@ -69,8 +69,6 @@ pub proof fn taking_a_fish_out(group: Group, fish: Fish) {
   claim every other in 0..17 {
     is_in(group ^ only(fish), other) == (is_in(group, other) and other != fish)
   }
-
-  members_of_difference(group, only(fish))
 }
 
 pub proof fn taking_a_part_out(group: Group, part: Group) {
@@ -80,9 +78,6 @@ pub proof fn taking_a_part_out(group: Group, part: Group) {
   claim every fish in 0..17 {
     is_in(group ^ part, fish) == (is_in(group, fish) and not is_in(part, fish))
   }
-
-  members_of_part(part, group)
-  members_of_difference(group, part)
 }
 
 pub proof fn members_of_part(part: Group, group: Group) {
@@ -93,7 +88,4 @@ pub proof fn members_of_part(part: Group, group: Group) {
 pub proof fn members_settle_a_group(one: Group, other: Group) {
   require every fish in 0..17 { is_in(one, fish) == is_in(other, fish) }
   claim one == other
-
-  members_of_part(one, other)
-  members_of_part(other, one)
 }

@@ -5,7 +5,6 @@ import ./census { Census, count_is_exact }
 import ./clues { Clue, Question, consult, is_open, is_possible, is_settled }
 import ./groups { most_fish }
 import ./nesting { Nesting }
-import ./reasons/counting { one_leaves_no_doubt }
 import ./reasons/fairness { some_question_tells_apart }
 import ./reasons/numbering { rank_of }
 
@@ -64,7 +63,6 @@ fn next_question(size: Size, notebook: [Clue]) -> Question? {
   census = Census(size, notebook)
   count = census.count()
   proof count_is_exact(census)
-  proof one_leaves_no_doubt(count, census.puzzle.drawing, census.puzzle.clues)
   if count <= 1 { return none }
   best_question(sample(census), size)
 }
@@ -94,7 +92,6 @@ fn sample(census: Census) -> List<Nesting> {
   shares = min(census.count(), sample_size)
   var rng = random.new(0), suspects = List<Nesting>()
   for share in 0..shares {
-    invariant suspects.size == share
     invariant every suspect in suspects {
       census.counts(suspect) and rank_of(suspect, census.puzzle) < census.count() * share / shares
     }
@@ -113,10 +110,6 @@ fn questions_about(size: Size) -> List<Question> {
 
   var questions = List<Question>()
   for first in 1..size {
-    invariant every it: Question {
-      questions.has(it) == (0 < it.first < min(first, it.second) and it.second < size)
-    }
-
     for second in first + 1..size {
       invariant every it: Question {
         questions.has(it)
@@ -140,7 +133,6 @@ fn pairs_left(question: Question, suspects: [Nesting], size: Size) -> Int {
 
   var tally = List.filled(size, 0)
   for done, suspect in suspects {
-    invariant tally.size == size
     invariant every fish, count in tally {
       count == suspects[..done].count(it => it.innermost(question.first, question.second) == fish)
     }

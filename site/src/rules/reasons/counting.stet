@@ -17,24 +17,6 @@ pub spec fn is_count(count: Int, drawing: Nesting, clues: [Clue]) -> Bool {
   }
 }
 
-// A count is 1 or less just when no two nestings fit.
-pub proof fn one_leaves_no_doubt(count: Int, drawing: Nesting, clues: [Clue]) {
-  require is_count(count, drawing, clues)
-  claim (count <= 1) == every one: Nesting {
-    every other: Nesting {
-      if fits(one, drawing, clues) and fits(other, drawing, clues) { one == other }
-    }
-  }
-
-  prove every roll: Roll {
-    if roll.nestings.size > 1 and lists_all(roll, drawing, clues) {
-      fits(roll.nestings[0], drawing, clues)
-        and fits(roll.nestings[1], drawing, clues)
-        and roll.nestings[0] != roll.nestings[1]
-    }
-  }
-}
-
 // A clue leaves the count as it was just when the earlier ones implied it.
 pub proof fn same_count_means_implied(before: Int, after: Int, drawing: Nesting, clues: [Clue]) {
   require clues.size > 0

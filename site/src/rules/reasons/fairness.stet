@@ -25,8 +25,6 @@ pub proof fn answers_settle_the_nesting(one: Nesting, other: Nesting, fish: Fish
   if one.hosts[fish] is some(host) { agree_on_enclosing(one, other, host, fish) }
   if other.hosts[fish] is some(host) { agree_on_enclosing(one, other, host, fish) }
   if one.hosts[fish] is some(host) and other.hosts[fish] is some(rival) {
-    agree_on_enclosing(one, other, host, rival)
-
     // Each of the two hosts then encloses the other, so they're the same fish.
     prove encloses(one, rival, host) and encloses(one, host, rival)
   }

@@ -101,6 +101,7 @@ proof fn mouthfuls_decide_a_clue(nesting: Nesting, clue: Clue) {
       encloses(nesting, outer, answer)
         == (encloses(nesting, outer, first) and encloses(nesting, outer, second))
     } by {
+      // Whoever holds the answer holds both of the fish that are in it.
       if encloses(nesting, outer, answer) {
         enclosing_is_transitive(nesting, outer, answer, first)
         enclosing_is_transitive(nesting, outer, answer, second)

@@ -4,8 +4,7 @@ import ./bellies {
 }
 import ../clues { fits }
 import ../groups {
-  Group, all_victims, is_in, is_part_of, lowest_of, most_fish, only, taking_a_fish_out,
-  taking_a_part_out,
+  Group, all_victims, is_in, lowest_of, most_fish, only, taking_a_fish_out, taking_a_part_out,
 }
 import ./mouthfuls { Puzzle, can_be_mouthful, mouthful, mouthfuls_decide }
 import ../nesting { Fish, Nesting, hosts_settle_a_nesting, swallower }
@@ -45,8 +44,6 @@ pub proof fn each_fit_has_a_rank(nesting: Nesting, puzzle: Puzzle) {
 pub proof fn one_nesting_for_a_rank(one: Nesting, other: Nesting, puzzle: Puzzle, rank: Int) {
   require has_rank(one, puzzle, rank) and has_rank(other, puzzle, rank)
   claim one == other
-
-  prove every fish in 0..one.size() { one.hosts[fish] == other.hosts[fish] }
 
   hosts_settle_a_nesting(one, other)
 }
@@ -130,7 +127,6 @@ proof fn ranked_belly_is_allowed(
   prove has_belly_rank(nesting, puzzle, host, group ^ first, others_rank)
   ranked_mouthful_is_allowed(nesting, puzzle, host, first, first_rank)
   ranked_belly_is_allowed(nesting, puzzle, host, group ^ first, others_rank)
-  prove outer_of(nesting, host, group, lowest_of(group)) == outer_at(puzzle, first, first_rank)
 }
 
 proof fn ranked_mouthful_is_allowed(
@@ -153,7 +149,6 @@ proof fn ranked_mouthful_is_allowed(
   inner_rank = rank - ranks_before_outer(puzzle, group, outer)
   prove has_belly_rank(nesting, puzzle, outer, group ^ only(outer), inner_rank)
   one_outer_makes_a_mouthful(nesting, host, group, outer)
-  opening_a_mouthful(nesting, outer)
   ranked_belly_is_allowed(nesting, puzzle, outer, group ^ only(outer), inner_rank)
 }
 

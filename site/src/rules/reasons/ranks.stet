@@ -1,7 +1,7 @@
 // Which nesting each rank stands for. A belly's ranks are shared out among its possible first
 // mouthfuls, and a mouthful's among its possible outermost fish. Nothing here runs.
 import ../groups { Group, is_in, is_part_of, lowest_of, only, taking_a_fish_out, taking_a_part_out }
-import ./mouthfuls { Puzzle, can_be_mouthful }
+import ./mouthfuls { Puzzle }
 import ../nesting { Fish }
 import ./ways { belly_ways, belly_ways_from, mouthful_ways_from, ways_with_first, ways_with_outer }
 
@@ -46,7 +46,8 @@ proof fn one_part_for_a_rank(puzzle: Puzzle, group: Group, rank: Int, part: Grou
   claim 0 <= rank < belly_ways(puzzle, group) and part_at(puzzle, group, rank) == part
 
   parts_take_turns(puzzle, group, group, part)
-  prove 0 <= rank < belly_ways(puzzle, group)
+
+  // Of two different parts, one's ranks are all used up before the other's begin.
   other = part_at(puzzle, group, rank)
   parts_take_turns(puzzle, group, part, other)
   parts_take_turns(puzzle, group, other, part)
@@ -102,7 +103,6 @@ pub proof fn one_outer_for_a_rank(puzzle: Puzzle, group: Group, rank: Int, outer
   claim 0 <= rank < mouthful_ways(puzzle, group) and outer_at(puzzle, group, rank) == outer
 
   outers_take_turns(puzzle, group, 1, outer)
-  prove 0 <= rank < mouthful_ways(puzzle, group)
   other = outer_at(puzzle, group, rank)
   outers_take_turns(puzzle, group, outer, other)
   outers_take_turns(puzzle, group, other, outer)
@@ -157,7 +157,6 @@ pub proof fn one_split_for_a_rank(puzzle: Puzzle, group: Group, split: Split) {
   claim split_at(puzzle, group, joined(puzzle, group, split)) == split
 
   one_part_for_a_rank(puzzle, group, joined(puzzle, group, split), split.first)
-  unfold split_at(puzzle, group, joined(puzzle, group, split))
 }
 
 // The host that `fish` has if `group` fills the belly of `host` in the way with this rank.
