@@ -8,16 +8,12 @@ import ./solver { solve }
 pub type Rival { notes: List<Clue> }
 
 pub fn Rival.new(dinner: Dinner) -> Rival {
-  claim result.notes == solve(dinner.deal())
+  claim result.notes == solve(dinner.deal()) and result.score() == result.notes.size
 
   Rival { notes: solve(dinner.deal()) }
 }
 
-pub fn Rival.score(self) -> Size {
-  claim result == @notes.size
-
-  @notes.size
-}
+pub fn Rival.score(self) -> Size { @notes.size }
 
 // Its notes are kept back until the player's round is over.
 pub fn Rival.notes_after(self, round: Round) -> List<Clue>? {
