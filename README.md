@@ -28,7 +28,8 @@ The marks and these remarks depend only on the notes and the drawing, so moving 
 ## What the brief left open
 
 - A question that's repeated, or that names the swallower, is answered for free. One that your notes merely imply still counts.
-- A right drawing gets one star. It gets three if you asked no more questions than the solver, and two if you asked up to half as many again.
+- A right drawing gets one star. It gets three if you asked no more questions than the solver, and two if you asked up to half as many again. They're yours even if you leave during the coughing.
+- Tabs on the same dinner share one round. Questions asked in any of them count, and the first cough is the one try.
 - You may gamble while several nestings still fit, after a warning. The solver never does.
 - A dinner is dealt at random from the nestings in which at least a third of the victims have eaten. The count and the solver don't use that fact, and consider every nesting.
 - The solver's score is shown from the start. It picks the question that best splits a sample of the nestings that still fit, so it's good but can be beaten.
@@ -36,7 +37,11 @@ The marks and these remarks depend only on the notes and the drawing, so moving 
 
 ## The rules that it keeps
 
-These are **proved**, for the code in site/src/rules. The claims are about calls that return.
+### Proved
+
+These are proved for the code in site/src/rules, at every size of dinner. The claims are about calls that return, so they don't rule out a panic. They stop at the values that the rules hand to the page.
+
+**Nestings and notes**
 
 - In a dealt dinner, every fish but the swallower sits directly inside exactly one other. In a dinner or a drawing, no fish is ever inside itself, however indirectly.
 - The order of neighbors never matters. A nesting records only each fish's host, and a drawing is judged right exactly when every host matches.
@@ -44,29 +49,53 @@ These are **proved**, for the code in site/src/rules. The claims are about calls
 - Questions are enough: two nestings that give all the same answers are the same nesting.
 - A move changes one fish's host and no other's. A victim can go in any fish but itself and those that it holds.
 - A note is ticked exactly when it's true of the drawing, and crossed exactly when no way of finishing the drawing makes it true. The mark depends only on the note and the drawing.
-- A round's notebook has only true answers, and no question twice. Once a round is over it takes no more questions or moves, and only then does it give out the truth.
-- The solver gets true answers from the same naturalist. What it asks, and when it stops, depend only on the number of fish and its earlier answers.
 - There's a fish to cough up for as long as any is inside another, and the one that coughs is always free itself.
-- Only a right drawing gets stars, three mean that you matched or beat the solver, and fewer questions never get fewer stars.
+
+**The count, and what the naturalist makes of it**
+
+- The count is exact. Each nesting that fits the notes is counted once, and no other is.
+- She says that your notes implied an answer exactly when it's true of every nesting that they allowed. Otherwise she says "That settles it" exactly when one nesting is left.
+- She objects to a drawing exactly when no way of finishing it fits all the notes, and says "Taken together" exactly when no single note is crossed as well. So she never objects while each fish that's been placed is in its true belly.
+- There's no warning before the cough exactly when your drawing is the only nesting that fits, so nobody loses unwarned. It's called a gamble exactly when the drawing fits and so does another. A right drawing is never said to be wrong.
+
+**The solver and the score**
+
+- The solver gets true answers from the same naturalist. What it asks, and when it stops, depend only on the number of fish and its earlier answers.
+- It never goes on forever, and when it stops, only the true nesting fits its answers. Each answer rules out a nesting that the earlier ones allowed. How few questions it needs is only tested.
+- A wrong drawing gets no stars. A right one gets three exactly when you matched or beat the solver, and otherwise two exactly when you asked up to half as many again, rounded down. Against the solver's 7, 10 questions get two stars and 11 get one. A meal's best never falls.
+
+**One try, and the secret**
+
+- A round's notebook has only true answers, and no question twice. No note is ever taken back, and once a round is over, nothing changes it.
+- Saving a dinner that's in the diary never reopens it or drops a question, even from a tab that has missed what another did.
+- Until it's over, a round doesn't give out the truth or say which fish are misplaced, and the solver's notes are kept back. Each answer either goes in the notebook or follows from it.
+
+### Checked by the compiler
+
+The claims in site/src/app.stet cover every view, handler and task, including any that's added later. None can deal a dinner for itself, or question or finish a copy of the round, and only the cough button ends a round. So the page learns of the hidden dinner only through a `Round` and a `Rival`.
+
+That doesn't cover a method that's added to one of those two, or the three private functions in state/game.stet that make them. Nor does it cover the dinner's number in the address, from which a cheat could work out the deal.
+
+### Checked as it runs
 
 That a third of the victims have eaten is checked on every deal, which is made again until it's so.
 
-That a drawing can be finished to fit all the notes is checked each time that the naturalist approves an unfinished one, by finding a finished drawing that does.
+### Only tested
 
-These are **only tested**.
-
-- The count of nestings that fit, and so the naturalist's "That settles it". It's compared with trying every nesting of six fish, and with Cayley's formula at every size.
-- That she never says "Taken together" of a drawing that can be finished to fit. That's compared with trying every way of finishing random drawings of six and seven fish, and tried on ten banquets as they're rightly drawn. The page's marks and remarks are compared with a model that sees only the notes and the drawing.
-- That the solver finishes, with only the true nesting left and no question wasted. That's tried on every nesting of five fish, and on three dinners of each size.
+- That the page passes the rules the right values, and shows what they return. Its marks and remarks are compared with a model that sees only the notes and the drawing, and its counts with known ones.
+- That the page itself gives nothing away. Two dinners with the same answers and the same solver's score are played alike, so that one is drawn rightly and one wrongly. Their text, and the fish's places and classes, have to match after each step. That's tried on a snack, a lunch and a supper.
+- That counting and solving never panic, as they would on an overflow. The largest count at each size is compared with Cayley's formula, and the solver plays generated dinners of every size.
+- That the solver is good. Its scores on 32 dinners are fixed. Above a snack it has to beat, over twelve dinners, a player who merely wastes no question.
 - That the deal is even, which is measured on snacks.
 - That the picture shows each fish in just the bellies that hold it, and that a drop lands where it says.
-- Saving, links, and everything else that the page shows and does. Page tests play it by mouse, finger and keys, and read back the notes, the figures, the bellies and the chart.
+- That a saved round comes back as it was left, and links, and everything else that the page shows and does. Page tests play it by mouse, finger and keys, and read back the notes, the figures, the bellies and the chart.
 
 ## The code
 
 | In site/src | |
 |-|-|
-| rules/ | Nestings, clues, a round, the count, the solver and the score, with no page in them |
+| rules/ | Nestings, clues, a round, the count, the naturalist's advice, the solver and the score, with no page in them |
+| rules/reasons/ | The longer proofs, none of which runs |
 | picture/ | The fish, the shape of a belly, and where each goes in the tank |
 | state/ | The page's vars, and what changes them |
 | views/ | The tank, the naturalist, the notebook and the results |
