@@ -48,6 +48,8 @@ fn Sitting.followed_by(self, news: Sitting) -> Sitting {
 }
 
 pub fn Diary.record(edit self, sitting: Sitting) {
+  claim @bests == old @bests
+
   // There's no second try, and no question that was paid for is forgotten.
   claim if old @sitting_for(sitting.dinner) is some(before) {
     @sitting_for(sitting.dinner) is some(after)
