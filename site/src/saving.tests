@@ -1,6 +1,6 @@
 import test_tabs { BrowserTab, css, open_blank_tab, open_tab, wait }
 
-import ./playing { ask, cough, figures, hosts, notes, open_lunch, put }
+import ./playing { ask, cough, draw_lunch, figures, hosts, notes, open_lunch, put, type_keys }
 
 with test_tabs
 
@@ -63,6 +63,16 @@ test "a tab that slept through some questions doesn't wipe them off the score" {
 
   ask(tab, "Eelpout", "Anglerfish")
   expect notes(tab) == ["D & F meet in E", "A holds E"] and figures(tab) == ["2", "8", "103"]
+}
+
+test "a tab that slept through some moves doesn't wipe out the drawing" {
+  (keys, drawn) = each(("d f q", "SESBAE"), ("f c p", "SESBAC"))
+  tab = open_lunch()
+  sleep_through(tab, draw_lunch)
+  type_keys(tab, keys)
+  expect hosts(tab) == drawn
+  tab.reload()
+  expect hosts(tab) == drawn
 }
 
 test "a saved question that makes no sense is passed over, and doesn't interrupt the game" {
