@@ -3,7 +3,7 @@ import json { Json }
 
 import ./clues { Question }
 import ./dinner { Dinner, Meal }
-import ./nesting { Fish }
+import ./nesting { Fish, Nesting }
 import ./round { Round }
 import ./score { Stars }
 
@@ -12,6 +12,8 @@ const most_sittings = 40
 // Only what the player did is saved. The answers are worked out again, so whatever is in storage,
 // it can't put a false one in the notebook.
 pub data Sitting { dinner: Dinner, questions: List<Question>, hosts: List<Fish?>, is_over: Bool }
+
+pub data Move { fish: Fish, host: Fish? }
 
 pub data Best { meal: Meal, stars: Stars }
 
@@ -32,12 +34,18 @@ pub fn Sitting.replay(self) -> Round {
 
   var round = Round(@dinner.deal())
   for question in @questions { _ = round.ask(question) }
-
-  var drawing = round.drawing
-  for fish, host in @hosts { drawing.move(fish, host) }
-  round.redraw(drawing)
+  round.redraw(@drawing())
   if @is_over { round.finish() }
   round
+}
+
+// A fish whose saved host makes no sense is left in open water.
+fn Sitting.drawing(self) -> Nesting {
+  claim result.size() == @dinner.meal.victims + 1
+
+  var drawing = Nesting(@dinner.meal.victims + 1)
+  for fish, host in @hosts { drawing.move(fish, host) }
+  drawing
 }
 
 // A tab that was asleep may have missed what another did, so its news is added to what's saved.
@@ -47,7 +55,9 @@ fn Sitting.followed_by(self, news: Sitting) -> Sitting {
   Sitting { ..news, questions: @questions + unheard }
 }
 
-pub fn Diary.record(edit self, sitting: Sitting) {
+// `sitting` is the round as one tab has it, and `move` is the one that the player has just made
+// there, if any.
+pub fn Diary.record(edit self, sitting: Sitting, move: Move? = none) {
   claim @bests == old @bests
 
   // There's no second try, and no question that was paid for is forgotten.
@@ -57,12 +67,27 @@ pub fn Diary.record(edit self, sitting: Sitting) {
       and (not before.is_over or after == before)
   }
 
-  // Until a round is over, all that the player does is saved.
+  // Until a round is over, the player's questions and cough are saved.
   claim if old @sitting_for(sitting.dinner)?.is_over != true {
     @sitting_for(sitting.dinner) is some(after)
-      and after.hosts == sitting.hosts
       and after.is_over == sitting.is_over
       and every asked in sitting.questions { after.questions.any(it => it.is_same_as(asked)) }
+  }
+
+  // No drawing is lost: the only fish that moves is the one that the player moved, if it can go
+  // there. A round is judged by the drawing that the player could see at the cough.
+  claim @sitting_for(sitting.dinner) is some(after) and match old @sitting_for(sitting.dinner) {
+    none => after == sitting
+    some(before) if before.is_over => after == before
+    some(_) if sitting.is_over => after.hosts == sitting.hosts
+    some(before) => after.hosts.size == before.drawing().size()
+      and every fish, host in after.hosts {
+        if move is some(made) and made.fish == fish and before.drawing().can_move(fish, made.host) {
+          host == made.host
+        } else {
+          host == before.drawing().hosts[fish]
+        }
+      }
   }
 
   kept = if @sitting_for(sitting.dinner) is some(saved) {

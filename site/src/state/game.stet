@@ -3,7 +3,7 @@ import extra/undo
 
 import ../rules/advice { Evidence }
 import ../rules/clues { Clue, Question }
-import ../rules/diary { Sitting }
+import ../rules/diary { Move, Sitting }
 import ../rules/dinner { Dinner }
 import ../rules/nesting { Fish, Nesting }
 import ../rules/rival { Rival }
@@ -103,10 +103,13 @@ pub fn redo_move() {
 }
 
 fn redraw(take drawing: Nesting) {
+  fish = drawing.everyone().first_where(it => drawing.hosts[it] != @round.drawing.hosts[it])
+    else panic("a move, an undo and a redo each give one fish a new host")
+  made = Move { fish, host: drawing.hosts[fish] }
   @round.redraw(drawing)
   @news = :redrawn
   @picked = []
-  save()
+  save(made: made)
 }
 
 pub fn finish() {
@@ -136,7 +139,7 @@ fn start_afresh() {
 live sitting = Sitting(@dinner, @round)
 live saved_sitting = saved.diary.sitting_for(@dinner)
 
-fn save() { saved.record(@sitting) }
+fn save(made: Move? = none) { saved.record(@sitting, made) }
 
 // Another tab may be playing the same dinner.
 task catch_up {

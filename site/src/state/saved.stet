@@ -1,7 +1,7 @@
 // Keeps the diary in the browser's storage, where all of its tabs share it.
 import storage
 
-import ../rules/diary { Diary, Sitting }
+import ../rules/diary { Diary, Move, Sitting }
 import ../rules/dinner { Meal }
 import ../rules/score { Stars }
 
@@ -9,6 +9,6 @@ live slot = storage.slot("who-swallowed-whom", Diary {})
 
 pub live diary = @slot.value
 
-pub fn record(sitting: Sitting) { @slot.change(it => it.record(sitting)) }
+pub fn record(sitting: Sitting, move: Move?) { @slot.change(it => it.record(sitting, move: move)) }
 
 pub fn award(meal: Meal, stars: Stars) { @slot.change(it => it.award(meal, stars)) }
