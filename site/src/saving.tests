@@ -66,13 +66,24 @@ test "a tab that slept through some questions doesn't wipe them off the score" {
 }
 
 test "a tab that slept through some moves doesn't wipe out the drawing" {
-  (keys, drawn) = each(("d f q", "SESBAE"), ("f c p", "SESBAC"))
+  // The last move would put the Anglerfish inside a fish that it has come to hold.
+  (keys, drawn) = each(("d f q", "SESBAE"), ("f c p", "SESBAC"), ("a d p", "SESBAE"))
   tab = open_lunch()
   sleep_through(tab, draw_lunch)
   type_keys(tab, keys)
   expect hosts(tab) == drawn
   tab.reload()
   expect hosts(tab) == drawn
+}
+
+test "a tab that slept through some moves is judged by the drawing that it showed" {
+  tab = open_lunch()
+  draw_lunch(tab)
+  sleep_through(tab, awake => type_keys(awake, "f c p"))
+  tab.click(cough)
+  tab.click("Gamble")
+  tab.click("Skip")
+  expect tab.is_visible("You had every fish in the right belly.")
 }
 
 test "a saved question that makes no sense is passed over, and doesn't interrupt the game" {

@@ -49,10 +49,13 @@ fn Sitting.drawing(self) -> Nesting {
 }
 
 // A tab that was asleep may have missed what another did, so its news is added to what's saved.
-fn Sitting.followed_by(self, news: Sitting) -> Sitting {
+fn Sitting.followed_by(self, news: Sitting, move: Move?) -> Sitting {
   if @is_over { return self }
   unheard = news.questions.filter(asked => not @questions.any(it => it.is_same_as(asked)))
-  Sitting { ..news, questions: @questions + unheard }
+  var drawing = @drawing()
+  if move is some(made) { drawing.move(made.fish, made.host) }
+  hosts = if news.is_over { news.hosts } else { drawing.hosts }
+  Sitting { ..news, questions: @questions + unheard, hosts }
 }
 
 // `sitting` is the round as one tab has it, and `move` is the one that the player has just made
@@ -91,7 +94,7 @@ pub fn Diary.record(edit self, sitting: Sitting, move: Move? = none) {
   }
 
   kept = if @sitting_for(sitting.dinner) is some(saved) {
-    saved.followed_by(sitting)
+    saved.followed_by(sitting, move)
   } else {
     sitting
   }
