@@ -42,3 +42,17 @@ test "a worse score doesn't replace a better one, or another meal's" {
   diary.award(:snack, 1)
   expect Meal.all.map(meal => Int(diary.best(meal))) == [1, 3, 0, 0]
 }
+
+fn untouched(dinner: Dinner) -> Sitting { Sitting(dinner, Round(dinner.deal())) }
+
+fn begun(dinner: Dinner) -> Sitting {
+  Sitting { ..untouched(dinner), questions: [Question { first: 1, second: 2 }] }
+}
+
+test "dinners that were only looked at don't push out one that was played" {
+  banquet = Sitting { ..begun(Dinner { meal: :banquet, number: 1 }), is_over: each(false, true) }
+  var diary = Diary {}
+  diary.record(banquet)
+  for number in 1..=100 { diary.record(untouched(Dinner { meal: :snack, number })) }
+  expect diary.sitting_for(banquet.dinner) == banquet
+}
