@@ -48,6 +48,13 @@ fn Sitting.drawing(self) -> Nesting {
   drawing
 }
 
+// A dinner that has only been looked at has nothing in it to lose.
+fn Sitting.is_played(self) -> Bool {
+  claim result == (@is_over or @questions.size > 0 or any host in @hosts { host is not none })
+
+  @is_over or not @questions.is_empty() or @hosts.any(host => host is not none)
+}
+
 // A tab that was asleep may have missed what another did, so its news is added to what's saved.
 fn Sitting.followed_by(self, news: Sitting, move: Move?) -> Sitting {
   if @is_over { return self }
@@ -92,6 +99,12 @@ pub fn Diary.record(edit self, sitting: Sitting, move: Move? = none) {
         }
       }
   }
+
+  // Other dinners that were played are left alone, until 40 newer ones have been.
+  spec others = (old @sittings).filter(it => it.dinner != sitting.dinner and it.is_played())
+  claim @sitting_for(sitting.dinner) is some(after)
+    and @sittings.filter(it => it.dinner != sitting.dinner and it.is_played())
+      == if after.is_played() and others.size >= 40 { others[1..] } else { others }
 
   kept = if @sitting_for(sitting.dinner) is some(saved) {
     saved.followed_by(sitting, move)
