@@ -6,7 +6,7 @@ A deduction game in a web page. One black swallower has eaten the whole neighbor
 2. **Draw.** Drag fish into bellies, or pick two and press a button. Each note shows whether your drawing agrees with it.
 3. **Cough.** You get one try. Everyone comes back up unharmed, and your questions are compared with a solver's.
 
-Dinners have 4, 6, 9 or 12 victims. Each has its own link, and the browser remembers your last 40. It works with a mouse, a finger or the keys, which "How to play" lists.
+Dinners have 4, 6, 9 or 12 victims. Each has its own link, and the browser remembers the last 40 that you've played. It works with a mouse, a finger or the keys, which "How to play" lists.
 
     stet run --watch    # serves it at http://127.0.0.1:8080
     stet test           # runs the tests, many of them in Chromium
@@ -29,7 +29,8 @@ The marks and these remarks depend only on the notes and the drawing, so moving 
 
 - A question that's repeated, or that names the swallower, is answered for free. One that your notes merely imply still counts.
 - A right drawing gets one star. It gets three if you asked no more questions than the solver, and two if you asked up to half as many again. They're yours even if you leave during the coughing.
-- Tabs on the same dinner share one round. Questions asked in any of them count, and the first cough is the one try.
+- Tabs on the same dinner share one round. Questions asked and moves made in any of them count. The first cough is the one try, and is judged by the drawing that its tab showed.
+- A dinner has been played once it has a note, a fish in a belly or a cough. One that's no longer among the last 40 is forgotten, finished or not, and starts afresh.
 - You may gamble while several nestings still fit, after a warning. The solver never does.
 - A dinner is dealt at random from the nestings in which at least a third of the victims have eaten. The count and the solver don't use that fact, and consider every nesting.
 - The solver's score is shown from the start. It picks the question that best splits a sample of the nestings that still fit, so it's good but can be beaten.
@@ -67,7 +68,8 @@ These are proved for the code in site/src/rules, at every size of dinner. The cl
 **One try, and the secret**
 
 - A round's notebook has only true answers, and no question twice. No note is ever taken back, and once a round is over, nothing changes it.
-- Saving a dinner that's in the diary never reopens it or drops a question, even from a tab that has missed what another did.
+- Saving a dinner that's in the diary never reopens it or drops a question, even from a tab that has missed what another did. Until the cough, it moves no fish but the one that the player has just moved.
+- Saving one dinner leaves the other played ones as they were, except that a 41st pushes out the oldest.
 - Until it's over, a round doesn't give out the truth or say which fish are misplaced, and the solver's notes are kept back. Each answer either goes in the notebook or follows from it.
 
 ### Checked by the compiler

@@ -24,11 +24,16 @@ test "whatever a sitting holds, it replays as a round of its dinner" (sitting: S
   expect sitting.replay().clues.all(clue => clue.is_true_of(sitting.dinner.deal()))
 }
 
-test "the oldest sitting is the one that's forgotten" {
+fn untouched(dinner: Dinner) -> Sitting { Sitting(dinner, Round(dinner.deal())) }
+
+fn begun(dinner: Dinner) -> Sitting {
+  Sitting { ..untouched(dinner), questions: [Question { first: 1, second: 2 }] }
+}
+
+test "the dinner that was played longest ago is the one that's forgotten" {
   var diary = Diary {}
   for number in [1, 2, 1] + List.filled_by(39, index => index + 3) {
-    dinner = Dinner { meal: :snack, number }
-    diary.record(Sitting(dinner, Round(dinner.deal())))
+    diary.record(begun(Dinner { meal: :snack, number }))
   }
 
   expect diary.sittings.size == 40 and diary.sittings[0].dinner.number == 1
@@ -43,16 +48,10 @@ test "a worse score doesn't replace a better one, or another meal's" {
   expect Meal.all.map(meal => Int(diary.best(meal))) == [1, 3, 0, 0]
 }
 
-fn untouched(dinner: Dinner) -> Sitting { Sitting(dinner, Round(dinner.deal())) }
-
-fn begun(dinner: Dinner) -> Sitting {
-  Sitting { ..untouched(dinner), questions: [Question { first: 1, second: 2 }] }
-}
-
 test "dinners that were only looked at don't push out one that was played" {
   banquet = Sitting { ..begun(Dinner { meal: :banquet, number: 1 }), is_over: each(false, true) }
   var diary = Diary {}
   diary.record(banquet)
   for number in 1..=100 { diary.record(untouched(Dinner { meal: :snack, number })) }
-  expect diary.sitting_for(banquet.dinner) == banquet
+  expect diary.sittings == [banquet, untouched(Dinner { meal: :snack, number: 100 })]
 }
