@@ -35,6 +35,18 @@ test "a dinner is waiting after another meal, and on the next visit" {
   expect tab.address() == "/?dinner=lunch-1" and hosts(tab) == "-----E"
 }
 
+test "a dinner that's come back to by its link is waiting after another meal too" {
+  tab = open_lunch()
+  ask(tab, "Dragonfish", "Fangtooth")
+  tab.visit("/?dinner=lunch-2")
+  tab.click(cough)
+  tab.click("Give up")
+  tab.visit("/?dinner=lunch-1")
+  tab.click(css("#meal-snack"))
+  tab.click(css("#meal-lunch"))
+  expect notes(tab) == ["D & F meet in E"]
+}
+
 test "a new dinner is confirmed if there are notes to leave, and Back returns to them" {
   tab = open_lunch()
   ask(tab, "Dragonfish", "Fangtooth")
