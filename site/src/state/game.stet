@@ -141,6 +141,9 @@ live saved_sitting = saved.diary.sitting_for(@dinner)
 
 fn save(made: Move? = none) { saved.record(@sitting, made) }
 
+// The first dinner is remembered just as one that's opened later is.
+task note_arrival { save() }
+
 // Another tab may be playing the same dinner.
 task catch_up {
   restart on @saved_sitting
