@@ -116,6 +116,27 @@ test "stars aren't lost by leaving in the middle of the coughing" {
   expect best(tab, "lunch") == "3 of 3 stars" and best(tab, "snack") == "0 of 3 stars"
 }
 
+test "stars aren't lost by closing the tab in the middle of the coughing" {
+  tab = open_lunch()
+  draw_lunch(tab)
+  tab.click(cough)
+  tab.click("Gamble")
+  wait(3s)
+  tab.close()
+  expect best(open_tab("/?dinner=snack-1"), "lunch") == "3 of 3 stars"
+}
+
+test "a second tab on the dinner doesn't give the stars away before the coughing is over" {
+  (tab, other) = (open_lunch(), open_lunch())
+  draw_lunch(tab)
+  tab.click(cough)
+  tab.click("Gamble")
+  wait(3s)
+  expect best(tab, "lunch") == "0 of 3 stars" and best(other, "lunch") == "3 of 3 stars"
+  wait(10s)
+  expect best(tab, "lunch") == "3 of 3 stars"
+}
+
 test "going Back from the question about giving up ends neither dinner" {
   tab = open_lunch()
   tab.click(css("#meal-snack"))
