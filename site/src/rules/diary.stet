@@ -4,6 +4,7 @@ import json { Json }
 import ./clues { Question }
 import ./dinner { Dinner, Meal }
 import ./nesting { Fish, Nesting }
+import ./rival { Rival }
 import ./round { Round }
 import ./score { Stars }
 
@@ -68,7 +69,14 @@ fn Sitting.followed_by(self, news: Sitting, move: Move?) -> Sitting {
 // `sitting` is the round as one tab has it, and `move` is the one that the player has just made
 // there, if any.
 pub fn Diary.record(edit self, sitting: Sitting, move: Move? = none) {
-  claim @bests == old @bests
+  // A round's stars are saved with its end, and no best changes for any other reason.
+  claim @sitting_for(sitting.dinner) is some(after) and every meal: Meal {
+    if meal == sitting.dinner.meal and Rival(after.dinner).judge(after.replay()) is some(score) {
+      @best(meal) == max(old @best(meal), score.stars())
+    } else {
+      @best(meal) == old @best(meal)
+    }
+  }
 
   // There's no second try, and no question that was paid for is forgotten.
   claim if old @sitting_for(sitting.dinner) is some(before) {

@@ -8,7 +8,6 @@ import ../rules/dinner { Dinner }
 import ../rules/nesting { Fish, Nesting }
 import ../rules/rival { Rival }
 import ../rules/round { Round }
-import ../rules/score { Score }
 import ./address
 import ./saved
 
@@ -46,9 +45,7 @@ pub live solver_clues = @rival.notes_after(@round) else []
 pub live standing = @evidence.standing(@round.drawing)
 pub live doubt = @evidence.doubt(@round.drawing)
 
-pub live score = @round.misplaced().map(wrong => {
-  Score { is_right: wrong.is_empty(), asked: @clues.size, solver_asked: @solver_score }
-})
+pub live score = @rival.judge(@round)
 
 pub live question: Question? = if @picked is [first, second] {
   Question { first, second }
