@@ -63,7 +63,8 @@ These are proved for the code in site/src/rules, at every size of dinner. The cl
 
 - The solver gets true answers from the same naturalist. What it asks, and when it stops, depend only on the number of fish and its earlier answers.
 - It never goes on forever, and when it stops, only the true nesting fits its answers. Each answer rules out a nesting that the earlier ones allowed. How few questions it needs is only tested.
-- A wrong drawing gets no stars. A right one gets three exactly when you matched or beat the solver, and otherwise two exactly when you asked up to half as many again, rounded down. Against the solver's 7, 10 questions get two stars and 11 get one. A meal's best never falls.
+- A wrong drawing gets no stars. A right one gets three exactly when you matched or beat the solver, and otherwise two exactly when you asked up to half as many again, rounded down. Against the solver's 7, 10 questions get two stars and 11 get one.
+- The score is worked out from the round's own notes and drawing, and its stars are saved in the same write as its end. A meal's best changes in no other way, and never falls.
 
 **One try, and the secret**
 
@@ -74,9 +75,9 @@ These are proved for the code in site/src/rules, at every size of dinner. The cl
 
 ### Checked by the compiler
 
-The claims in site/src/app.stet cover every view, handler and task, including any that's added later. None can deal a dinner for itself, or question or finish a copy of the round, and only the cough button ends a round. So the page learns of the hidden dinner only through a `Round` and a `Rival`.
+The claims in site/src/app.stet cover every view, handler and task, including any that's added later. None can deal a dinner for itself, question or finish a copy of the round, or write to the diary except through the game, and only the cough button ends a round. So the page learns of the hidden dinner only through a `Round` and a `Rival`.
 
-That doesn't cover a method that's added to one of those two, or the three private functions in state/game.stet that make them. Nor does it cover the dinner's number in the address, from which a cheat could work out the deal.
+That doesn't cover a method that's added to one of those two, the three private functions in state/game.stet that make them, or the saving of the diary, which scores a finished round. Nor does it cover the dinner's number in the address, from which a cheat could work out the deal.
 
 ### Checked as it runs
 

@@ -71,8 +71,9 @@ fn Sitting.followed_by(self, news: Sitting, move: Move?) -> Sitting {
 pub fn Diary.record(edit self, sitting: Sitting, move: Move? = none) {
   // A round's stars are saved with its end, and no best changes for any other reason.
   claim @sitting_for(sitting.dinner) is some(after) and every meal: Meal {
-    if meal == sitting.dinner.meal and Rival(after.dinner).judge(after.replay()) is some(score) {
-      @best(meal) == max(old @best(meal), score.stars())
+    if meal == sitting.dinner.meal and after.is_over {
+      Rival(after.dinner).judge(after.replay()) is some(score)
+        and @best(meal) == max(old @best(meal), score.stars())
     } else {
       @best(meal) == old @best(meal)
     }
@@ -122,6 +123,11 @@ pub fn Diary.record(edit self, sitting: Sitting, move: Move? = none) {
 
   @make_room_for(kept)
   @sittings.push(kept)
+
+  // Solving a banquet is slow enough to notice, so it isn't done after every move.
+  if kept.is_over and Rival(kept.dinner).judge(kept.replay()) is some(score) {
+    @award(kept.dinner.meal, score.stars())
+  }
 }
 
 fn Diary.make_room_for(edit self, newest: Sitting) {
@@ -171,7 +177,7 @@ pub fn Diary.best(self, meal: Meal) -> Stars {
   @bests.first_where(best => best.meal == meal)?.stars else 0
 }
 
-pub fn Diary.award(edit self, meal: Meal, stars: Stars) {
+fn Diary.award(edit self, meal: Meal, stars: Stars) {
   claim @best(meal) == max(old @best(meal), stars) and @sittings == old @sittings
   claim every other: Meal { other == meal or @best(other) == old @best(other) }
 

@@ -55,3 +55,14 @@ test "dinners that were only looked at don't push out one that was played" {
   for number in 1..=100 { diary.record(untouched(Dinner { meal: :snack, number })) }
   expect diary.sittings == [banquet, untouched(Dinner { meal: :snack, number: 100 })]
 }
+
+test "stars go by the questions of every tab, even those that the one that coughed has missed" {
+  // The solver asks 3 about this snack.
+  dinner = Dinner { meal: :snack, number: 6 }
+  questions = [(1, 2), (1, 3), (1, 4), (2, 3)].map(((first, second)) => Question { first, second })
+  var diary = Diary {}
+  diary.record(Sitting { ..untouched(dinner), questions })
+  expect diary.best(:snack) == 0
+  diary.record(Sitting { ..untouched(dinner), hosts: dinner.deal().hosts, is_over: true })
+  expect Meal.all.map(meal => Int(diary.best(meal))) == [2, 0, 0, 0]
+}

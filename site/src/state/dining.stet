@@ -11,19 +11,9 @@ task follow_address {
 
   wanted = address.named_dinner else return address.correct_to(game.dinner)
   if wanted == game.dinner { return }
-
-  // A player who leaves during the coughing has still earned the stars.
-  if game.score is some(score) { saved.award(game.dinner.meal, score.stars()) }
   finale.reset()
   carrying.abandon()
   game.open(wanted)
-}
-
-// Stars are held back until the coughing is over, so as not to spoil it.
-task award_stars {
-  restart on finale.score
-
-  if finale.score is some(score) { saved.award(game.dinner.meal, score.stars()) }
 }
 
 // Goes back to the meal's dinner if one is under way, and otherwise serves a new one.

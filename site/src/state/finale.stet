@@ -1,7 +1,10 @@
 // The end of a round, when the truth is shown and everyone is coughed up.
 import ../rules/coughing { Cough, next_cough }
+import ../rules/dinner { Meal }
 import ../rules/nesting { Nesting }
+import ../rules/score { Stars }
 import ./game
+import ./saved
 
 // A fish is first squeezed up to its host's mouth, and then flies out.
 pub type Beat = rumbling | heaving(Cough) | spitting(Cough)
@@ -22,7 +25,16 @@ pub live misplaced = game.round.misplaced() else []
 // The score is held back until the last fish is out.
 pub live score = if @show is none { game.score } else { none }
 
+// So are the stars. They're saved at the cough, and the meal's earlier best shows meanwhile.
+var earlier_best: Stars? = none
+
+pub fn best(meal: Meal) -> Stars {
+  if meal == game.dinner.meal and @earlier_best is some(stars) { return stars }
+  saved.diary.best(meal)
+}
+
 pub fn begin() {
+  @earlier_best = saved.diary.best(game.dinner.meal)
   game.finish()
   play()
 }
@@ -42,13 +54,18 @@ pub action play() {
     await sleep(1050ms)
   }
 
+  end_show()
+}
+
+fn end_show() {
   @show = none
+  @earlier_best = none
 }
 
 pub fn choose(exhibit: Exhibit) { @exhibit = exhibit }
 
 pub fn reset() {
   play.stop()
-  @show = none
+  end_show()
   @exhibit = :freed
 }

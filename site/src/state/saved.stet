@@ -2,13 +2,9 @@
 import storage
 
 import ../rules/diary { Diary, Move, Sitting }
-import ../rules/dinner { Meal }
-import ../rules/score { Stars }
 
 live slot = storage.slot("who-swallowed-whom", Diary {})
 
 pub live diary = @slot.value
 
 pub fn record(sitting: Sitting, move: Move?) { @slot.change(it => it.record(sitting, move: move)) }
-
-pub fn award(meal: Meal, stars: Stars) { @slot.change(it => it.award(meal, stars)) }

@@ -6,8 +6,8 @@ import widgets/toasts
 
 import ../rules/dinner { Meal }
 import ../state/dining
+import ../state/finale
 import ../state/game
-import ../state/saved
 import ./stars { StarRow }
 
 pub view Meals() {
@@ -19,7 +19,7 @@ pub view Meals() {
         on.click={dining.choose(meal)}
       >
         <span>{meal.title}</span>
-        <small>"{meal.victims} fish" <StarRow stars={saved.diary.best(meal)}/></small>
+        <small>"{meal.victims} fish" <StarRow stars={finale.best(meal)}/></small>
       </button>
     }
   </div>
