@@ -2,6 +2,7 @@ import test_tabs { css, role, wait }
 
 import ./playing {
   ask, cough, draw_lunch, figures, hosts, open_lunch, picked, put, pin_down_lunch, speech,
+  type_keys,
 }
 
 with test_tabs
@@ -64,6 +65,17 @@ test "a drawing that can't be right is called giving up, with the reason" {
   put(tab, "Coffinfish", "Anglerfish")
   tab.click(cough)
   expect tab.has_text(role(:dialog), "contradicts 1 of your notes") and tab.is_visible("Give up")
+}
+
+test "a gamble isn't taken on a drawing that another tab has spoiled since the warning" {
+  (tab, other) = (open_lunch(), open_lunch())
+  draw_lunch(tab)
+  tab.click(cough)
+  expect tab.is_visible("Gamble")
+  type_keys(other, "f o")
+  expect not tab.is_visible("Gamble")
+  tab.click(cough)
+  expect tab.has_text(role(:dialog), "has 1 fish in open water")
 }
 
 test "pressing Enter twice doesn't give up by accident" {
