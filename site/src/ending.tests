@@ -78,6 +78,27 @@ test "a gamble isn't taken on a drawing that another tab has spoiled since the w
   expect tab.has_text(role(:dialog), "has 1 fish in open water")
 }
 
+type Elsewhere = asks | moves | undoes | coughs | picks | changes_meal
+
+test "a warning stays up for just as long as the round is the one that it was about" {
+  set_time_limit(2m)
+  deed = each(Elsewhere.all)
+  (tab, other) = (open_lunch(), open_lunch())
+  type_keys(other, "a s p")
+  tab.click(cough)
+  match deed {
+    :asks => type_keys(other, "d f q")
+    :moves => type_keys(other, "c s p")
+    :undoes => type_keys(other, "ctrl+z")
+    :coughs => for button in [cough, "Give up"] { other.click(button) }
+    :picks => type_keys(other, "d f")
+    :changes_meal => other.click(css("#meal-snack"))
+  }
+
+  expect tab.is_visible("Give up") == (deed is :picks | :changes_meal)
+  expect tab.is_visible("Not this time") == (deed == :coughs)
+}
+
 test "pressing Enter twice doesn't give up by accident" {
   tab = open_lunch()
   tab.press_in(cough, "enter")
