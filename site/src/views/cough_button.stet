@@ -49,6 +49,13 @@ action cough() {
   Window.scroll("html", 0, 0)
 }
 
+// A warning is about the round as it was, so it goes if another tab changes that.
+task withdraw_warning {
+  restart on game.round
+
+  cough.stop()
+}
+
 pub view CoughButton() {
   <button class="cough" class.ready={@warning is none} on.click={cough()}>
     "Make the swallower cough"
