@@ -1,4 +1,4 @@
-import test_tabs { BrowserTab, css, open_tab, role }
+import test_tabs { BrowserTab, css, open_tab, role, wait }
 
 import ./playing {
   ask, cough, draw_lunch, hosts, notes, open_lunch, pick_both, pin_down_lunch, put, type_keys,
@@ -103,4 +103,16 @@ test "a wrong drawing gets no stars, and can be compared with the truth and the 
     and notes(tab)[..3] == ["A & C meet in S", "E holds D", "D & F meet in E"]
   tab.hover(css(".notes li:nth-child(3)"))
   expect tab.texts(css(".answer")) == ["Eelpout"]
+}
+
+test "a note that was pointed at when the coughing ended doesn't leave its fish lit" {
+  tab = open_lunch()
+  ask(tab, "Dragonfish", "Fangtooth")
+  tab.click(cough)
+  tab.click("Give up")
+  tab.hover(css(".notes li"))
+  expect tab.texts(css(".answer")) == ["Eelpout"]
+  wait(12s)
+  tab.hover(css("h1"))
+  expect tab.is_visible("Not this time") and tab.count(css(".answer, .named")) == 0
 }
