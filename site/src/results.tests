@@ -116,3 +116,27 @@ test "a note that was pointed at when the coughing ended doesn't leave its fish 
   tab.hover(css("h1"))
   expect tab.is_visible("Not this time") and tab.count(css(".answer, .named")) == 0
 }
+
+type Swap = watch_again | other_list | other_dinner
+
+test "whatever takes a note from under the pointer, its fish aren't lit once the pointer has gone" {
+  set_time_limit(2m)
+  swap = each(Swap.all)
+  tab = open_lunch()
+  finish(tab, accept: "Give up")
+  tab.click("Another lunch")
+  tab.back()
+  tab.click(role(:tab, "The solver’s notes"))
+  tab.hover(css(".notes li:nth-child(3)"))
+  expect tab.texts(css(".answer")) == ["Eelpout"]
+  match swap {
+    :watch_again => tab.press_in("Watch again", "enter")
+    :other_list => tab.press_in(role(:tab, "The solver’s notes"), "left")
+    :other_dinner => tab.forward()
+  }
+
+  expect notes(tab).is_empty()
+  tab.hover(css("h1"))
+  if swap == :other_dinner { tab.back() }
+  expect tab.count(css(".answer, .named")) == 0
+}
