@@ -4,6 +4,7 @@ import widgets/tabs
 import ../rules/census { countdown }
 import ../rules/score { Score }
 import ../state/game
+import ../state/spotlight
 import ./chart { Chart }
 import ./menu { NextSteps }
 import ./notes { Notes }
@@ -18,6 +19,11 @@ pub view Results(score: Score) {
   var asker = Asker.player
   live clues = if @asker == :player { game.clues } else { game.solver_clues }
 
+  fn show_notes_of(chosen: Asker) {
+    @asker = chosen
+    spotlight.point_at(none)
+  }
+
   <header><h2>{title_for(score)}</h2><StarRow stars={score.stars()}/></header>
   <p class="summary">
     "You asked {score.asked.with_noun("question", "questions")}, and the solver asked {score.solver_asked}. "
@@ -29,7 +35,7 @@ pub view Results(score: Score) {
     aria-label="Notes"
     items={Asker.all}
     selected={@asker}
-    on.select={@asker = value}
+    on.select={show_notes_of(value)}
   >
     view label(asker) { {asker.title} }
   </tabs.Tabs>
