@@ -37,6 +37,18 @@ test "the help works through an example, and keeps its keys from the game" {
   expect tab.count(css("dialog")) == 0 and notes(tab).is_empty() and picked(tab).is_empty()
 }
 
+test "what each mark on a note means can be found out without a mouse" {
+  tab = open_lunch()
+  tab.press_in("How to play", "enter")
+  for (mark, meaning) in [
+    ("agrees", "Your drawing agrees"),
+    ("undrawn", "Not drawn yet"),
+    ("clashes", "Your drawing contradicts this"),
+  ] {
+    expect tab.texts(css("dialog li:has(.{mark})")) == [meaning]
+  }
+}
+
 test "no run of clicks, keys and reloads breaks the page" {
   set_time_limit(2m)
   open_lunch().run_random_steps(80)
