@@ -1,6 +1,6 @@
 import test_tabs { css, role }
 
-import ./playing { hosts, notes, open_lunch, picked, type_keys }
+import ./playing { cough, hosts, notes, open_lunch, picked, type_keys }
 
 with test_tabs
 
@@ -47,6 +47,20 @@ test "what each mark on a note means can be found out without a mouse" {
   ] {
     expect tab.texts(css("dialog li:has(.{mark})")) == [meaning]
   }
+}
+
+test "every tooltip is on something that takes the focus, or has its words in the help" {
+  tab = open_lunch()
+  type_keys(tab, "a e q  d f q  a c q  e a p  d f p")
+  if each(false, true) {
+    for button in [cough, "Give up", "Skip"] { tab.press_in(button, "enter") }
+  }
+
+  tab.press_in("How to play", "enter")
+  var unexplained = "main [data-tip]:not(button, [tabindex='0'])"
+  expect tab.count(css(unexplained)) >= 3
+  for words in tab.texts(css("dialog li")) { unexplained += ":not([data-tip=\"{words}\"])" }
+  expect tab.count(css(unexplained)) == 0
 }
 
 test "no run of clicks, keys and reloads breaks the page" {
