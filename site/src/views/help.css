@@ -9,3 +9,6 @@ p { margin: 0.4rem 0 0; }
 ul { display: grid; flex: 1 1 17rem; gap: 1rem; margin: 0; padding: 0; list-style: none; }
 li { margin: 0; padding: 0.6rem 0.8rem; color: var(--ink); background: #f7edd2; border-radius: 0.5rem; }
 li p { font: 1rem/1.3 var(--font-heading); color: inherit; }
+
+.legend { display: flex; flex-wrap: wrap; gap: 0.5rem; margin-top: 0.4rem; }
+.legend li { display: flex; gap: 0.4rem; align-items: center; padding-block: 0.3rem; }

@@ -5,10 +5,10 @@ import widgets/shortcuts
 
 import ../picture/fish_art { Body, Name, Wall, placement }
 import ../picture/layout { Tank, arrange, no_room }
-import ../rules/clues { Question, consult }
+import ../rules/clues { Agreement, Question, consult }
 import ../rules/nesting { Nesting, swallower }
 import ../state/keys
-import ./notes { Shorthand }
+import ./notes { Mark, Shorthand, meaning_of }
 import ./wording { answer_sentence }
 
 const example = example_dinner()
@@ -54,6 +54,12 @@ view Help() {
     "the order within a belly never matters."
   </p>
   <Example/>
+  <h3>"The mark beside each note"</h3>
+  <ul class="legend">
+    for agreement in Agreement.all {
+      <li><span aria-hidden="true"><Mark agreement={agreement}/></span>{meaning_of(agreement)}</li>
+    }
+  </ul>
   <h3>"Scoring"</h3>
   <p>
     "You get one try at the drawing, and a right one earns a star. It earns three if you asked no "

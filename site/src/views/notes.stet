@@ -28,12 +28,14 @@ pub view Notes(clues: List<Clue>, drawing: Nesting, label: Str, is_growing: Bool
   </ol>
 }
 
-view Mark(agreement: Agreement) {
-  live label = match agreement {
-    :agrees => "Your drawing agrees"
-    :undrawn => "Not drawn yet"
-    :clashes => "Your drawing contradicts this"
-  }
+pub table meaning_of(agreement: Agreement) -> Str {
+  :agrees  => "Your drawing agrees"
+  :undrawn => "Not drawn yet"
+  :clashes => "Your drawing contradicts this"
+}
+
+pub view Mark(agreement: Agreement) {
+  live label = meaning_of(agreement)
 
   <span class="mark {agreement.name}" role="img" aria-label={@label} data-tip={@label}>
     match agreement {
