@@ -29,6 +29,17 @@ test "Enter and Space pick the fish that has the focus" {
   expect picked(tab) == ["Barreleye", "Eelpout"]
 }
 
+test "holding a key down picks a fish just once" {
+  key = "enter"
+  tab = open_lunch()
+  tab.focus(role(:button, "Eelpout"))
+  tab.key_down(key)
+  for _ in 0..3 {
+    tab.key_repeat(key)
+    expect picked(tab) == ["Eelpout"]
+  }
+}
+
 test "the help works through an example, and keeps its keys from the game" {
   tab = open_lunch()
   tab.click("How to play")
