@@ -30,7 +30,7 @@ test "Enter and Space pick the fish that has the focus" {
 }
 
 test "holding a key down picks a fish just once" {
-  key = "enter"
+  key = each("e", "enter", "space")
   tab = open_lunch()
   tab.focus(role(:button, "Eelpout"))
   tab.key_down(key)
