@@ -61,8 +61,8 @@ view Swimmer(fish: Fish, pose: Pose) {
     aria-pressed={if not game.round.is_over { game.picked.has(fish) }}
     on.pointerdown={carrying.press(fish, event)}
     on.click={carrying.click(fish)}
-    on.keydown.enter={game.pick(fish)}
-    on.keydown.space.prevent={game.pick(fish)}
+    on.keydown.enter={if not event.repeat { game.pick(fish) }}
+    on.keydown.space.prevent={if not event.repeat { game.pick(fish) }}
   >
     <rect
       class="ring"
