@@ -1,6 +1,6 @@
 import test_tabs { css, open_blank_tab, role }
 
-import ./playing { ask, cough, open_lunch, pick, settle }
+import ./playing { ask, cough, open_lunch, pick, settle, type_keys }
 
 with test_tabs
 
@@ -41,4 +41,11 @@ test "the tank holds still while the naturalist's words and buttons change" {
     expect tab.bounding_box(css(".deep")).height == whole
       and tab.bounding_box(css(".sea")).height == sea
   }
+}
+
+test "a note's mark shows on a screen that's 320 pixels wide" {
+  tab = open_lunch()
+  tab.resize(320, 640)
+  type_keys(tab, "d f q")
+  expect not tab.overflows_horizontally(css(".notes"))
 }
