@@ -1,4 +1,4 @@
-import test_tabs { css, open_blank_tab, role }
+import test_tabs { BrowserTab, css, open_blank_tab, role }
 
 import ./playing { ask, cough, open_lunch, pick, settle, type_keys }
 
@@ -48,4 +48,27 @@ test "a note's mark shows on a screen that's 320 pixels wide" {
   tab.resize(320, 640)
   type_keys(tab, "d f q")
   expect not tab.overflows_horizontally(css(".notes"))
+}
+
+// These are on both sides of each width at which the styles change.
+const widths = [320, 339, 359, 360, 600, 601, 1000, 1001]
+
+fn expect_fit(tab: BrowserTab, parts: Str) {
+  for width in widths {
+    tab.resize(width, 700)
+    expect not tab.overflows_horizontally(css(parts))
+  }
+}
+
+test "nothing runs off the side of the notebook or the help, at any width from 320 pixels" {
+  set_time_limit(2m)
+  tab = open_lunch()
+  tab.click(css("#meal-banquet"))
+  type_keys(tab, "a b q  c d q  e f q  g h q  h l")
+  expect_fit(tab, "html, .paper, .figures, .notes, .offers")
+  for button in [cough, "Give up", "Skip"] { tab.click(button) }
+  tab.click(role(:tab, "The solver’s notes"))
+  expect_fit(tab, "html, .paper, .notes, .offers, .next")
+  tab.click("How to play")
+  expect_fit(tab, "dialog, dialog li")
 }
