@@ -13,3 +13,5 @@
 @media (max-width: 600px) {
   .meals small { gap: 0.15rem; font-size: 0.66rem; }
 }
+
+@media (max-width: 359px) { .next button { padding-inline: 0.4rem; } }

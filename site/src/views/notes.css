@@ -33,3 +33,5 @@ li::before { counter-increment: note; content: counter(note); flex: 0 0 1.1rem; 
 li:has(.clashes) { background: #b3302a1f; }
 .tag.pale { background: #56679a; }
 .tag.pale b { color: white; }
+
+@media (max-width: 359px) { .tag svg { width: 1.55rem; } }
