@@ -85,3 +85,4 @@ pub fn pin_down_lunch(tab: BrowserTab) {
 }
 
 pub const cough = "Make the swallower cough"
+pub const diary_key = "who-swallowed-whom"

@@ -1,6 +1,6 @@
 import test_tabs { BrowserTab, css, open_blank_tab, open_tab, wait }
 
-import ./playing { ask, cough, draw_lunch, figures, hosts, notes, open_lunch, put, type_keys }
+import ./playing { ask, cough, diary_key, draw_lunch, figures, hosts, notes, open_lunch, put, type_keys }
 
 with test_tabs
 
@@ -30,8 +30,6 @@ test "two tabs on one dinner share its notes, and Undo can't erase the other's w
 
   expect one.is_disabled("Undo") and other.is_enabled("Undo")
 }
-
-const diary_key = "who-swallowed-whom"
 
 // Gives a tab the diary that was written elsewhere, unheard, as if it had been asleep meanwhile.
 fn sleep_through(tab: BrowserTab, play: fn(BrowserTab)) {

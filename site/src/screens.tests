@@ -1,6 +1,10 @@
+import json
 import test_tabs { BrowserTab, css, open_blank_tab, role }
 
-import ./playing { ask, cough, open_lunch, pick, settle, type_keys }
+import ./playing { ask, cough, diary_key, open_lunch, pick, settle, type_keys }
+import ./rules/clues { Question }
+import ./rules/diary { Diary, Sitting }
+import ./rules/dinner { Dinner }
 
 with test_tabs
 
@@ -71,4 +75,27 @@ test "nothing runs off the side of the notebook or the help, at any width from 3
   expect_fit(tab, "html, .paper, .notes, .offers, .next")
   tab.click("How to play")
   expect_fit(tab, "dialog, dialog li")
+}
+
+// The results of a banquet that takes the solver 25 questions.
+fn open_results(asked: Size) -> BrowserTab {
+  var questions = List<Question>()
+  for first in 1..=12 {
+    for second in 1..first { questions.push(Question { first, second }) }
+  }
+
+  dinner = Dinner { meal: :banquet, number: 2 }
+  sitting = Sitting { dinner, questions: questions[..asked], hosts: [], is_over: true }
+  tab = open_blank_tab()
+  tab.store(:local, diary_key, json.encode(Diary { sittings: [sitting] }))
+  tab.visit("/")
+  tab
+}
+
+test "the chart's two totals can be told apart" {
+  asked = 24
+  tab = open_results(asked)
+  expect tab.texts(css(".total")) == ["25", "{asked}"]
+  totals = tab.bounding_boxes(css(".total"))
+  expect not totals[0].overlaps(totals[1])
 }
