@@ -92,10 +92,14 @@ fn open_results(asked: Size) -> BrowserTab {
   tab
 }
 
-test "the chart's two totals can be told apart" {
-  asked = 24
+test "the chart's totals are on the paper and in order, and only coincide in a tie" {
+  asked = each(0, 23, 24, 25, 26, 27, 66)
   tab = open_results(asked)
   expect tab.texts(css(".total")) == ["25", "{asked}"]
   totals = tab.bounding_boxes(css(".total"))
-  expect not totals[0].overlaps(totals[1])
+  (solvers, yours) = (totals[0], totals[1])
+  expect if asked == 25 { yours == solvers } else { not yours.overlaps(solvers) }
+  expect (yours.x < solvers.x) == (asked < 25)
+  paper = tab.bounding_box(css(".paper"))
+  expect totals.all(it => paper.x < it.x and it.x + it.width < paper.x + paper.width)
 }
