@@ -9,6 +9,8 @@ polyline { fill: none; stroke: currentColor; stroke-width: 2; stroke-linejoin: r
 .solver polyline { stroke-dasharray: 4 3; }
 circle { fill: currentColor; }
 .total { fill: currentColor; font-size: 12px; font-weight: bold; text-anchor: middle; }
+.total.fewer { text-anchor: end; }
+.total.more { text-anchor: start; }
 
 figcaption { position: absolute; top: 0; right: 0; display: flex; gap: 0.75rem; margin: 0; font-size: 0.8rem; }
 figcaption span::before { content: ""; display: inline-block; width: 1.1rem; margin-right: 0.3rem; vertical-align: middle; border-top: 2px solid; }
