@@ -69,8 +69,9 @@ These are proved for the code in site/src/rules, at every size of dinner. The cl
 **One try, and the secret**
 
 - A round's notebook has only true answers, and no question twice. No note is ever taken back, and once a round is over, nothing changes it.
-- Saving a dinner that's in the diary never reopens it or drops a question, even from a tab that has missed what another did. Until the cough, it moves no fish but the one that the player has just moved.
+- Saving a dinner that's in the diary never reopens it, drops a question or adds one that wasn't asked, even from a tab that has missed what another did. Until the cough, it moves no fish but the one that the player has just moved.
 - Saving one dinner leaves the other played ones as they were, except that a 41st pushes out the oldest.
+- A round that's read from the diary has the saved drawing, and a note for just the saved questions that aren't free.
 - Until it's over, a round doesn't give out the truth or say which fish are misplaced, and the solver's notes are kept back. Each answer either goes in the notebook or follows from it.
 
 ### Checked by the compiler
@@ -91,7 +92,7 @@ That a third of the victims have eaten is checked on every deal, which is made a
 - That the solver is good. Its scores on 32 dinners are fixed. Above a snack it has to beat, over twelve dinners, a player who merely wastes no question.
 - That the deal is even, which is measured on snacks.
 - That the picture shows each fish in just the bellies that hold it, and that a drop lands where it says.
-- That a saved round comes back as it was left, and links, and everything else that the page shows and does. Page tests play it by mouse, finger and keys, and read back the notes, the figures, the bellies and the chart.
+- That the page puts the right round and move in the diary, and that the browser keeps it. So too links, and everything else that the page shows and does. Page tests play it by mouse, finger and keys, and read back the notes, the figures, the bellies and the chart.
 
 ## The code
 

@@ -1,6 +1,8 @@
 import test_tabs { BrowserTab, css, open_blank_tab, open_tab, wait }
 
-import ./playing { ask, cough, diary_key, draw_lunch, figures, hosts, notes, open_lunch, put, type_keys }
+import ./playing {
+  ask, cough, diary_key, draw_lunch, figures, hosts, notes, open_lunch, put, type_keys,
+}
 
 with test_tabs
 

@@ -3,7 +3,8 @@ import json { Json }
 
 import ./clues { Question }
 import ./dinner { Dinner, Meal }
-import ./nesting { Fish, Nesting }
+import ./nesting { Fish, Nesting, swallower }
+import ./reasons/finishing { bellies_stay }
 import ./rival { Rival }
 import ./round { Round }
 import ./score { Stars }
@@ -31,7 +32,16 @@ pub fn Sitting.new(dinner: Dinner, round: Round) -> Sitting {
 }
 
 pub fn Sitting.replay(self) -> Round {
-  claim result.is_over == @is_over
+  claim result.is_over == @is_over and result.drawing == @drawing()
+
+  // The notebook has each question that was paid for, and no other.
+  claim every clue in result.clues { @questions.has(clue.question) }
+  claim every asked in @questions {
+    not asked.is_proper(result.size())
+      or asked.first == swallower
+      or asked.second == swallower
+      or result.clues.any(clue => clue.question.is_same_as(asked))
+  }
 
   var round = Round(@dinner.deal())
   for question in @questions { _ = round.ask(question) }
@@ -43,9 +53,33 @@ pub fn Sitting.replay(self) -> Round {
 // A fish whose saved host makes no sense is left in open water.
 fn Sitting.drawing(self) -> Nesting {
   claim result.size() == @dinner.meal.victims + 1
+  claim every saved: Nesting {
+    if saved.size() == result.size() and saved.hosts == @hosts { result.hosts == @hosts }
+  }
 
   var drawing = Nesting(@dinner.meal.victims + 1)
-  for fish, host in @hosts { drawing.move(fish, host) }
+  for fish, host in @hosts {
+    invariant drawing.size() == @dinner.meal.victims + 1
+    invariant every saved: Nesting {
+      if saved.size() == drawing.size() and saved.hosts == @hosts {
+        every other, drawn in drawing.hosts {
+          drawn == if other < fish { @hosts[other] } else { none }
+        }
+      }
+    }
+
+    // A move that closed a circle here would close one in the saved drawing too.
+    prove every saved: Nesting {
+      if saved.size() == drawing.size() and saved.hosts == @hosts and host is not none {
+        drawing.can_move(fish, host)
+      }
+    } by {
+      if host is some(outer) { bellies_stay(saved, drawing, fish, outer) }
+    }
+
+    drawing.move(fish, host)
+  }
+
   drawing
 }
 
@@ -91,6 +125,12 @@ pub fn Diary.record(edit self, sitting: Sitting, move: Move? = none) {
     @sitting_for(sitting.dinner) is some(after)
       and after.is_over == sitting.is_over
       and every asked in sitting.questions { after.questions.any(it => it.is_same_as(asked)) }
+  }
+
+  // Nobody pays for a question that no tab asked.
+  claim @sitting_for(sitting.dinner) is some(after) and every asked in after.questions {
+    sitting.questions.has(asked)
+      or (old @sitting_for(sitting.dinner) is some(before) and before.questions.has(asked))
   }
 
   // No drawing is lost: the only fish that moves is the one that the player moved, if it can go

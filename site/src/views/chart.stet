@@ -33,7 +33,15 @@ view Line(counts: List<Int>, others: List<Int>, who: Literal) {
     <polyline points={@points.map(((x, y)) => "{x.to_fixed(1)},{y.to_fixed(1)}").join(" ")}/>
     for turn, (x, y) in @points key turn { <circle cx={x} cy={y} r="2.6"/> }
     if @points.last() is some((x, _)) {
-      <text class="total" class.fewer={counts.size < others.size} class.more={counts.size > others.size} x={x} y={bottom + 16.0}>{counts.size - 1}</text>
+      <text
+        class="total"
+        class.fewer={counts.size < others.size}
+        class.more={counts.size > others.size}
+        x={x}
+        y={bottom + 16.0}
+      >
+        {counts.size - 1}
+      </text>
     }
   </g>
 }

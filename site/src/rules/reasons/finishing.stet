@@ -75,12 +75,12 @@ fn with_rest_swallowed(drawing: Nesting) -> Nesting {
 }
 
 // As `finishes`, but there may still be fish in open water.
-spec fn builds_on(later: Nesting, drawing: Nesting) -> Bool {
+pub spec fn builds_on(later: Nesting, drawing: Nesting) -> Bool {
   later.size() == drawing.size()
     and every fish, host in drawing.hosts { host is none or later.hosts[fish] == host }
 }
 
-proof fn bellies_stay(later: Nesting, drawing: Nesting, outer: Fish, inner: Fish) {
+pub proof fn bellies_stay(later: Nesting, drawing: Nesting, outer: Fish, inner: Fish) {
   require builds_on(later, drawing) and inner < drawing.size()
   claim if encloses(drawing, outer, inner) { encloses(later, outer, inner) }
   decreases drawing.depths[inner]
