@@ -60,7 +60,7 @@ fn in_both(tabs: [BrowserTab], step: fn(BrowserTab)) {
 
 test "two dinners with the same answers look the same, though one is drawn rightly and one wrongly" {
   set_time_limit(3m)
-  dinner = Dinner { meal: each(Meal.snack, :lunch, :supper), number: 1 }
+  dinner = Dinner { meal: each(Meal.all), number: 1 }
   tabs = [open_still(dinner), open_still(twin_of(dinner))]
   for question in questions {
     in_both(tabs, tab => pick_both(tab, question.first, question.second))
