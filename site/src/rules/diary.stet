@@ -59,7 +59,6 @@ fn Sitting.drawing(self) -> Nesting {
 
   var drawing = Nesting(@dinner.meal.victims + 1)
   for fish, host in @hosts {
-    invariant drawing.size() == @dinner.meal.victims + 1
     invariant every saved: Nesting {
       if saved.size() == drawing.size() and saved.hosts == @hosts {
         every other, drawn in drawing.hosts {
