@@ -1,6 +1,6 @@
 import test_tabs { BrowserTab, css, role, wait }
 
-import ./playing { settle, hosts, open_lunch, pick, picked, put, speech }
+import ./playing { cough, settle, hosts, open_lunch, pick, picked, put, speech }
 
 with test_tabs
 
@@ -96,4 +96,17 @@ test "going Back to a smaller dinner in the middle of a drag drops nothing" {
   expect tab.count(css(".carried")) == 0
   tab.pointer_up()
   expect hosts(tab) == "------"
+}
+
+test "a fish that's dropped after the round has ended isn't a move, and leaves nothing to undo" {
+  tab = open_lunch()
+  carry(tab, "Eelpout", 480.0, 400.0)
+  for button in [cough, "Give up", "Skip"] { tab.press_in(button, "enter") }
+  settle()
+  tab.point_at(css("#fish-1"), 40.0, 40.0)
+  expect tab.count(css(".carried")) == 1
+  tab.pointer_up()
+  tab.press("ctrl+z")
+  tab.click("Your drawing")
+  expect hosts(tab) == "------" and tab.count(css(".carried")) == 0
 }
