@@ -30,6 +30,9 @@ var history = undo.History<Nesting>.new()
 pub live can_undo = @history.can_undo()
 pub live can_redo = @history.can_redo()
 
+// A finished round has nothing to undo or redo.
+tested claim if @round.is_over { not @can_undo and not @can_redo }
+
 // Counting is slow enough to notice, so these two keep it from being redone after every move.
 pub live size = @round.size()
 pub live clues = @round.clues
