@@ -77,7 +77,7 @@ pub fn ask() {
 
 // Whether putting a fish there is allowed, and would change the drawing.
 pub fn is_new_place(fish: Fish, host: Fish?) -> Bool {
-  @round.drawing.can_move(fish, host) and @round.drawing.hosts[fish] != host
+  not @round.is_over and @round.drawing.can_move(fish, host) and @round.drawing.hosts[fish] != host
 }
 
 pub fn move(fish: Fish, host: Fish?) {
