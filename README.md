@@ -15,6 +15,16 @@ Dinners have 4, 6, 9 or 12 victims. Each has its own link, and the browser remem
 
 It's written in Stet, and needs Node 22.15 or later to build. Stet's pages are experimental, and this one has only been tried in Chromium.
 
+## Questions for the owner
+
+The brief doesn't settle these. Each gives what's built, and then the alternative.
+
+1. **Should the solver's score show before the cough?** It does, and it's a clue that the solver doesn't get. Of the 96 snacks that can be dealt, just 2 have a score of 2, so a player who knows those has an even chance without asking anything. Hiding it would take away the target to play against.
+2. **Should a lucky guess get three stars?** It does, so one blind guess in 96 at a snack "beats the solver" with no questions. A gamble could be limited to one star.
+3. **Should the count include nestings that are never dealt?** It does: 29 of a snack's 125, and 187 of a lunch's 16,807. So the solver may spend a question on ruling those out, and a drawing may be called a gamble when it's the only one that could have been dealt. Dealing from every nesting would end that, but would change the dinners behind saved games and links.
+4. **Does the one try need enforcing?** It rests on the browser's storage. Anyone can open a dinner's link in a private window, give up, and see the truth. Only a server that deals the dinners could stop that.
+5. **Should an old dinner be forgotten?** It is once 40 others have been played, so an unfinished one loses its notes, and a finished one can be tried again. Unfinished ones could be kept for good.
+
 ## How a drawing is checked
 
 A fish drawn in a belly is directly inside that belly's owner. To *finish* a drawing is to put each fish in open water, with all that it holds, inside some fish, and move nothing else.
@@ -71,7 +81,7 @@ These are proved for the code in site/src/rules, at every size of dinner. The cl
 - A round's notebook has only true answers, and no question twice. No note is ever taken back, and once a round is over, nothing changes it.
 - Saving a dinner that's in the diary never reopens it, drops a question or adds one that wasn't asked, even from a tab that has missed what another did. Until the cough, it moves no fish but the one that the player has just moved.
 - Saving one dinner leaves the other played ones as they were, except that a 41st pushes out the oldest.
-- A round that's read from the diary has the saved drawing, and a note for just the saved questions that aren't free.
+- A round that's read from the diary has the saved drawing, a note for each saved question about two victims, and none for a question that wasn't saved.
 - Until it's over, a round doesn't give out the truth or say which fish are misplaced, and the solver's notes are kept back. Each answer either goes in the notebook or follows from it.
 
 ### Checked by the compiler
