@@ -6,7 +6,7 @@ A deduction game in a web page. One black swallower has eaten the whole neighbor
 2. **Draw.** Drag fish into bellies, or pick two and press a button. Each note shows whether your drawing agrees with it.
 3. **Cough.** You get one try. Everyone comes back up unharmed, and your questions are compared with a solver's.
 
-Dinners have 4, 6, 9 or 12 victims. Each has its own link, and the browser remembers the last 40 that you've played. It works with a mouse, a finger or the keys, which "How to play" lists.
+Dinners have 4, 6, 9 or 12 victims. Each has its own link, and the browser remembers your games. It works with a mouse, a finger or the keys, which "How to play" lists.
 
     stet run --watch    # serves it at http://127.0.0.1:8080
     stet test           # runs the tests, many of them in Chromium
@@ -14,16 +14,6 @@ Dinners have 4, 6, 9 or 12 victims. Each has its own link, and the browser remem
     stet release        # writes the site to site/dist
 
 It's written in Stet, and needs Node 22.15 or later to build. Stet's pages are experimental, and this one has only been tried in Chromium.
-
-## Questions for the owner
-
-The brief doesn't settle these. Each gives what's built, and then the alternative.
-
-1. **Should the solver's score show before the cough?** It does, and it's a clue that the solver doesn't get. Of the 96 snacks that can be dealt, just 2 have a score of 2, so a player who knows those has an even chance without asking anything. Hiding it would take away the target to play against.
-2. **Should a lucky guess get three stars?** It does, so one blind guess in 96 at a snack "beats the solver" with no questions. A gamble could be limited to one star.
-3. **Should the count include nestings that are never dealt?** It does: 29 of a snack's 125, and 187 of a lunch's 16,807. So the solver may spend a question on ruling those out, and a drawing may be called a gamble when it's the only one that could have been dealt. Dealing from every nesting would end that, but would change the dinners behind saved games and links.
-4. **Does the one try need enforcing?** It rests on the browser's storage. Anyone can open a dinner's link in a private window, give up, and see the truth. Only a server that deals the dinners could stop that.
-5. **Should an old dinner be forgotten?** It is once 40 others have been played, so an unfinished one loses its notes, and a finished one can be tried again. Unfinished ones could be kept for good.
 
 ## How a drawing is checked
 
@@ -33,18 +23,21 @@ A note gets a tick if it's true of the drawing already, and a cross if no way of
 
 When the naturalist remarks on a drawing, she counts the crosses if there are any. If there are none, but no way of finishing fits all the notes at once, she says "Taken together, your notes rule out that drawing", and that a fish already placed will have to move. She says "Nothing there contradicts your notes" only when some way of finishing fits them all.
 
-The marks and these remarks depend only on the notes and the drawing, so moving fish tells you nothing more about the hidden dinner.
+After any answer, paid or free, she adds the same objection if the notes now rule out the drawing. Otherwise she says nothing of the drawing then.
+
+The marks and these remarks depend only on the notes and the drawing, so they tell you nothing more about the hidden dinner.
 
 ## What the brief left open
 
 - A question that's repeated, or that names the swallower, is answered for free. One that your notes merely imply still counts.
-- A right drawing gets one star. It gets three if you asked no more questions than the solver, and two if you asked up to half as many again. They're yours even if you leave during the coughing.
+- A right drawing gets one star, or two if you asked up to half as many questions again as the solver, rounded down. It gets three if you asked no more than the solver and didn't gamble. They're yours even if you leave during the coughing.
+- A *gamble* is a cough on a drawing that fits the notes while another nesting fits them too, by the count in the notebook. You're warned first. A right one is headed "A lucky guess", earns two stars at most, and never beats or ties the solver, which asks until it's sure.
+- A meal's best never falls. A finished round is scored afresh whenever it's opened, so a gamble that once earned three stars shows two, and its meal keeps the three.
 - Tabs on the same dinner share one round. Questions asked and moves made in any of them count. The first cough is the one try, and is judged by the drawing that its tab showed.
-- A dinner has been played once it has a note, a fish in a belly or a cough. One that's no longer among the last 40 is forgotten, finished or not, and starts afresh.
-- You may gamble while several nestings still fit, after a warning. The solver never does.
-- A dinner is dealt at random from the nestings in which at least a third of the victims have eaten. The count and the solver don't use that fact, and consider every nesting.
-- The solver's score is shown from the start. It picks the question that best splits a sample of the nestings that still fit, so it's good but can be beaten.
-- Dinners are dealt in the browser, so nothing stops a player who's determined to cheat.
+- The last 40 played dinners are remembered. A dinner has been played once it has a note, a fish in a belly or a cough. An older one is forgotten, finished or not, and starts afresh.
+- A dinner is dealt at random from the nestings in which at least a third of the victims have eaten. The count and the solver don't use that fact, and consider every nesting, so a drawing can be a gamble even if no other that fits is ever dealt. Every link keeps its dinner.
+- The solver's score shows from the start. It's the target, and whatever it hints at can't buy three stars. The solver picks the question that best splits a sample of the nestings that still fit, so it's good but can be beaten.
+- The one try rests on the browser's storage, with no server. Dinners are dealt in the browser too, so nothing stops a player who's determined to cheat, as by giving up in a private window.
 
 ## The rules that it keeps
 
