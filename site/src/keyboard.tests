@@ -16,6 +16,22 @@ test "initials pick fish, and the other keys ask, move, undo and let go" {
   expect picked(tab).is_empty()
 }
 
+test "with Shift held, letters pick, ask and move, and Undo and Redo keep their keys" {
+  tab = open_lunch()
+  tab.key_down("shift")
+  type_keys(tab, "d b q")
+  expect notes(tab) == ["B holds D"]
+  type_keys(tab, "d b p")
+  expect hosts(tab) == "---B--"
+  type_keys(tab, "d o")
+  expect hosts(tab) == "------"
+  tab.key_up("shift")
+  tab.press("ctrl+z")
+  expect hosts(tab) == "---B--"
+  tab.press("ctrl+shift+z")
+  expect hosts(tab) == "------"
+}
+
 test "keys that don't apply do nothing, and nor does the initial of a fish that isn't here" {
   tab = open_lunch()
   type_keys(tab, "q p o l a q p")
