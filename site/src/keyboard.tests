@@ -1,6 +1,6 @@
-import test_tabs { css, role }
+import test_tabs { BrowserTab, css, open_tab, role }
 
-import ./playing { cough, hosts, notes, open_lunch, picked, type_keys }
+import ./playing { cough, hosts, notes, open_lunch, picked, speech, type_keys }
 
 with test_tabs
 
@@ -16,20 +16,54 @@ test "initials pick fish, and the other keys ask, move, undo and let go" {
   expect picked(tab).is_empty()
 }
 
-test "with Shift held, letters pick, ask and move, and Undo and Redo keep their keys" {
+type Capitals = by_shift | by_caps_lock
+
+// A tab has no Caps Lock, but `key_down` sends a capital without Shift, just as that would.
+fn type_capitals(tab: BrowserTab, way: Capitals, letters: Str) {
+  if way == :by_shift { tab.key_down("shift") }
+  for letter in letters.upper_ascii().words() {
+    tab.key_down(letter)
+    tab.key_up(letter)
+  }
+
+  if way == :by_shift { tab.key_up("shift") }
+}
+
+test "capitals pick, ask and move, and Undo and Redo keep their keys" {
+  way = each(Capitals.all)
   tab = open_lunch()
-  tab.key_down("shift")
-  type_keys(tab, "d b q")
+  type_capitals(tab, way, "D B Q")
   expect notes(tab) == ["B holds D"]
-  type_keys(tab, "d b p")
+  type_capitals(tab, way, "D B P")
   expect hosts(tab) == "---B--"
-  type_keys(tab, "d o")
+  type_capitals(tab, way, "D O")
   expect hosts(tab) == "------"
-  tab.key_up("shift")
   tab.press("ctrl+z")
   expect hosts(tab) == "---B--"
   tab.press("ctrl+shift+z")
   expect hosts(tab) == "------"
+}
+
+test "every letter does just the same as a capital, whether none, one or two fish are picked" {
+  set_time_limit(2m)
+  (way, picks) = (each(Capitals.all), each("", "a", "a s"))
+  (small, capital) = (open_banquet("small"), open_banquet("capital"))
+  for letter in "a b c d e f g h i j k l m n o p q r s t u v w x y z".words() {
+    for tab in [small, capital] { type_keys(tab, "escape {picks}") }
+    small.press(letter)
+    type_capitals(capital, way, letter)
+    expect picked(capital) == picked(small) and speech(capital) == speech(small)
+  }
+
+  expect hosts(capital) == hosts(small) and notes(capital) == notes(small)
+}
+
+// The Anglerfish starts in a belly, so that it can be taken out.
+fn open_banquet(browser: Str) -> BrowserTab {
+  tab = open_tab("/?dinner=banquet-1", browser: browser)
+  tab.set_frame_rate(2)
+  type_keys(tab, "a b p")
+  tab
 }
 
 test "keys that don't apply do nothing, and nor does the initial of a fish that isn't here" {
@@ -46,9 +80,11 @@ test "Enter and Space pick the fish that has the focus" {
 }
 
 test "holding a key down picks a fish just once" {
-  key = each("e", "enter", "space")
+  (key, has_shift) =
+    each(("e", false), ("E", false), ("E", true), ("enter", false), ("space", false))
   tab = open_lunch()
   tab.focus(role(:button, "Eelpout"))
+  if has_shift { tab.key_down("shift") }
   tab.key_down(key)
   for _ in 0..3 {
     tab.key_repeat(key)
