@@ -6,7 +6,7 @@ A deduction game in a web page. One black swallower has eaten the whole neighbor
 2. **Draw.** Drag fish into bellies, or pick two and press a button. Each note shows whether your drawing agrees with it.
 3. **Cough.** You get one try. Everyone comes back up unharmed, and your questions are compared with a solver's.
 
-Dinners have 4, 6, 9 or 12 victims. Each has its own link, and the browser remembers your games. It works with a mouse, a finger or the keys, which "How to play" lists.
+Dinners have 4, 6, 9 or 12 victims. Each has its own link, and the browser remembers your games. It works with a mouse, a finger or the keys, which "How to play" lists. Small letters and capitals work alike.
 
     stet run --watch    # serves it at http://127.0.0.1:8080
     stet test           # runs the tests, many of them in Chromium

@@ -22,10 +22,16 @@ live picks: List<Command<Order>> = List.filled_by(game.size, fish => {
   Command { id: :pick(fish), label: name_of(fish), keys: initial_of(fish).lower_ascii() }
 })
 
+// The listener takes no notice of Caps Lock, but to it a letter with Shift is another shortcut.
+fn with_capitals(plain: List<Command<Order>>) -> List<Command<Order>> {
+  letters = plain.filter(command => command.keys.size == 1)
+  plain + letters.map(command => Command { ..command, keys: "shift+{command.keys}" })
+}
+
 var listener = shortcuts.Listener()
 
 pub fn press(event: KeyEvent) {
-  order = @listener.press(event, commands + @picks) else return
+  order = @listener.press(event, with_capitals(commands + @picks)) else return
   match order {
     :pick(fish) => if not event.repeat { game.pick(fish) }
     :ask => game.ask()
