@@ -53,6 +53,21 @@ fn look_of(tab: BrowserTab) -> Look {
   }
 }
 
+// Every title, label and tooltip at or below an element. A tab reads the attributes of only one
+// element at a time, so this is too slow for each step.
+fn hints_in(tab: BrowserTab, path: Str) -> List<Text?> {
+  var hints = ["title", "aria-label", "data-tip"].map(name => tab.attribute(css(path), name))
+  hinted = ":is([title], [aria-label], [data-tip])"
+  for place in 1..=tab.count(css("{path} > *")) {
+    child = "{path} > :nth-child({place})"
+    if tab.count(css("{child}{hinted}, {child} {hinted}")) > 0 {
+      hints.extend(hints_in(tab, child))
+    }
+  }
+
+  hints
+}
+
 fn in_both(tabs: [BrowserTab], step: fn(BrowserTab)) {
   for tab in tabs { step(tab) }
   expect look_of(tabs[0]) == look_of(tabs[1])
@@ -79,6 +94,7 @@ test "two dinners with the same answers look the same, though one is drawn right
 
   in_both(tabs, tab => tab.press("ctrl+z"))
   in_both(tabs, tab => tab.press("ctrl+shift+z"))
+  expect hints_in(tabs[0], "body") == hints_in(tabs[1], "body")
   in_both(tabs, tab => tab.reload())
   in_both(tabs, tab => tab.click(cough))
 
