@@ -81,7 +81,9 @@ These are proved for the code in site/src/rules, at every size of dinner. The cl
 
 The claims in site/src/app.stet cover every view, handler and task, including any that's added later. None can deal a dinner for itself, question or finish a copy of the round, or write to the diary except through the game, and only the cough button ends a round. So the page learns of the hidden dinner only through a `Round` and a `Rival`.
 
-That doesn't cover a method that's added to one of those two, the three private functions in state/game.stet that make them, or the saving of the diary, which scores a finished round. Nor does it cover the dinner's number in the address, from which a cheat could work out the deal.
+The code that saves the diary is held to that too. Its one exception is `Sitting.stars`, which scores a round at the cough. That gives out only the stars, and is proved to return nothing for a round that isn't over. test/peeking.sh tries edits that would give the dinner away, and expects each to be refused.
+
+That doesn't cover a method that's added to `Round` or `Rival`, the three private functions in state/game.stet that make them, or saving code that makes up a cough to learn its stars. Nor does it cover the dinner's number in the address, from which a cheat could work out the deal.
 
 ### Checked as it runs
 
@@ -90,7 +92,7 @@ That a third of the victims have eaten is checked on every deal, which is made a
 ### Only tested
 
 - That the page passes the rules the right values, and shows what they return. Its marks and remarks are compared with a model that sees only the notes and the drawing, and its counts with known ones.
-- That the page itself gives nothing away. Two dinners with the same answers and the same solver's score are played alike, so that one is drawn rightly and one wrongly. Their text, and the fish's places and classes, have to match after each step. That's tried on a dinner of each size.
+- That the page itself gives nothing away. Two dinners with the same answers and the same solver's score are played alike, so that one is drawn rightly and one wrongly. Their text, and the fish's places and classes, have to match after each step, and their titles, labels and tooltips once they're drawn. That's tried on a dinner of each size.
 - That counting and solving never panic, as they would on an overflow. The largest count at each size is compared with Cayley's formula, and the solver plays generated dinners of every size.
 - That the solver is good. Its scores on 32 dinners are fixed. Above a snack it has to beat, over twelve dinners, a player who merely wastes no question.
 - That the deal is even, which is measured on snacks.

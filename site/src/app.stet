@@ -4,7 +4,7 @@ import widgets/toasts
 import widgets/tooltips
 
 import ./picture/scenery { Scenery }
-import ./rules/diary { Diary }
+import ./rules/diary { Diary, Sitting }
 import ./rules/dinner { Dinner }
 import ./rules/round { Round }
 import ./state/game
@@ -19,13 +19,14 @@ import ./views/offers { UndoButtons }
 import ./views/tank { Water }
 
 // No view or handler can deal the hidden dinner for itself. The page gets only the player's Round
-// and the solver's Rival, whose claims say what they give out.
-claim never uses Dinner.deal except [game.saved_round, game.take_up, game.rival_for]
-claim never uses Round.new except [game.saved_round, game.take_up]
+// and the solver's Rival, whose claims say what they give out. Saving gets only a finished round's
+// stars.
+claim never uses Dinner.deal except [game.saved_round, game.take_up, game.rival_for, Sitting.stars]
+claim never uses Round.new except [game.saved_round, game.take_up, Sitting.stars]
 
 // Nor can one question or finish a copy of the round, where the player wouldn't pay for it.
-claim never uses Round.ask except [game.ask, game.saved_round, game.take_up]
-claim never uses Round.finish except [game.finish, game.saved_round, game.take_up]
+claim never uses Round.ask except [game.ask, game.saved_round, game.take_up, Sitting.stars]
+claim never uses Round.finish except [game.finish, game.saved_round, game.take_up, Sitting.stars]
 
 // Only the cough button ends a round, and so lets the truth out. Saving a round as finished would
 // end it too, so only the game saves.
@@ -34,6 +35,7 @@ claim never uses saved.record except [game.save]
 claim never uses Storage.set except [saved.record]
 
 // Recording a made-up cough in a spare diary would tell whether a drawing is right.
+claim never uses Sitting.stars except [Diary.record]
 claim never uses Diary.record except [saved.record]
 
 view Page() {

@@ -162,11 +162,16 @@ pub fn Diary.record(edit self, sitting: Sitting, move: Move? = none) {
 
   @make_room_for(kept)
   @sittings.push(kept)
+  if kept.stars() is some(stars) { @award(kept.dinner.meal, stars) }
+}
+
+// app.stet lets no other part of saving look at the hidden dinner.
+fn Sitting.stars(self) -> Stars? {
+  claim (result is none) == not @is_over
 
   // Solving a banquet is slow enough to notice, so it isn't done after every move.
-  if kept.is_over and Rival(kept.dinner).judge(kept.replay()) is some(score) {
-    @award(kept.dinner.meal, score.stars())
-  }
+  if not @is_over { return none }
+  Rival(@dinner).judge(@replay())?.stars()
 }
 
 fn Diary.make_room_for(edit self, newest: Sitting) {
