@@ -66,7 +66,8 @@ These are proved for the code in site/src/rules, at every size of dinner. The cl
 
 - The solver gets true answers from the same naturalist. What it asks, and when it stops, depend only on the number of fish and its earlier answers.
 - It never goes on forever, and when it stops, only the true nesting fits its answers. Each answer rules out a nesting that the earlier ones allowed. How few questions it needs is only tested.
-- A wrong drawing gets no stars. A right one gets three exactly when you matched or beat the solver, and otherwise two exactly when you asked up to half as many again, rounded down. Against the solver's 7, 10 questions get two stars and 11 get one.
+- A wrong drawing gets no stars. A right one gets three exactly when it was no gamble and you asked no more than the solver, and otherwise two exactly when you asked up to half as many again, rounded down. Against the solver's 7, 10 questions get two stars and 11 get one.
+- Three stars, and beating or tying the solver, go only to a right drawing that's the one nesting that fits your notes. A right drawing is a lucky guess exactly when another nesting fits too.
 - The score is worked out from the round's own notes and drawing, and its stars are saved in the same write as its end. A meal's best changes in no other way, and never falls.
 
 **One try, and the secret**

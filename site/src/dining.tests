@@ -1,11 +1,11 @@
 import random
 import test_tabs { BrowserTab, css, open_tab, wait }
 
-import ./playing { ask, cough, draw_lunch, figures, hosts, notes, open_lunch, pick, picked, put }
+import ./playing {
+  ask, best, cough, draw_lunch, figures, hosts, notes, open_lunch, pick, picked, put,
+}
 
 with test_tabs
-
-fn best(tab: BrowserTab, meal: Str) -> Text { tab.name_of(css("#meal-{meal} .stars")) }
 
 test "a first visit, or a broken link, gets a lunch with an address of its own" {
   tab = open_tab(each("/", "/?dinner=tea-7"))
@@ -113,7 +113,7 @@ test "stars aren't lost by leaving in the middle of the coughing" {
   wait(3s)
   expect best(tab, "lunch") == "0 of 3 stars"
   tab.click(css("#meal-snack"))
-  expect best(tab, "lunch") == "3 of 3 stars" and best(tab, "snack") == "0 of 3 stars"
+  expect best(tab, "lunch") == "2 of 3 stars" and best(tab, "snack") == "0 of 3 stars"
 }
 
 test "stars aren't lost by closing the tab in the middle of the coughing" {
@@ -123,7 +123,7 @@ test "stars aren't lost by closing the tab in the middle of the coughing" {
   tab.click("Gamble")
   wait(3s)
   tab.close()
-  expect best(open_tab("/?dinner=snack-1"), "lunch") == "3 of 3 stars"
+  expect best(open_tab("/?dinner=snack-1"), "lunch") == "2 of 3 stars"
 }
 
 test "a second tab on the dinner doesn't give the stars away before the coughing is over" {
@@ -132,9 +132,9 @@ test "a second tab on the dinner doesn't give the stars away before the coughing
   tab.click(cough)
   tab.click("Gamble")
   wait(3s)
-  expect best(tab, "lunch") == "0 of 3 stars" and best(other, "lunch") == "3 of 3 stars"
+  expect best(tab, "lunch") == "0 of 3 stars" and best(other, "lunch") == "2 of 3 stars"
   wait(10s)
-  expect best(tab, "lunch") == "3 of 3 stars"
+  expect best(tab, "lunch") == "2 of 3 stars"
 }
 
 test "going Back from the question about giving up ends neither dinner" {
@@ -158,7 +158,7 @@ test "stars are kept once the coughing is over, and a friend gets the same dinne
   tab.click("Challenge a friend")
   expect (tab.copied() else "").ends_with("/?dinner=lunch-1")
   tab.click("Another lunch")
-  expect best(tab, "lunch") == "3 of 3 stars" and best(tab, "snack") == "0 of 3 stars"
+  expect best(tab, "lunch") == "2 of 3 stars" and best(tab, "snack") == "0 of 3 stars"
   expect tab.is_visible(cough)
 
   friend = open_tab("/?dinner=lunch-1", browser: "friend")

@@ -38,6 +38,8 @@ pub fn speech(tab: BrowserTab) -> List<Text> { tab.texts(css(".speech p")) }
 // The questions asked, the solver's score and the number of nestings that fit.
 pub fn figures(tab: BrowserTab) -> List<Text> { tab.texts(css(".figures dd")) }
 
+pub fn best(tab: BrowserTab, meal: Str) -> Text { tab.name_of(css("#meal-{meal} .stars")) }
+
 pub fn notes(tab: BrowserTab) -> List<Text> { tab.texts(css(".shorthand")) }
 
 pub fn marks(tab: BrowserTab) -> List<Text> {

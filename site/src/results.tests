@@ -1,7 +1,8 @@
-import test_tabs { BrowserTab, css, open_tab, role, wait }
+import test_tabs { BrowserTab, css, open_blank_tab, open_tab, role, wait }
 
 import ./playing {
-  ask, cough, draw_lunch, hosts, notes, open_lunch, pick_both, pin_down_lunch, put, type_keys,
+  ask, best, cough, diary_key, draw_lunch, figures, hosts, notes, open_lunch, pick_both,
+  pin_down_lunch, put, type_keys,
 }
 import ./rules/dinner { Dinner }
 
@@ -87,6 +88,69 @@ test "a lucky guess wins, and is called one" {
   finish(tab, accept: "Gamble")
   expect verdict(tab)[1]
     == "You asked 1 question, and the solver asked 8. Your gamble paid off: 787 nestings still fit your notes."
+}
+
+test "a blind guess is warned of, and earns two stars" {
+  tab = open_lunch()
+  draw_lunch(tab)
+  tab.click(cough)
+  expect tab.has_text(role(:dialog), "one of 16,807 nestings")
+  expect tab.has_text(role(:dialog), "A gamble earns two stars at most.")
+  tab.click("Gamble")
+  tab.click("Skip")
+  expect verdict(tab)[0] == "A lucky guess" and verdict(tab)[2] == "2 of 3 stars"
+  expect best(tab, "lunch") == "2 of 3 stars"
+}
+
+test "one more question can turn a lucky guess into beating the solver" {
+  is_sure = each(false, true)
+  tab = open_lunch()
+  type_keys(tab, "d b q  b f q  e a q")
+  expect figures(tab) == ["3", "8", "11"]
+  if is_sure { type_keys(tab, "a c q") }
+  draw_lunch(tab)
+  finish(tab, accept: if is_sure { none } else { "Gamble" })
+  stars = if is_sure { "3 of 3 stars" } else { "2 of 3 stars" }
+  expect verdict(tab)[0] == if is_sure { "You beat the solver!" } else { "A lucky guess" }
+  expect verdict(tab)[2] == stars and best(tab, "lunch") == stars
+}
+
+test "against a solver's 8, a gamble never ties, and gets two stars up to 12 questions" {
+  set_time_limit(2m)
+  (asked, stars) = each((8, "2 of 3 stars"), (12, "2 of 3 stars"), (13, "1 of 3 stars"))
+  tab = open_lunch()
+  pairs = "a b, a c, a d, a e, a f, b c, b e, b f, c d, c e, c f, d e, d f".split(',').list()
+  for pair in pairs[..asked] { type_keys(tab, "{pair} q") }
+  if asked >= 12 {
+    expect figures(tab)[2] == if asked == 12 { "5" } else { "3" }
+  }
+
+  draw_lunch(tab)
+  finish(tab, accept: "Gamble")
+  expect verdict(tab)[1].starts_with("You asked {asked} questions, and the solver asked 8.")
+  expect verdict(tab)[0] == "A lucky guess" and verdict(tab)[2] == stars
+  expect best(tab, "lunch") == stars
+}
+
+test "a gamble that was saved with three stars shows two, and its meal keeps the three" {
+  sitting = `{"dinner":{"meal":"lunch","number":1},"questions":[],"hosts":[null,0,5,0,2,1,5],"is_over":true}`
+  tab = open_blank_tab()
+  tab.store(
+    :local,
+    diary_key,
+    `{"sittings":[` + sitting + `],"bests":[{"meal":"lunch","stars":3}]}`,
+  )
+  tab.visit("/?dinner=lunch-1")
+  expect verdict(tab)[0] == "A lucky guess" and verdict(tab)[2] == "2 of 3 stars"
+  expect best(tab, "lunch") == "3 of 3 stars"
+  tab.visit("/?dinner=snack-1")
+  expect best(tab, "lunch") == "3 of 3 stars"
+}
+
+test "How to play says what a gamble earns" {
+  tab = open_lunch()
+  tab.click("How to play")
+  expect tab.has_text(role(:dialog), "A gamble earns two stars at most.")
 }
 
 test "a wrong drawing gets no stars, and can be compared with the truth and the solver's notes" {

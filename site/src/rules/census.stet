@@ -7,7 +7,7 @@
 //
 // The proof is in reasons/, and reads best in this order: counting, mouthfuls, ways, ranks, bellies
 // and numbering. `count_is_exact`, below, puts them together.
-import ./clues { Clue, fits, is_possible }
+import ./clues { Clue, fits, is_possible, is_settled }
 import ./groups {
   Group, all_victims, has, has_lowest_of, is_in, is_part_of, members_of_difference, most_fish, only,
   taking_a_fish_out, taking_a_part_out,
@@ -305,4 +305,12 @@ pub fn can_finish(drawing: Nesting, clues: [Clue]) -> Bool {
   claim result == any nesting: Nesting { fits(nesting, drawing, clues) }
 
   count_fitting(drawing, clues) > 0
+}
+
+// Whether the clues allow one nesting, and no other.
+pub fn has_one_fit(size: Size, clues: [Clue]) -> Bool {
+  claim result
+    == (is_settled(size, clues) and any nesting: Nesting { is_possible(nesting, size, clues) })
+
+  count_fitting(Nesting(size), clues) == 1
 }

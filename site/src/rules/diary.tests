@@ -66,3 +66,13 @@ test "stars go by the questions of every tab, even those that the one that cough
   diary.record(Sitting { ..untouched(dinner), hosts: dinner.deal().hosts, is_over: true })
   expect Meal.all.map(meal => Int(diary.best(meal))) == [2, 0, 0, 0]
 }
+
+test "a cough is no gamble if another tab's questions have settled the dinner" {
+  dinner = Dinner { meal: :lunch, number: 1 }
+  questions = [(4, 2), (2, 6), (5, 1), (1, 3)].map(((first, second)) => Question { first, second })
+  (asked, stars) = each((3, 2), (4, 3))
+  var diary = Diary {}
+  diary.record(Sitting { ..untouched(dinner), questions: questions[..asked] })
+  diary.record(Sitting { ..untouched(dinner), hosts: dinner.deal().hosts, is_over: true })
+  expect diary.best(:lunch) == stars
+}

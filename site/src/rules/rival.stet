@@ -1,6 +1,8 @@
 // The solver's game, as the player may know it.
-import ./clues { Clue }
+import ./census { has_one_fit }
+import ./clues { Clue, is_possible, is_settled }
 import ./dinner { Dinner }
+import ./nesting { Nesting }
 import ./round { Round }
 import ./score { Score }
 import ./solver { solve }
@@ -31,8 +33,29 @@ pub fn Rival.judge(self, round: Round) -> Score? {
       and score.solver_asked == @notes.size
       and round.truth() is some(truth)
       and score.is_right == (round.drawing.hosts == truth.hosts)
+      and score.is_settled == is_settled(round.size(), round.clues)
+  }
+
+  // A guess never matches the solver: that takes a drawing that the notes left no doubt about.
+  claim if result is some(score)
+      and (score.stars() == 3 or score.outcome() is :beat_solver | :tied_solver) {
+    round.truth() == round.drawing and every dinner: Nesting {
+      if is_possible(dinner, round.size(), round.clues) { dinner == round.drawing }
+    }
+  }
+
+  // A right drawing is called lucky just when it was a gamble, as `Evidence.doubt` defines one.
+  claim if result is some(score) and score.is_right {
+    (score.outcome() == :lucky)
+      == (is_possible(round.drawing, round.size(), round.clues)
+        and not is_settled(round.size(), round.clues))
   }
 
   wrong = try round.misplaced()
-  Score { is_right: wrong.is_empty(), asked: round.clues.size, solver_asked: @notes.size }
+  Score {
+    is_right: wrong.is_empty(),
+    is_settled: has_one_fit(round.size(), round.clues),
+    asked: round.clues.size,
+    solver_asked: @notes.size,
+  }
 }

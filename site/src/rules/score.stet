@@ -2,19 +2,35 @@
 
 pub type Stars = Int where 0 <= it <= 3
 
-pub data Score { is_right: Bool, asked: Size, solver_asked: Size }
+// `is_settled` is whether the player's notes allowed just one nesting. A right drawing fits them,
+// so it was a gamble if they didn't.
+pub data Score { is_right: Bool, is_settled: Bool, asked: Size, solver_asked: Size }
+
+pub type Outcome = wrong | lucky | beat_solver | tied_solver | unpacked
+
+pub fn Score.outcome(self) -> Outcome {
+  claim (result == :wrong) == not @is_right
+  claim (result == :lucky) == (@is_right and not @is_settled)
+  claim (result == :beat_solver) == (@is_right and @is_settled and @asked < @solver_asked)
+  claim (result == :tied_solver) == (@is_right and @is_settled and @asked == @solver_asked)
+
+  if not @is_right { return :wrong }
+  if not @is_settled { return :lucky }
+  if @asked < @solver_asked { return :beat_solver }
+  if @asked == @solver_asked { :tied_solver } else { :unpacked }
+}
 
 // A right drawing gets one star, two within half as many questions again as the solver asked, and
-// three for matching it.
+// three for matching it without a gamble.
 pub fn Score.stars(self) -> Stars {
   claim (result > 0) == @is_right
-  claim (result == 3) == (@is_right and @asked <= @solver_asked)
+  claim (result == 3) == (@is_right and @is_settled and @asked <= @solver_asked)
 
   // Half of an odd number isn't rounded up: against the solver's 7, 10 gets two stars and 11 one.
   claim (result >= 2) == (@is_right and 2 * @asked <= 3 * @solver_asked)
 
   if not @is_right { return 0 }
-  if @asked <= @solver_asked { return 3 }
+  if @is_settled and @asked <= @solver_asked { return 3 }
   if @asked <= @two_star_limit() { 2 } else { 1 }
 }
 
@@ -26,12 +42,16 @@ pub proof fn fewer_questions_never_score_less(score: Score, fewer: Size) {
 }
 
 test "the stars change just after the solver's score, and just after half as many again" {
-  stars =
-    [7, 8, 9, 12, 13].map(asked => Int(Score { is_right: true, asked, solver_asked: 8 }.stars()))
-  expect stars == [3, 3, 2, 2, 1]
+  score = Score { is_right: true, is_settled: true, asked: 0, solver_asked: 8 }
+  expect [7, 8, 9, 12, 13].map(asked => Int(Score { ..score, asked }.stars())) == [3, 3, 2, 2, 1]
 }
 
 test "half of an odd score is rounded down" {
-  stars = [7, 8, 10, 11].map(asked => Int(Score { is_right: true, asked, solver_asked: 7 }.stars()))
-  expect stars == [3, 2, 2, 1]
+  score = Score { is_right: true, is_settled: true, asked: 0, solver_asked: 7 }
+  expect [7, 8, 10, 11].map(asked => Int(Score { ..score, asked }.stars())) == [3, 2, 2, 1]
+}
+
+test "a right gamble gets two stars up to half as many again, however few were asked" {
+  score = Score { is_right: true, is_settled: false, asked: 0, solver_asked: 7 }
+  expect [0, 6, 7, 10, 11].map(asked => Int(Score { ..score, asked }.stars())) == [2, 2, 2, 2, 1]
 }

@@ -15,7 +15,7 @@ fn warning_of(doubt: Doubt) -> Warning {
     :contradicted(crosses) => giving_up("Your drawing contradicts {crosses} of your notes")
     :gamble(among) => Warning {
       title: "Gamble on this drawing?",
-      detail: "Yours is one of {among.with_commas()} nestings that fit your notes, and you only get one try.",
+      detail: "Yours is one of {among.with_commas()} nestings that fit your notes, and you only get one try. A gamble earns two stars at most.",
       accept: "Gamble",
     }
   }

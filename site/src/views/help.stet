@@ -63,8 +63,14 @@ view Help() {
   <h3>"Scoring"</h3>
   <p>
     "You get one try at the drawing, and a right one earns a star. It earns three if you asked no "
-    "more questions than the solver, and two if you asked up to half as many again. The solver "
-    "asks the same kind of questions and sees only their answers. It never gambles, but you may."
+    "more questions than the solver and didn’t gamble, and two if you asked up to half as many "
+    "again. The solver asks the same kind of questions and sees only their answers. It never "
+    "gambles, but you may."
+  </p>
+  <p>
+    "It’s a gamble if your drawing fits your notes and another nesting fits them too. A gamble earns "
+    "two stars at most. A right one gets two if you asked up to half as many again as the solver, "
+    "rounded down, and otherwise one."
   </p>
   <div class="wide-only">
     <h3>"Keys"</h3>

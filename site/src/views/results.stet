@@ -2,7 +2,7 @@
 import widgets/tabs
 
 import ../rules/census { countdown }
-import ../rules/score { Score }
+import ../rules/score { Outcome, Score }
 import ../state/game
 import ../state/spotlight
 import ./chart { Chart }
@@ -24,7 +24,7 @@ pub view Results(score: Score) {
     spotlight.point_at(none)
   }
 
-  <header><h2>{title_for(score)}</h2><StarRow stars={score.stars()}/></header>
+  <header><h2>{title_for(score.outcome())}</h2><StarRow stars={score.stars()}/></header>
   <p class="summary">
     "You asked {score.asked.with_noun("question", "questions")}, and the solver asked {score.solver_asked}. "
     {postscript(score)}
@@ -45,15 +45,17 @@ pub view Results(score: Score) {
   <NextSteps/>
 }
 
-fn title_for(score: Score) -> Str {
-  if not score.is_right { return "Not this time" }
-  if score.asked < score.solver_asked { return "You beat the solver!" }
-  if score.asked == score.solver_asked { "You tied the solver!" } else { "Dinner unpacked" }
+table title_for(outcome: Outcome) -> Str {
+  :wrong       => "Not this time"
+  :lucky       => "A lucky guess"
+  :beat_solver => "You beat the solver!"
+  :tied_solver => "You tied the solver!"
+  :unpacked    => "Dinner unpacked"
 }
 
 fn postscript(score: Score) -> Text {
   fitting = game.fitting_count.with_commas()
-  match (score.is_right, game.fitting_count == 1) {
+  match (score.is_right, score.is_settled) {
     (true, true) => "You left nothing to chance."
     (true, false) => "Your gamble paid off: {fitting} nestings still fit your notes."
     (false, true) => "Your notes were enough, but your drawing didn’t follow them."
