@@ -92,7 +92,7 @@ That a third of the victims have eaten is checked on every deal, which is made a
 
 ### Only tested
 
-- That the page passes the rules the right values, and shows what they return. Its marks and remarks are compared with a model that sees only the notes and the drawing, and its counts with known ones.
+- That the page passes the rules the right values, and shows what they return. Its marks and remarks, after moves and after answers, are compared with a model that sees only the notes and the drawing, and its counts with known ones.
 - That the page itself gives nothing away. Two dinners with the same answers and the same solver's score are played alike, so that one is drawn rightly and one wrongly. Their text, and the fish's places and classes, have to match after each step, and their titles, labels and tooltips once they're drawn. That's tried on a dinner of each size.
 - That counting and solving never panic, as they would on an overflow. The largest count at each size is compared with Cayley's formula, and the solver plays generated dinners of every size.
 - That the solver is good. Its scores on 32 dinners are fixed. Above a snack it has to beat, over twelve dinners, a player who merely wastes no question.

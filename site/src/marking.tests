@@ -1,9 +1,9 @@
 // The marks beside the notes, and what the naturalist says of a drawing that isn't finished.
 import random
-import test_tabs { open_tab, role }
+import test_tabs { BrowserTab, css, open_tab, role }
 
 import ./playing {
-  ask, cough, figures, marks, notes, open_lunch, pick_both, put, speech, type_keys,
+  ask, cough, figures, marks, notes, open_lunch, pick_both, put, ruled_out, speech, type_keys,
 }
 import ./rules/clues { Clue, Question }
 import ./rules/dinner { Dinner }
@@ -18,7 +18,6 @@ const undrawn = "Not drawn yet"
 
 const approval = "Nothing there contradicts your notes."
 const one_crossed = "That drawing contradicts 1 of your notes."
-const ruled_out = "Taken together, your notes rule out that drawing."
 
 test "a note is crossed when its answer is put inside one of its fish, until that's undone" {
   tab = open_lunch()
@@ -67,6 +66,35 @@ test "notes that each allow a drawing can rule it out together, and still do aft
   expect marks(tab) == [undrawn, undrawn] and speech(tab) == objection
   put(tab, "Dragonfish", "Eelpout")
   expect speech(tab)[0] == approval
+}
+
+test "she objects as soon as an answer rules out the drawing with another note, and again for free" {
+  tab = open_lunch()
+  put(tab, "Dragonfish", "Anglerfish")
+  ask(tab, "Anglerfish", "Eelpout")
+  expect speech(tab) == [
+    "The Anglerfish holds the Eelpout, though perhaps not directly.",
+    "That leaves 4,553 possible nestings.",
+  ]
+
+  answer = "The Eelpout is the innermost fish that holds both the Dragonfish and the Fangtooth."
+  ask(tab, "Dragonfish", "Fangtooth")
+  expect speech(tab) == [answer, "That leaves 103 possible nestings. {ruled_out}"]
+  expect marks(tab) == [undrawn, undrawn]
+  ask(tab, "Dragonfish", "Fangtooth")
+  expect speech(tab) == [answer, "You knew that already, so I shan’t count it. {ruled_out}"]
+  expect figures(tab)[0] == "2"
+}
+
+test "she counts the crosses as soon as an answer contradicts the drawing" {
+  tab = open_lunch()
+  put(tab, "Barreleye", "Dragonfish")
+  ask(tab, "Dragonfish", "Barreleye")
+  expect speech(tab) == [
+    "The Barreleye holds the Dragonfish, though perhaps not directly.",
+    "That leaves 4,553 possible nestings. {one_crossed}",
+  ]
+  expect marks(tab) == [cross]
 }
 
 test "ruling out a drawing at a banquet costs no question, and leaves the count alone" {
@@ -127,6 +155,13 @@ fn due(clues: [Clue], drawing: Nesting) -> (List<Text>, Text) {
   (due_marks, if can_fit { approval } else { ruled_out })
 }
 
+// An answer ends with the objection that's due, and says nothing else of the drawing.
+fn expect_objection_if_due(tab: BrowserTab, round: Round) {
+  (due_marks, headline) = due(round.clues, round.drawing)
+  added: List<Text> = if due_marks.has(cross) or headline == ruled_out { [headline] } else { [] }
+  expect marks(tab) == due_marks and tab.texts(css(".speech strong")) == added
+}
+
 fn any_fish(edit rng: random.Rng, size: Size) -> Fish { Fish(rng.below(size)) }
 
 test "after any questions and moves, she says what trying every way of finishing would" {
@@ -144,6 +179,7 @@ test "after any questions and moves, she says what trying every way of finishing
       _ = round.ask(Question { first, second })
       pick_both(tab, first, second)
       tab.press("q")
+      expect_objection_if_due(tab, round)
     } else if drawing.move(first, second) {
       pick_both(tab, first, second)
       tab.press("p")
@@ -153,6 +189,10 @@ test "after any questions and moves, she says what trying every way of finishing
       // Most mistakes are taken back, or nearly every drawing would soon have a cross.
       if headline == approval or rng.below(4) == 0 {
         round.redraw(drawing)
+
+        // This question is free.
+        type_keys(tab, "s a q")
+        expect_objection_if_due(tab, round)
       } else {
         tab.press("ctrl+z")
       }

@@ -86,5 +86,6 @@ pub fn pin_down_lunch(tab: BrowserTab) {
   ask(tab, "Barreleye", "Fangtooth")
 }
 
+pub const ruled_out = "Taken together, your notes rule out that drawing."
 pub const cough = "Make the swallower cough"
 pub const diary_key = "who-swallowed-whom"

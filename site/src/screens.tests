@@ -1,7 +1,7 @@
 import json
 import test_tabs { BrowserTab, css, open_blank_tab, role }
 
-import ./playing { ask, cough, diary_key, open_lunch, pick, settle, type_keys }
+import ./playing { ask, cough, diary_key, open_lunch, pick, ruled_out, settle, speech, type_keys }
 import ./rules/clues { Question }
 import ./rules/diary { Diary, Sitting }
 import ./rules/dinner { Dinner }
@@ -44,6 +44,31 @@ test "the tank holds still while the naturalist's words and buttons change" {
     tab.press(key)
     expect tab.bounding_box(css(".deep")).height == whole
       and tab.bounding_box(css(".sea")).height == sea
+  }
+}
+
+test "a long answer and its objection are on a small phone's first screen, with nothing over them" {
+  set_time_limit(2m)
+  (width, height) = each((320, 568), (360, 640), (375, 667), (430, 740), (431, 740), (1180, 700))
+  tab = open_blank_tab()
+  tab.resize(width, height)
+  tab.set_frame_rate(2)
+  tab.visit("/?dinner=banquet-841236")
+  (whole, sea) = (tab.bounding_box(css(".deep")), tab.bounding_box(css(".sea")))
+  type_keys(tab, "i d p  i a q")
+
+  // It's free the second time.
+  for _ in 0..2 {
+    type_keys(tab, "d a q")
+    expect speech(tab)[1].ends_with(ruled_out)
+    words = tab.bounding_box(css(".speech"))
+    expect words.y >= sea.y + sea.height and words.y + words.height <= F64(height)
+    expect tab.bounding_boxes(css(".portrait, .ask")).all(box => not box.overlaps(words))
+    expect not tab.overflows_horizontally(css("html, .naturalist, .speech"))
+
+    // The tank holds still. Only the narrowest phones have to make room below it.
+    expect tab.bounding_box(css(".sea")) == sea
+    if width >= 360 { expect tab.bounding_box(css(".deep")) == whole }
   }
 }
 

@@ -92,6 +92,8 @@ test "two dinners with the same answers look the same, though one is drawn right
     in_both(tabs, tab => tab.press("p"))
   }
 
+  // An answer brings no objection to the wrong drawing, since the notes allow it.
+  in_both(tabs, tab => type_keys(tab, "a b q"))
   in_both(tabs, tab => tab.press("ctrl+z"))
   in_both(tabs, tab => tab.press("ctrl+shift+z"))
   expect hints_in(tabs[0], "body") == hints_in(tabs[1], "body")

@@ -12,9 +12,16 @@
 .speech p { margin: 0; }
 .headline { font: 1.2rem/1.25 var(--font-heading); color: #fff8e6; }
 .speech .detail { margin-top: 0.25rem; font-size: 0.92rem; line-height: 1.3; color: var(--mist); }
+.speech strong { font-weight: normal; color: var(--brass); }
 
 @container (max-width: 45rem) {
   .naturalist { grid-template: 1fr auto / 3rem 1fr; gap: 0.25rem 0.6rem; min-height: 9.75rem; padding: 0.4rem 0.6rem 0.6rem; }
   .headline { font-size: 1.02rem; line-height: 1.2; }
   .speech .detail { font-size: 0.82rem; }
+}
+
+/* On a phone, an answer with an objection takes the whole width, and the portrait drops beside Ask. */
+@container (max-width: 26rem) {
+  .speech:has(strong) { grid-area: 1 / 1 / auto / -1; }
+  .speech:has(strong) + :global(.offers) { grid-column: 2; }
 }

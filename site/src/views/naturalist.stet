@@ -8,7 +8,10 @@ pub view Naturalist() {
     <Portrait/>
     <div class="speech" role="status">
       <p class="headline">{remarks.remark.headline}</p>
-      <p class="detail">{remarks.remark.detail}</p>
+      <p class="detail">
+        {remarks.remark.detail}
+        if remarks.remark.objection is some(objection) { " " <strong>{objection}</strong> }
+      </p>
     </div>
     <Offers/>
   </section>

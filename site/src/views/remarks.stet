@@ -4,7 +4,8 @@ import ../state/finale
 import ../state/game
 import ./wording { answer_sentence, whereabouts }
 
-pub data Remark { headline: Text, detail: Text }
+// An answer has an objection too, if the notes now rule out the drawing.
+pub data Remark { headline: Text, detail: Text, objection: Text? = none }
 
 pub live remark = match finale.show {
   some(show) => remark_on_beat(show.beat)
@@ -37,12 +38,21 @@ fn remark_on(news: game.News) -> Remark {
       detail: "Take the {name_of(host)} out of it first.",
     }
     :redrawn => remark_on_drawing()
-    :answered(clue) => Remark { headline: answer_sentence(clue), detail: progress() }
+    :answered(clue) => Remark {
+      headline: answer_sentence(clue),
+      detail: progress(),
+      objection: objection(),
+    }
     :reminded(clue) => Remark {
       headline: answer_sentence(clue),
       detail: "You knew that already, so I shan’t count it.",
+      objection: objection(),
     }
   }
+}
+
+fn objection() -> Text? {
+  if game.standing is :contradicted(_) | :ruled_out { remark_on_drawing().headline } else { none }
 }
 
 fn remark_on_drawing() -> Remark {
