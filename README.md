@@ -82,7 +82,7 @@ These are proved for the code in site/src/rules, at every size of dinner. The cl
 
 The claims in site/src/app.stet cover every view, handler and task, including any that's added later. None can deal a dinner for itself, question or finish a copy of the round, or write to the diary except through the game, and only the cough button ends a round. So the page learns of the hidden dinner only through a `Round` and a `Rival`.
 
-The code that saves the diary is held to that too. Its one exception is `Sitting.stars`, which scores a round at the cough. That gives out only the stars, and is proved to return nothing for a round that isn't over. test/peeking.sh tries edits that would give the dinner away, and expects each to be refused.
+The code that saves the diary is held to that too. Its one exception is `Sitting.stars`, which scores a finished round. That gives out only the stars, and is proved to return nothing for a round that isn't over. test/peeking.sh tries edits that would give the dinner away, and expects each to be refused.
 
 That doesn't cover a method that's added to `Round` or `Rival`, the three private functions in state/game.stet that make them, or saving code that makes up a cough to learn its stars. Nor does it cover the dinner's number in the address, from which a cheat could work out the deal.
 
