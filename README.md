@@ -27,14 +27,36 @@ After any answer, paid or free, she adds the same objection if the notes now rul
 
 The marks and these remarks depend only on the notes and the drawing, so they tell you nothing more about the hidden dinner.
 
+## Hints
+
+Until the round is over, the Hint button or T gets the first of these that applies. Fish are taken and listed alphabetically.
+
+| When | She says | Its button |
+|-|-|-|
+| 1. A placed fish is in a belly where no nesting that fits the notes has it | "The Dragonfish can't be directly inside the Anglerfish." | Takes it out |
+| 2. The notes rule out the drawing some other way | "The Dragonfish and the Fangtooth can't both be where they are." She names no fish that could be spared | Takes the first one out |
+| 3. A fish in open water is in the same belly in every nesting that fits | "Your notes put the Coffinfish directly inside the Swallower." | Puts it there |
+| 4. Several nestings fit | "Ask about the Anglerfish and the Coffinfish." It's what the solver would ask next, if the notes were its own | Asks it |
+| 5. Otherwise | "You need no hint. Make the swallower cough!" | |
+
+For 1 and 2 she gives her reason, as in "See notes 2 and 3", and the notebook highlights those notes. They're enough to rule out those places, and wouldn't be with any one left out. Every fish that she names is ringed in the tank. A hint moves nothing and asks nothing, and stays until you pick, move or ask. Its button makes an ordinary move, or asks an ordinary paid question. At a banquet a hint comes within two seconds, and on a small phone its words and its button are on the first screen.
+
+Hint 5 is free, and so is one that you've paid for already in this round, about the same fish and bellies, whichever notes she cites. Every other is paid, and you're warned before a round's first. With a paid hint, a right drawing gets two stars if questions and hints together are up to half as many again as the solver asked, rounded down, and otherwise one. "You've asked" and the chart count only questions.
+
+These must always hold:
+
+- A hint depends only on the notes and the drawing, and is true of every nesting that fits the notes.
+- Following her hints, from any notes and drawing, ends at the right drawing.
+- A paid hint is never forgotten, by Undo, a reload or another tab, so its round never gets three stars, or beats or ties the solver.
+
 ## What the brief left open
 
 - A question that's repeated, or that names the swallower, is answered for free. One that your notes merely imply still counts.
-- A right drawing gets one star, or two if you asked up to half as many questions again as the solver, rounded down. It gets three if you asked no more than the solver and didn't gamble. They're yours even if you leave during the coughing.
+- A right drawing gets one star, or two if you asked up to half as many questions again as the solver, rounded down. It gets three if you asked no more than the solver, didn't gamble and paid for no hint. They're yours even if you leave during the coughing.
 - A *gamble* is a cough on a drawing that fits the notes while another nesting fits them too, by the count in the notebook. You're warned first. A right one is headed "A lucky guess", earns two stars at most, and never beats or ties the solver, which asks until it's sure.
 - A meal's best never falls. A finished round is scored afresh whenever it's opened, so a gamble that once earned three stars shows two, and its meal keeps the three.
-- Tabs on the same dinner share one round. Questions asked and moves made in any of them count. The first cough is the one try, and is judged by the drawing that its tab showed.
-- The last 40 played dinners are remembered. A dinner has been played once it has a note, a fish in a belly or a cough. An older one is forgotten, finished or not, and starts afresh.
+- Tabs on the same dinner share one round. Questions asked, hints paid for and moves made in any of them count. The first cough is the one try, and is judged by the drawing that its tab showed.
+- The last 40 played dinners are remembered. A dinner has been played once it has a note, a paid hint, a fish in a belly or a cough. An older one is forgotten, finished or not, and starts afresh.
 - A dinner is dealt at random from the nestings in which at least a third of the victims have eaten. The count and the solver don't use that fact, and consider every nesting, so a drawing can be a gamble even if no other that fits is ever dealt. Every link keeps its dinner.
 - The solver's score shows from the start. It's the target, and whatever it hints at can't buy three stars. The solver picks the question that best splits a sample of the nestings that still fit, so it's good but can be beaten.
 - The one try rests on the browser's storage, with no server. Dinners are dealt in the browser too, so nothing stops a player who's determined to cheat, as by giving up in a private window.
