@@ -12,7 +12,9 @@ import ./groups {
   Group, all_victims, has, has_lowest_of, is_in, is_part_of, members_of_difference, most_fish, only,
   taking_a_fish_out, taking_a_part_out,
 }
-import ./nesting { Fish, Nesting, an_empty_belly_holds_nobody, hosts_settle_a_nesting, swallower }
+import ./nesting {
+  Fish, Nesting, Placement, an_empty_belly_holds_nobody, hosts_settle_a_nesting, swallower,
+}
 import ./reasons/counting { Roll, is_count, lists_all }
 import ./reasons/mouthfuls { Puzzle, can_be_mouthful, keeps_every_clue, puzzle_of }
 import ./reasons/numbering {
@@ -23,9 +25,6 @@ import ./reasons/ranks {
   ranks_before_outer, ranks_before_part,
 }
 import ./reasons/ways { belly_ways, belly_ways_from, mouthful_ways_from, ways_with_first }
-
-// A fish that has to sit directly inside a certain host.
-data Placement { fish: Fish, host: Fish }
 
 // `mouthfuls` and `bellies` have an entry for each group. One says in how many ways it can be a
 // single mouthful, and the other in how many ways it can fill a belly, as any number of mouthfuls.
@@ -290,7 +289,7 @@ pub fn countdown(size: Size, clues: [Clue]) -> List<Int> {
   List.filled_by(clues.size + 1, asked => count_fitting(Nesting(size), clues[..asked]))
 }
 
-fn count_fitting(drawing: Nesting, clues: [Clue]) -> Int {
+pub fn count_fitting(drawing: Nesting, clues: [Clue]) -> Int {
   claim is_count(result, drawing, clues)
 
   census = Census.finishing(drawing, clues)

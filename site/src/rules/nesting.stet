@@ -17,6 +17,9 @@ pub type Nesting { pub readonly hosts: List<Fish?>, pub readonly depths: List<Si
     }
   }
 
+// A fish directly inside a certain host.
+pub data Placement { fish: Fish, host: Fish }
+
 // What "is or contains" means: `outer` is `inner`, or its host, or its host's host, and so on.
 pub spec fn encloses(nesting: Nesting, outer: Int, inner: Int) -> Bool {
   require 0 <= inner < nesting.hosts.size

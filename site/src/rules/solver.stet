@@ -56,7 +56,7 @@ spec fn place_of(question: Question) -> Int { question.first * most_fish + quest
 
 // Picks the question that's likely to rule out the most. The solver never guesses, so it only stops
 // when there's a single nesting left.
-fn next_question(size: Size, notebook: [Clue]) -> Question? {
+pub fn next_question(size: Size, notebook: [Clue]) -> Question? {
   claim (result is none) == is_settled(size, notebook)
   claim if result is some(question) { is_open(question, size, notebook) }
 
