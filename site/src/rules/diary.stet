@@ -3,6 +3,7 @@ import json { Json }
 
 import ./clues { Question }
 import ./dinner { Dinner, Meal }
+import ./hints { Gist }
 import ./nesting { Fish, Nesting, swallower }
 import ./reasons/finishing { bellies_stay }
 import ./rival { Rival }
@@ -13,7 +14,13 @@ const most_played = 40
 
 // Only what the player did is saved. The answers are worked out again, so whatever is in storage,
 // it can't put a false one in the notebook.
-pub data Sitting { dinner: Dinner, questions: List<Question>, hosts: List<Fish?>, is_over: Bool }
+pub data Sitting {
+  dinner: Dinner,
+  questions: List<Question>,
+  paid_hints: List<Gist> = [],
+  hosts: List<Fish?>,
+  is_over: Bool,
+}
 
 pub data Move { fish: Fish, host: Fish? }
 
@@ -27,8 +34,16 @@ Sitting is Json
 Best is Json
 
 pub fn Sitting.new(dinner: Dinner, round: Round) -> Sitting {
+  claim result.paid_hints == round.paid_hints
+
   questions = round.clues.map(clue => clue.question)
-  Sitting { dinner, questions, hosts: round.drawing.hosts, is_over: round.is_over }
+  Sitting {
+    dinner,
+    questions,
+    paid_hints: round.paid_hints,
+    hosts: round.drawing.hosts,
+    is_over: round.is_over,
+  }
 }
 
 pub fn Sitting.replay(self) -> Round {
@@ -43,8 +58,12 @@ pub fn Sitting.replay(self) -> Round {
       or result.clues.any(clue => clue.question.is_same_as(asked))
   }
 
+  // So it is with hints.
+  claim every gist: Gist { result.paid_hints.has(gist) == @paid_hints.has(gist) }
+
   var round = Round(@dinner.deal())
   for question in @questions { _ = round.ask(question) }
+  for gist in @paid_hints { round.pay_for(gist) }
   round.redraw(@drawing())
   if @is_over { round.finish() }
   round
@@ -84,19 +103,27 @@ fn Sitting.drawing(self) -> Nesting {
 
 // A dinner that has only been looked at has nothing in it to lose.
 fn Sitting.is_played(self) -> Bool {
-  claim result == (@is_over or @questions.size > 0 or any host in @hosts { host is not none })
+  claim result
+    == (@is_over
+      or @questions.size > 0
+      or @paid_hints.size > 0
+      or any host in @hosts { host is not none })
 
-  @is_over or not @questions.is_empty() or @hosts.any(host => host is not none)
+  @is_over
+    or not @questions.is_empty()
+    or not @paid_hints.is_empty()
+    or @hosts.any(host => host is not none)
 }
 
 // A tab that was asleep may have missed what another did, so its news is added to what's saved.
 fn Sitting.followed_by(self, news: Sitting, move: Move?) -> Sitting {
   if @is_over { return self }
   unheard = news.questions.filter(asked => not @questions.any(it => it.is_same_as(asked)))
+  paid_hints = @paid_hints + news.paid_hints.filter(gist => not @paid_hints.has(gist))
   var drawing = @drawing()
   if move is some(made) { drawing.move(made.fish, made.host) }
   hosts = if news.is_over { news.hosts } else { drawing.hosts }
-  Sitting { ..news, questions: @questions + unheard, hosts }
+  Sitting { ..news, questions: @questions + unheard, paid_hints, hosts }
 }
 
 // `sitting` is the round as one tab has it, and `move` is the one that the player has just made
@@ -130,6 +157,20 @@ pub fn Diary.record(edit self, sitting: Sitting, move: Move? = none) {
   claim @sitting_for(sitting.dinner) is some(after) and every asked in after.questions {
     sitting.questions.has(asked)
       or (old @sitting_for(sitting.dinner) is some(before) and before.questions.has(asked))
+  }
+
+  // No paid hint is forgotten, and none is made up. The tab's own count until the round is over.
+  claim @sitting_for(sitting.dinner) is some(after) and every gist: Gist {
+    after.paid_hints.has(gist) == match old @sitting_for(sitting.dinner) {
+      none => sitting.paid_hints.has(gist)
+      some(before) =>
+        before.paid_hints.has(gist) or (not before.is_over and sitting.paid_hints.has(gist))
+    }
+  }
+
+  // So once any tab has paid for a hint, this round can't raise a best to three stars.
+  claim if @sitting_for(sitting.dinner) is some(after) and not after.paid_hints.is_empty() {
+    @best(sitting.dinner.meal) <= max(old @best(sitting.dinner.meal), 2)
   }
 
   // No drawing is lost: the only fish that moves is the one that the player moved, if it can go

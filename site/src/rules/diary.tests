@@ -1,5 +1,5 @@
 type AnyFish = Fish where it <= 13
-type Step = ask(AnyFish, AnyFish) | move(AnyFish, AnyFish?) | finish
+type Step = ask(AnyFish, AnyFish) | move(AnyFish, AnyFish?) | pay(Gist) | finish
 
 test "a round comes back just as it was left" (dinner: Dinner, steps: List<Step>) {
   var round = Round(dinner.deal())
@@ -11,6 +11,7 @@ test "a round comes back just as it was left" (dinner: Dinner, steps: List<Step>
         drawing.move(fish, host)
         round.redraw(drawing)
       }
+      :pay(gist) => round.pay_for(gist)
       :finish => round.finish()
     }
   }
@@ -75,4 +76,33 @@ test "a cough is no gamble if another tab's questions have settled the dinner" {
   diary.record(Sitting { ..untouched(dinner), questions: questions[..asked] })
   diary.record(Sitting { ..untouched(dinner), hosts: dinner.deal().hosts, is_over: true })
   expect diary.best(:lunch) == stars
+}
+
+fn hinted(dinner: Dinner, pairs: [(Fish, Fish)]) -> Sitting {
+  paid_hints = pairs.map(((first, second)) => Gist.ask(Question { first, second }))
+  Sitting { ..untouched(dinner), paid_hints }
+}
+
+test "the hints of every tab are counted once each, even by a tab that coughs without them" {
+  dinner = Dinner { meal: :lunch, number: 1 }
+  questions = [(4, 2), (2, 6), (5, 1), (1, 3)].map(((first, second)) => Question { first, second })
+  var diary = Diary {}
+  diary.record(hinted(dinner, [(1, 2), (1, 3)]))
+  diary.record(hinted(dinner, [(1, 4), (1, 2)]))
+  diary.record(Sitting {
+    ..untouched(dinner),
+    questions,
+    hosts: dinner.deal().hosts,
+    is_over: true,
+  })
+
+  expect diary.round_for(dinner).paid_hints.size == 3 and diary.best(:lunch) == 2
+}
+
+test "a paid hint makes a dinner count as played" {
+  first = hinted(Dinner { meal: :snack, number: 1 }, [(1, 2)])
+  var diary = Diary {}
+  diary.record(first)
+  diary.record(untouched(Dinner { meal: :snack, number: 2 }))
+  expect diary.sitting_for(first.dinner) == first
 }

@@ -1,5 +1,7 @@
 // The naturalist's hints. She's never given the hidden dinner, so the claims are about every dinner
 // that the notes allow.
+import json { Json }
+
 import ./census { Census, can_finish, count_fitting }
 import ./clues { Clue, Question }
 import ./groups { most_fish }
@@ -8,6 +10,8 @@ import ./solver { next_question }
 
 // What a hint says, and of which fish and bellies. Wrong places can't all be right.
 pub type Gist = wrong(places: List<Placement>) | belongs(place: Placement) | ask(question: Question)
+
+pub Gist is Json
 
 // `reason` has the positions of the notes that she cites.
 pub data Hint { gist: Gist, reason: List<Size> = [] }

@@ -1,4 +1,5 @@
 // Who is inside whom. Both the hidden dinner and the player's drawing of it are a Nesting.
+import json { Json }
 
 // A fish is known by its number, and the outermost one is number 0.
 pub type Fish = Size
@@ -19,6 +20,8 @@ pub type Nesting { pub readonly hosts: List<Fish?>, pub readonly depths: List<Si
 
 // A fish directly inside a certain host.
 pub data Placement { fish: Fish, host: Fish }
+
+pub Placement is Json
 
 // What "is or contains" means: `outer` is `inner`, or its host, or its host's host, and so on.
 pub spec fn encloses(nesting: Nesting, outer: Int, inner: Int) -> Bool {

@@ -30,6 +30,7 @@ pub fn Rival.judge(self, round: Round) -> Score? {
   claim (result is none) == not round.is_over
   claim if result is some(score) {
     score.asked == round.clues.size
+      and score.hints == round.paid_hints.size
       and score.solver_asked == @notes.size
       and round.truth() is some(truth)
       and score.is_right == (round.drawing.hosts == truth.hosts)
@@ -44,6 +45,11 @@ pub fn Rival.judge(self, round: Round) -> Score? {
     }
   }
 
+  // Nor does a round with a paid hint.
+  claim if result is some(score) and not round.paid_hints.is_empty() {
+    score.stars() <= 2 and score.outcome() is not (:beat_solver | :tied_solver)
+  }
+
   // A right drawing is called lucky just when it was a gamble, as `Evidence.doubt` defines one.
   claim if result is some(score) and score.is_right {
     (score.outcome() == :lucky)
@@ -56,6 +62,7 @@ pub fn Rival.judge(self, round: Round) -> Score? {
     is_right: wrong.is_empty(),
     is_settled: has_one_fit(round.size(), round.clues),
     asked: round.clues.size,
+    hints: round.paid_hints.size,
     solver_asked: @notes.size,
   }
 }

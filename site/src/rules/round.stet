@@ -1,5 +1,6 @@
 // One dinner, from the first question to the cough.
 import ./clues { Clue, Question, consult, is_possible }
+import ./hints { Gist, Hint, hint_for }
 import ./nesting { Fish, Nesting, swallower }
 import ./reasons/fairness { swallower_holds_everyone }
 
@@ -7,6 +8,7 @@ import ./reasons/fairness { swallower_holds_everyone }
 pub type Round {
   secret: Nesting,
   pub readonly clues: List<Clue> = [],
+  pub readonly paid_hints: List<Gist> = [],
   pub readonly drawing: Nesting,
   pub readonly is_over: Bool = false,
 }
@@ -19,10 +21,13 @@ pub type Round {
       not @clues[earlier].question.is_same_as(@clues[later].question)
     }
   }
-  // The dinner never changes, no note is ever taken back, and there's no second try.
+  // Or for the same hint.
+  claim @paid_hints.all_distinct(gist => gist)
+  // The dinner never changes, no note or paid hint is ever taken back, and there's no second try.
   claim every method {
     @secret == old @secret
       and @clues.starts_with(old @clues)
+      and @paid_hints.starts_with(old @paid_hints)
       and (not old @is_over or identical(self, old self))
   }
 
@@ -39,6 +44,7 @@ pub proof fn tells_only_its_notes(round: Round, rival: Nesting) {
 pub fn Round.new(take secret: Nesting) -> Round {
   require secret.is_complete()
   claim result.secret == secret and result.clues.is_empty() and not result.is_over
+  claim result.paid_hints.is_empty()
   claim every host in result.drawing.hosts { host is none }
 
   Round { drawing: Nesting(secret.size()), secret }
@@ -85,6 +91,28 @@ pub fn Round.ask(edit self, question: Question) -> Clue? {
 
   if not @is_free(question) { @clues.push(clue) }
   clue
+}
+
+// Gives a hint, and charges for it unless it's been paid for already. Being told that none is
+// needed is free.
+pub fn Round.take_hint(edit self) -> Hint? {
+  require not @is_over
+  claim result == hint_for(@drawing, @clues)
+  claim if result is some(hint) and not (old @paid_hints).has(hint.gist) {
+    @paid_hints == old @paid_hints + [hint.gist]
+  } else {
+    @paid_hints == old @paid_hints
+  }
+
+  claim identical(self, Round { ..old self, paid_hints: @paid_hints })
+
+  hint = try hint_for(@drawing, @clues)
+  @pay_for(hint.gist)
+  hint
+}
+
+pub fn Round.pay_for(edit self, gist: Gist) {
+  if not @is_over and not @paid_hints.has(gist) { @paid_hints.push(gist) }
 }
 
 // Changes the drawing, which costs nothing and tells nothing.

@@ -38,3 +38,34 @@ test "the truth comes out only at the end, and then nothing can change" {
   expect answer(edit round, 1, 2) is none
   expect round.truth() == nested(hosts) and round.misplaced() == [2, 5]
 }
+
+fn draw(edit round: Round, places: [(Fish, Fish)]) {
+  var drawing = Nesting(round.size())
+  for (fish, host) in places { expect drawing.move(fish, host) }
+  round.redraw(drawing)
+}
+
+test "a hint is paid for once, and again only if it's about other fish or other bellies" {
+  var round = Round(nested(hosts))
+  expect answer(edit round, 1, 2) == 3
+  for (host, paid) in [(4, 1), (4, 1), (5, 2), (4, 2)] {
+    draw(edit round, [(1, host), (2, host)])
+    expect round.take_hint() is some(Hint { gist: :wrong([_, _]), .. })
+    expect round.paid_hints.size == paid and round.clues.size == 1
+  }
+}
+
+test "a hint that's been paid for is free, even if she now cites another note" {
+  var round = Round(nested(hosts))
+  draw(edit round, [(3, 2)])
+  expect answer(edit round, 1, 2) == 3 and round.take_hint()?.reason == [0]
+  expect answer(edit round, 2, 3) == 3 and round.take_hint()?.reason == [1]
+  expect round.paid_hints.size == 1
+}
+
+test "it costs nothing to be told that no hint is needed" {
+  var round = Round(nested([0, 1]))
+  round.redraw(nested([0, 1]))
+  expect answer(edit round, 1, 2) == 1 and round.take_hint() is none
+  expect round.paid_hints.is_empty()
+}
