@@ -6,8 +6,10 @@ import widgets/tooltips
 import ./picture/scenery { Scenery }
 import ./rules/diary { Diary, Sitting }
 import ./rules/dinner { Dinner }
+import ./rules/hints { hint_for }
 import ./rules/round { Round }
 import ./state/game
+import ./state/hinting
 import ./state/keys
 import ./state/saved
 import ./views/cough_button
@@ -15,7 +17,7 @@ import ./views/help { HelpButton }
 import ./views/menu { Meals, NewButton }
 import ./views/naturalist { Naturalist }
 import ./views/notebook { Notebook }
-import ./views/offers { UndoButtons }
+import ./views/offers { HintButton, UndoButtons }
 import ./views/tank { Water }
 
 // No view or handler can deal the hidden dinner for itself. The page gets only the player's Round
@@ -27,6 +29,10 @@ claim never uses Round.new except [game.saved_round, game.take_up, Sitting.stars
 // Nor can one question or finish a copy of the round, where the player wouldn't pay for it.
 claim never uses Round.ask except [game.ask, game.saved_round, game.take_up, Sitting.stars]
 claim never uses Round.finish except [game.finish, game.saved_round, game.take_up, Sitting.stars]
+
+// Nor can one work out a hint that the round doesn't charge for, or go around the warning.
+claim never uses hint_for except [game.take_hint]
+claim never uses game.take_hint except [hinting.request]
 
 // Only the cough button ends a round, and so lets the truth out. Saving a round as finished would
 // end it too, so only the game saves.
@@ -44,7 +50,7 @@ view Page() {
     <main>
       <div class="deep">
         <div class="sea">
-          <Scenery/><Water/>if not game.round.is_over { <UndoButtons/> }
+          <Scenery/><Water/>if not game.round.is_over { <UndoButtons/><HintButton/> }
         </div>
         <Naturalist/>
       </div>

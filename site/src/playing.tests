@@ -40,6 +40,20 @@ pub fn figures(tab: BrowserTab) -> List<Text> { tab.texts(css(".figures dd")) }
 
 pub fn best(tab: BrowserTab, meal: Str) -> Text { tab.name_of(css("#meal-{meal} .stars")) }
 
+// The results' heading, summary and stars.
+pub fn verdict(tab: BrowserTab) -> List<Text> {
+  tab.texts(css("aside h2, .summary")) + [tab.name_of(css("aside .stars"))]
+}
+
+pub fn hints_taken(tab: BrowserTab) -> Text { tab.texts(css(".hints-taken")).join("") }
+
+// Presses Hint, accepts the warning if there's one, and returns what she says.
+pub fn take_hint(tab: BrowserTab) -> Text {
+  tab.click("Hint")
+  if tab.is_visible(accept_hint) { tab.click(accept_hint) }
+  speech(tab).join(" ").trim()
+}
+
 pub fn notes(tab: BrowserTab) -> List<Text> { tab.texts(css(".shorthand")) }
 
 pub fn marks(tab: BrowserTab) -> List<Text> {
@@ -87,5 +101,7 @@ pub fn pin_down_lunch(tab: BrowserTab) {
 }
 
 pub const ruled_out = "Taken together, your notes rule out that drawing."
+pub const accept_hint = role(:button, "Take a hint")
+pub const hints_button = css(".offers button")
 pub const cough = "Make the swallower cough"
 pub const diary_key = "who-swallowed-whom"

@@ -2,7 +2,7 @@ import test_tabs { BrowserTab, css, open_blank_tab, open_tab, role, wait }
 
 import ./playing {
   ask, best, cough, diary_key, draw_lunch, figures, hosts, notes, open_lunch, pick_both,
-  pin_down_lunch, put, type_keys,
+  pin_down_lunch, put, type_keys, verdict,
 }
 import ./rules/dinner { Dinner }
 
@@ -13,10 +13,6 @@ fn finish(tab: BrowserTab, accept: Str? = none) {
   if accept is some(button) { tab.click(button) }
   expect tab.count(css(".summary")) == 0
   tab.click("Skip")
-}
-
-fn verdict(tab: BrowserTab) -> List<Text> {
-  tab.texts(css("aside h2, .summary")) + [tab.name_of(css("aside .stars"))]
 }
 
 test "a right drawing from fewer questions beats the solver, and the chart shows both" {

@@ -1,7 +1,8 @@
 import test_tabs { BrowserTab, css, open_blank_tab, open_tab, wait }
 
 import ./playing {
-  ask, cough, diary_key, draw_lunch, figures, hosts, notes, open_lunch, put, type_keys,
+  accept_hint, ask, best, cough, diary_key, draw_lunch, figures, hints_taken, hosts, notes,
+  open_lunch, put, speech, take_hint, type_keys, verdict,
 }
 
 with test_tabs
@@ -86,6 +87,68 @@ test "a tab that slept through some moves is judged by the drawing that it showe
   expect tab.is_visible("You had every fish in the right belly.")
 }
 
+test "two tabs share their hints, and one's hint doesn't take the other's away" {
+  (one, other) = (open_lunch(), open_lunch())
+  type_keys(one, "b s p")
+  one.click("Hint")
+  hint = take_hint(other)
+  expect not one.is_visible(accept_hint) and one.is_enabled("Undo")
+  expect take_hint(one) == hint and speech(other)[0] == hint
+  for tab in [one, other] { expect hints_taken(tab) == "You’ve taken 1 hint." }
+
+  // The hint would be out of date after a question.
+  type_keys(other, "a c q")
+  expect speech(one)[0] != hint
+}
+
+test "the warning about a hint goes if another tab ends the round" {
+  (tab, other) = (open_lunch(), open_lunch())
+  tab.click("Hint")
+  expect tab.is_visible(accept_hint)
+  for button in [cough, "Give up"] { other.click(button) }
+  expect not tab.is_visible(accept_hint) and tab.is_visible("Not this time")
+}
+
+test "a tab that slept through a hint doesn't get three stars" {
+  tab = open_lunch()
+  type_keys(tab, "d b q  b f q  e a q  a c q")
+  draw_lunch(tab)
+  sleep_through(tab, awake => _ = take_hint(awake))
+  for button in [cough, "Skip"] { tab.click(button) }
+  expect verdict(tab)[0] == "Dinner unpacked" and best(tab, "lunch") == "2 of 3 stars"
+}
+
+test "a tab that slept through some play catches up before it gives a hint" {
+  tab = open_lunch()
+  sleep_through(tab, awake => type_keys(awake, "d f q  f d p"))
+  expect take_hint(tab) == "The Fangtooth can’t be directly inside the Dragonfish. See note 1."
+  expect hints_taken(tab) == "You’ve taken 1 hint."
+}
+
+test "games that were saved before there were hints open as they were" {
+  tab = open_blank_tab()
+  tab.store(
+    :local,
+    diary_key,
+    `{"sittings":[{"dinner":{"meal":"lunch","number":1},"questions":[{"first":4,"second":2},`
+      + `{"first":2,"second":6},{"first":5,"second":1},{"first":1,"second":3}],`
+      + `"hosts":[null,0,5,0,2,1,5],"is_over":true},`
+      + `{"dinner":{"meal":"supper","number":1},"questions":[{"first":1,"second":2}],`
+      + `"hosts":[null,null,null,0,null,null,null,null,null,null],"is_over":false}],`
+      + `"bests":[{"meal":"lunch","stars":3}]}`,
+  )
+  tab.visit("/?dinner=supper-1")
+  expect figures(tab)[0] == "1" and hosts(tab) == "--S------"
+  expect hints_taken(tab) == "" and tab.is_visible("Hint")
+  tab.visit("/?dinner=lunch-1")
+  expect verdict(tab) == [
+    "You beat the solver!",
+    "You asked 4 questions, and the solver asked 8. You left nothing to chance.",
+    "3 of 3 stars",
+  ]
+  expect best(tab, "lunch") == "3 of 3 stars" and not tab.is_visible("Hint")
+}
+
 test "a saved question that makes no sense is passed over, and doesn't interrupt the game" {
   tab = open_lunch()
   ask(tab, "Dragonfish", "Fangtooth")
@@ -103,6 +166,17 @@ test "the game goes on when storage is full" {
   ask(tab, "Anglerfish", "Eelpout")
   put(tab, "Eelpout", "Anglerfish")
   expect figures(tab)[0] == "2" and hosts(tab) == "----A-"
+}
+
+test "a hint loses nothing when storage is full" {
+  tab = open_lunch()
+  type_keys(tab, "d f q")
+  tab.set_storage_full(true)
+  type_keys(tab, "a e q  c s p  d a p")
+  for _ in 0..2 {
+    expect take_hint(tab).ends_with("See notes 1 and 2.")
+    expect hosts(tab) == "--SA--" and hints_taken(tab) == "You’ve taken 1 hint."
+  }
 }
 
 test "storage that can't be read is passed over" {

@@ -5,6 +5,7 @@ import ../rules/advice { Evidence }
 import ../rules/clues { Clue, Question }
 import ../rules/diary { Move, Sitting }
 import ../rules/dinner { Dinner }
+import ../rules/hints { Hint }
 import ../rules/nesting { Fish, Nesting }
 import ../rules/rival { Rival }
 import ../rules/round { Round }
@@ -16,6 +17,8 @@ pub type News =
   | arrived
   | answered(Clue)
   | reminded(Clue)
+  | hinted(Hint)
+  | needs_no_hint
   | redrawn
   | refused(fish: Fish, host: Fish)
 
@@ -56,9 +59,12 @@ pub live question: Question? = if @picked is [first, second] {
   none
 }
 
+pub live hint: Hint? = if @news is :hinted(given) { given } else { none }
+
 // Picks a fish, or lets it go if it's picked already. A third fish takes the oldest one's place.
 pub fn pick(fish: Fish) {
   if @round.is_over { return }
+  if @news is :hinted(_) | :needs_no_hint { @news = :arrived }
   if @picked.has(fish) { return @picked.retain(other => other != fish) }
   if @picked.size == 2 { _ = @picked.remove(0) }
   @picked.push(fish)
@@ -71,6 +77,18 @@ pub fn ask() {
   is_free = @round.is_free(asked)
   clue = @round.ask(asked) else return
   @news = if is_free { :reminded(clue) } else { :answered(clue) }
+  @picked = []
+  save()
+}
+
+pub fn ask_about(suggested: Question) {
+  @picked = [suggested.first, suggested.second]
+  ask()
+}
+
+pub fn take_hint() {
+  if @round.is_over { return }
+  @news = if @round.take_hint() is some(given) { :hinted(given) } else { :needs_no_hint }
   @picked = []
   save()
 }
@@ -151,9 +169,21 @@ task catch_up {
   if @saved_sitting is some(newer) and newer != @sitting { take_up(newer) }
 }
 
+// A tab that was asleep would otherwise charge for a hint, catch up, and so take the hint away.
+pub fn look_for_news() {
+  known = copy @saved_sitting
+  saved.read_again()
+  if @saved_sitting != known and @saved_sitting is some(newer) { take_up(newer) }
+}
+
 fn take_up(newer: Sitting) {
   replayed = newer.replay()
   if replayed == @round { return }
+
+  // Another tab's hint moves nothing and asks nothing, so it interrupts nothing here.
+  is_only_hints = replayed.clues == @round.clues
+    and replayed.drawing == @round.drawing
+    and replayed.is_over == @round.is_over
   @round = replayed
-  start_afresh()
+  if not is_only_hints { start_afresh() }
 }

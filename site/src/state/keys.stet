@@ -5,14 +5,16 @@ import ../picture/species { initial_of, name_of }
 import ../rules/nesting { Fish }
 import ./carrying
 import ./game
+import ./hinting
 
-pub type Order = pick(Fish) | ask | put | take_out | let_go | undo | redo
+pub type Order = pick(Fish) | ask | put | take_out | hint | let_go | undo | redo
 
 // None of these letters is a fish's initial.
 pub const commands: List<Command<Order>> = [
   Command { id: :ask, label: "Ask about the two that are picked", keys: "q" },
   Command { id: :put, label: "Put the first that was picked in the second", keys: "p" },
   Command { id: :take_out, label: "Take the picked fish out of its belly", keys: "o" },
+  Command { id: :hint, label: "Hint", keys: "t" },
   Command { id: :let_go, label: "Let go", keys: "escape" },
   Command { id: :undo, label: "Undo", keys: "mod+z" },
   Command { id: :redo, label: "Redo", keys: "mod+shift+z" },
@@ -37,6 +39,7 @@ pub fn press(event: KeyEvent) {
     :ask => game.ask()
     :put => if game.picked is [fish, host] { game.move(fish, host) }
     :take_out => if game.picked is [fish] { game.move(fish, none) }
+    :hint => if not event.repeat { hinting.request() }
     :let_go => if carrying.load is none { game.let_go() } else { carrying.abandon() }
     :undo => game.undo_move()
     :redo => game.redo_move()

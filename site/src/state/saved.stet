@@ -7,4 +7,6 @@ live slot = storage.slot("who-swallowed-whom", Diary {})
 
 pub live diary = @slot.value
 
+pub fn read_again() { @slot.read_again() }
+
 pub fn record(sitting: Sitting, move: Move?) { @slot.change(it => it.record(sitting, move: move)) }

@@ -21,6 +21,11 @@ view Progress() {
     <div><dt>"Nestings that fit"</dt><dd>{short_count(game.fitting_count)}</dd></div>
   </dl>
   <Certainty/>
+  if not game.round.paid_hints.is_empty() {
+    <p class="hints-taken">
+      "You’ve taken {game.round.paid_hints.size.with_noun("hint", "hints")}."
+    </p>
+  }
   <h2>"Notes"</h2>
   if game.clues.is_empty() {
     if not game.round.is_over { <Directions/> }

@@ -5,6 +5,7 @@
 .ask { height: 3.25rem; min-width: 6rem; font-size: 1.1rem; }
 
 .undo { position: absolute; top: 0.5rem; left: 0.5rem; display: flex; }
+.hint-button { position: absolute; top: 0.5rem; right: 0.5rem; gap: 0.25rem; padding-inline: 0.5rem; color: var(--brass); }
 
 @container (max-width: 45rem) {
   .offers { grid-column: 1 / -1; justify-content: end; }
@@ -12,4 +13,5 @@
   .moves button { height: 2.75rem; padding: 0 0.3rem; font-size: 0.8rem; line-height: 1.15; white-space: normal; }
   .ask { height: 2.75rem; min-width: 4.5rem; }
   .undo { top: 0; left: 0; }
+  .hint-button { top: 0; right: 0; }
 }

@@ -2,9 +2,11 @@
 import icons { Icon }
 
 import ../picture/species { name_of }
+import ../rules/hints { Gist }
 import ../rules/nesting { Fish }
 import ../state/finale
 import ../state/game
+import ../state/hinting
 
 pub view Offers() {
   <div class="offers" tabindex="-1">
@@ -12,6 +14,8 @@ pub view Offers() {
       <button class="skip" autofocus on.click={finale.reset()}>"Skip"</button>
     } else if game.round.is_over {
       <ExhibitButtons/>
+    } else if game.hint is some(hint) {
+      <div class="moves"><FollowButton gist={hint.gist}/></div>
     } else {
       <PlayButtons/>
     }
@@ -51,6 +55,14 @@ view PlayButtons() {
   <button class="primary ask" disabled={game.question is none} on.click={game.ask()}>"Ask"</button>
 }
 
+view FollowButton(gist: Gist) {
+  match gist {
+    :wrong(places) => <MoveButton fish={places[0].fish} host={none}/>
+    :belongs(place) => <MoveButton fish={place.fish} host={place.host}/>
+    :ask(question) => <button on.click={game.ask_about(question)}>"Ask about these two"</button>
+  }
+}
+
 view MoveButton(fish: Fish, host: Fish?) {
   if game.is_new_place(fish, host) {
     <button on.click={game.move(fish, host)}>
@@ -61,6 +73,12 @@ view MoveButton(fish: Fish, host: Fish?) {
       }
     </button>
   }
+}
+
+pub view HintButton() {
+  <button class="ghost hint-button" on.click={hinting.request()}>
+    <Icon name={icons.lightbulb}/>"Hint"
+  </button>
 }
 
 pub view UndoButtons() {

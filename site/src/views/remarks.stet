@@ -2,7 +2,7 @@
 import ../picture/species { name_of }
 import ../state/finale
 import ../state/game
-import ./wording { answer_sentence, whereabouts }
+import ./wording { answer_sentence, hint_sentence, reason_sentence, whereabouts }
 
 // An answer has an objection too, if the notes now rule out the drawing.
 pub data Remark { headline: Text, detail: Text, objection: Text? = none }
@@ -37,6 +37,11 @@ fn remark_on(news: game.News) -> Remark {
       headline: "The {name_of(fish)} can’t go inside a fish that it holds.",
       detail: "Take the {name_of(host)} out of it first.",
     }
+    :hinted(hint) => Remark {
+      headline: hint_sentence(hint.gist),
+      detail: reason_sentence(hint.reason),
+    }
+    :needs_no_hint => Remark { headline: "You need no hint. Make the swallower cough!", detail: "" }
     :redrawn => remark_on_drawing()
     :answered(clue) => Remark {
       headline: answer_sentence(clue),

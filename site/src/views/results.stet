@@ -26,7 +26,7 @@ pub view Results(score: Score) {
 
   <header><h2>{title_for(score.outcome())}</h2><StarRow stars={score.stars()}/></header>
   <p class="summary">
-    "You asked {score.asked.with_noun("question", "questions")}, and the solver asked {score.solver_asked}. "
+    "You asked {score.asked.with_noun("question", "questions")}{hints_clause(score)}, and the solver asked {score.solver_asked}. "
     {postscript(score)}
   </p>
   <Chart yours={game.nestings_left} solvers={countdown(game.size, game.solver_clues)}/>
@@ -51,6 +51,10 @@ table title_for(outcome: Outcome) -> Str {
   :beat_solver => "You beat the solver!"
   :tied_solver => "You tied the solver!"
   :unpacked    => "Dinner unpacked"
+}
+
+fn hints_clause(score: Score) -> Text {
+  if score.hints == 0 { "" } else { " and took {score.hints.with_noun("hint", "hints")}" }
 }
 
 fn postscript(score: Score) -> Text {

@@ -1,6 +1,7 @@
 // Sentences about fish, for the naturalist and for screen readers.
 import ../picture/species { name_of }
 import ../rules/clues { Clue }
+import ../rules/hints { Gist }
 import ../rules/nesting { Fish, Nesting, swallower }
 
 // If the answer is one of the two fish that were named, this is the other, which it holds.
@@ -19,6 +20,37 @@ pub fn answer_sentence(clue: Clue) -> Text {
   (first, second) = (name_of(clue.question.first), name_of(clue.question.second))
   "The {answer} is the innermost fish that holds both the {first} and the {second}."
 }
+
+pub fn hint_sentence(gist: Gist) -> Text {
+  match gist {
+    :wrong([place]) =>
+      "The {name_of(place.fish)} can’t be directly inside the {name_of(place.host)}."
+    :wrong(places) => {
+      names = listed(places.map(place => Text(name_of(place.fish))), article: "the ")
+      "The {names} can’t {if places.size == 2 { "both" } else { "all" }} be where they are."
+    }
+    :belongs(place) =>
+      "Your notes put the {name_of(place.fish)} directly inside the {name_of(place.host)}."
+    :ask(question) => "Ask about the {name_of(question.first)} and the {name_of(question.second)}."
+  }
+}
+
+// The notebook numbers its notes from 1.
+pub fn reason_sentence(reason: [Size]) -> Text {
+  match reason {
+    [] => ""
+    [only] => "See note {only + 1}."
+    else => "See notes {listed(reason.map(note => "{note + 1}"))}."
+  }
+}
+
+// Joins two or more items, as in "1, 2 and 3".
+fn listed(items: [Text], article: Str = "") -> Text {
+  last = items.size - 1
+  "{items[..last].join(", {article}")} and {article}{items[last]}"
+}
+
+expect reason_sentence([0, 4, 65]) == "See notes 1, 5 and 66."
 
 pub fn whereabouts(nesting: Nesting, fish: Fish) -> Text {
   if fish == swallower { return "the outermost fish" }

@@ -1,0 +1,32 @@
+// Asking for a hint. The first that's paid for costs the third star, so it's warned of.
+import widgets/dialog
+
+import ./game
+
+// She has a hint to give just when the drawing is in doubt.
+live needs_warning =
+  not game.round.is_over and game.round.paid_hints.is_empty() and game.doubt is not none
+
+pub action request() {
+  skip if running
+
+  game.look_for_news()
+  if @needs_warning {
+    is_sure = await dialog.confirm(
+      "Take a hint?",
+      "Each hint counts as a question for your stars, and a round with a hint earns two at most.",
+      accept: "Take a hint",
+      decline: "Keep going",
+    )
+    if not is_sure { return }
+  }
+
+  game.take_hint()
+}
+
+// Another tab may end the round meanwhile, or pay for its first hint.
+task withdraw_warning {
+  run while not @needs_warning
+
+  request.stop()
+}
