@@ -2,8 +2,8 @@
 import test_tabs { BrowserTab, css, open_tab, role }
 
 import ./playing {
-  accept_hint, best, cough, figures, hints_button, hints_taken, hosts, notes, open_lunch, picked,
-  speech, take_hint, type_keys, verdict,
+  accept_hint, best, cough, figures, hints_button, hints_taken, hosts, marks, notes, open_lunch,
+  picked, speech, take_hint, type_keys, verdict,
 }
 
 with test_tabs
@@ -14,6 +14,10 @@ const one_hint = "You’ve taken 1 hint."
 
 // These settle the dinner, and draw all of it but the Coffinfish.
 const all_but_c = "d b q  b f q  e a q  a c q  a s p  e a p  b e p  f e p  d b p"
+
+fn ringed(tab: BrowserTab) -> List<Text> { tab.texts(css(".hinted")) }
+
+fn cited(tab: BrowserTab) -> List<Text> { tab.texts(css(".cited .shorthand")) }
 
 fn finish(tab: BrowserTab) {
   for button in [cough, "Skip"] { tab.click(button) }
@@ -33,6 +37,7 @@ test "the first hint is warned of, is paid for once, and suggests the solver's q
   tab.click("Hint")
   tab.click(accept_hint)
   expect speech(tab)[0] == first_hint and hints_taken(tab) == one_hint and figures(tab)[0] == "0"
+  expect ringed(tab) == ["Anglerfish", "Coffinfish"]
   tab.reload()
   tab.press("t")
   expect not tab.is_visible(accept_hint)
@@ -46,9 +51,12 @@ test "she names a fish that's in a belly where it can't be, and Undo doesn't for
   type_keys(tab, "a c q  a e q  d f q  d a p")
   words = "The Dragonfish can’t be directly inside the Anglerfish. See notes 2 and 3."
   expect take_hint(tab) == words and hosts(tab) == "---A--"
+  expect ringed(tab) == ["Anglerfish", "Dragonfish"]
+    and cited(tab) == ["A holds E", "D & F meet in E"]
+  expect marks(tab) == ["Not drawn yet", "Not drawn yet", "Not drawn yet"]
   expect tab.texts(hints_button) == ["Take Dragonfish out"]
   tab.click(hints_button)
-  expect hosts(tab) == "------"
+  expect hosts(tab) == "------" and ringed(tab).is_empty() and cited(tab).is_empty()
   tab.click("Undo")
   expect hosts(tab) == "---A--" and hints_taken(tab) == one_hint
   expect take_hint(tab) == words and hints_taken(tab) == one_hint
@@ -59,6 +67,8 @@ test "she names two fish whose places can't both be right, unless one is wrong b
   type_keys(tab, "a c q  d f q  d b p  f b p")
   expect take_hint(tab)
     == "The Dragonfish and the Fangtooth can’t both be where they are. See note 2."
+  expect ringed(tab) == ["Dragonfish", "Fangtooth"] and cited(tab) == ["D & F meet in E"]
+  expect marks(tab) == ["Not drawn yet", "Your drawing contradicts this"]
   tab.click(hints_button)
   expect hosts(tab) == "-----B"
   type_keys(tab, "d e p  f d p")
@@ -79,6 +89,7 @@ test "a hint that places a fish costs the third star, in a second tab too" {
   (tab, other) = (open_lunch(), open_lunch())
   type_keys(tab, all_but_c)
   expect take_hint(tab) == "Your notes put the Coffinfish directly inside the Swallower."
+  expect ringed(tab) == ["Swallower", "Coffinfish"] and cited(tab).is_empty()
   tab.click(hints_button)
   expect take_hint(tab) == no_hint and tab.texts(hints_button) == ["Ask"]
   finish(other)

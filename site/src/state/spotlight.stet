@@ -1,5 +1,6 @@
-// The clue whose fish are lit up in the tank.
+// The clue and the hint whose fish are lit up in the tank.
 import ../rules/clues { Clue }
+import ../rules/nesting { Fish }
 import ./finale
 import ./game
 
@@ -7,6 +8,14 @@ var pointed_at: Clue? = none
 
 // It's the note that the player is pointing at, or else the answer that has just been given.
 pub live clue: Clue? = if @pointed_at is not none { @pointed_at } else { fresh_answer() }
+
+// Every fish that the hint names.
+pub live hinted: List<Fish> = match game.hint?.gist {
+  some(:wrong([place]) | :belongs(place)) => [place.fish, place.host]
+  some(:wrong(places)) => places.map(place => place.fish)
+  some(:ask(question)) => [question.first, question.second]
+  none => []
+}
 
 pub fn point_at(note: Clue?) { @pointed_at = note }
 

@@ -30,7 +30,13 @@ view Progress() {
   if game.clues.is_empty() {
     if not game.round.is_over { <Directions/> }
   } else {
-    <Notes clues={game.clues} drawing={game.round.drawing} label="Your notes" is_growing/>
+    <Notes
+      clues={game.clues}
+      drawing={game.round.drawing}
+      label="Your notes"
+      is_growing
+      cited={game.hint?.reason else []}
+    />
   }
 
   if not game.round.is_over { <CoughButton/> }

@@ -31,6 +31,7 @@ li::before { counter-increment: note; content: counter(note); flex: 0 0 1.1rem; 
 .mark.clashes { color: var(--bad); }
 .mark:not(.undrawn) :global(svg) { stroke-width: 3.5; }
 li:has(.clashes) { background: #b3302a1f; }
+li.cited { background: #f2c14e80; box-shadow: inset 0 0 0 2px #a87400; }
 .tag.pale { background: #56679a; }
 .tag.pale b { color: white; }
 

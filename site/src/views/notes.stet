@@ -9,12 +9,19 @@ import ../state/spotlight
 import ./wording { answer_sentence, held_fish }
 
 // Each note is marked with how `drawing` stands against it. A list that's growing stays
-// scrolled to its newest note.
-pub view Notes(clues: List<Clue>, drawing: Nesting, label: Str, is_growing: Bool = false) {
+// scrolled to its newest note. `cited` has the positions of those to highlight.
+pub view Notes(
+  clues: List<Clue>,
+  drawing: Nesting,
+  label: Str,
+  is_growing: Bool = false,
+  cited: List<Size> = [],
+) {
   <ol class="notes" aria-label={label} follow={if is_growing { clues.size }}>
     for index, clue in clues key index {
       <li
         tabindex="0"
+        class.cited={cited.has(index)}
         on.pointerenter={spotlight.point_at(clue)}
         on.pointerleave={spotlight.point_at(none)}
         on.focus={spotlight.point_at(clue)}

@@ -6,6 +6,7 @@
 @media (hover: hover) { :where([role="button"]):hover .ring { fill: #ffffff14; } }
 .named .ring { stroke: #ffffffaa; stroke-dasharray: 2 7; stroke-linecap: round; }
 .swimmer.answer .ring { fill: #7fe3f230; stroke: #c9f6fd; stroke-dasharray: none; }
+.swimmer.hinted .ring { stroke: var(--brass); stroke-width: 4; stroke-dasharray: 10 8; }
 .swimmer[aria-pressed="true"] .ring { fill: #f2c14e2b; stroke: var(--brass); stroke-dasharray: none; }
 .swimmer:focus-visible .ring { stroke: white; stroke-width: 4; }
 

@@ -51,6 +51,7 @@ view Swimmer(fish: Fish, pose: Pose) {
     id="fish-{fish}"
     class="swimmer"
     class.named={@question?.first == fish or @question?.second == fish}
+    class.hinted={spotlight.hinted.has(fish)}
     class.answer={@lit == fish}
     class.lifted={carrying.load is some(load) and stage.nesting.holds(load.fish, fish)}
     transform={placement(pose)}
