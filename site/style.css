@@ -67,6 +67,7 @@ dialog p { color: #d5e2ec; }
 @media (max-width: 1000px) {
   .page { height: auto; }
   .page > main { grid-template-columns: minmax(0, 1fr); }
+  .deep { display: block; }
   .sea { height: clamp(20rem, 100svh - 15.5rem, 40rem); }
   .paper { border-radius: 1rem; }
 }

@@ -12,6 +12,7 @@ import ./state/game
 import ./state/hinting
 import ./state/keys
 import ./state/saved
+import ./state/stage
 import ./views/cough_button
 import ./views/help { HelpButton }
 import ./views/menu { Meals, NewButton }
@@ -50,7 +51,11 @@ view Page() {
     <main>
       <div class="deep">
         <div class="sea">
-          <Scenery/><Water/>if not game.round.is_over { <UndoButtons/><HintButton/> }
+          <Scenery/><Water/>
+          if not game.round.is_over {
+            <UndoButtons/>
+            if stage.tank == :tall { <HintButton/> }
+          }
         </div>
         <Naturalist/>
       </div>

@@ -91,7 +91,7 @@ test "a hint that places a fish costs the third star, in a second tab too" {
   expect take_hint(tab) == "Your notes put the Coffinfish directly inside the Swallower."
   expect ringed(tab) == ["Swallower", "Coffinfish"] and cited(tab).is_empty()
   tab.click(hints_button)
-  expect take_hint(tab) == no_hint and tab.texts(hints_button) == ["Ask"]
+  expect take_hint(tab) == no_hint and tab.count(hints_button) == 0
   finish(other)
   expect verdict(other) == [
     "Dinner unpacked",

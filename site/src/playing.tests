@@ -102,6 +102,6 @@ pub fn pin_down_lunch(tab: BrowserTab) {
 
 pub const ruled_out = "Taken together, your notes rule out that drawing."
 pub const accept_hint = role(:button, "Take a hint")
-pub const hints_button = css(".offers button")
+pub const hints_button = css(".moves button")
 pub const cough = "Make the swallower cough"
 pub const diary_key = "who-swallowed-whom"

@@ -1,7 +1,10 @@
 import json
 import test_tabs { BrowserTab, css, open_blank_tab, role }
 
-import ./playing { ask, cough, diary_key, open_lunch, pick, ruled_out, settle, speech, type_keys }
+import ./playing {
+  ask, cough, diary_key, hints_button, open_lunch, pick, ruled_out, settle, speech, take_hint,
+  type_keys,
+}
 import ./rules/clues { Question }
 import ./rules/diary { Diary, Sitting }
 import ./rules/dinner { Dinner }
@@ -69,6 +72,63 @@ test "a long answer and its objection are on a small phone's first screen, with 
     // The tank holds still. Only the narrowest phones have to make room below it.
     expect tab.bounding_box(css(".sea")) == sea
     if width >= 360 { expect tab.bounding_box(css(".deep")) == whole }
+  }
+}
+
+// Returns how much of the tank the hint leaves in view.
+fn expect_hint_on_first_screen(tab: BrowserTab, width: Int, height: Int) -> F64 {
+  (words, button) = (tab.bounding_box(css(".speech")), tab.bounding_box(hints_button))
+  expect tab.bounding_box(css("h1")).y >= 0.0 and not words.overlaps(button)
+  for box in [words, button] {
+    expect box.x >= 0.0 and box.x + box.width <= F64(width)
+    expect box.y >= 0.0 and box.y + box.height <= F64(height)
+  }
+
+  expect not tab.overflows_horizontally(css("html, .naturalist, .speech, .paper"))
+  tab.bounding_box(css(".naturalist")).y - tab.bounding_box(css(".sea")).y
+}
+
+test "a hint about three fish is on a small phone's first screen, under the whole tank" {
+  tab = open_lunch()
+  tab.resize(320, 568)
+  sea = tab.bounding_box(css(".sea"))
+  type_keys(tab, "a c q  d b q  d e p  e a p  a s p  c s p")
+  expect take_hint(tab).starts_with("The Anglerfish, the Dragonfish and the Eelpout can’t all")
+  expect expect_hint_on_first_screen(tab, 320, 568) == sea.height
+  expect tab.bounding_box(css(".sea")) == sea
+}
+
+test "a hint about eleven fish is on the first screen too, and leaves most of the tank in view" {
+  set_time_limit(2m)
+  (width, height) = each((320, 568), (360, 640), (431, 740), (768, 600), (1180, 700))
+  tab = open_blank_tab()
+  tab.resize(width, height)
+  tab.set_frame_rate(2)
+  tab.visit("/?dinner=banquet-1")
+  sea = tab.bounding_box(css(".sea"))
+
+  // The Icefish holds the Anglerfish, and is drawn eleven bellies down inside it.
+  type_keys(
+    tab,
+    "i a q  i b p  b c p  c d p  d e p  e f p  f g p  g h p  h j p  j k p  k l p  l a p",
+  )
+  expect take_hint(tab).split(',').list().size == 10
+  expect expect_hint_on_first_screen(tab, width, height) > 0.7 * sea.height
+}
+
+test "the Hint button covers no victim" {
+  set_time_limit(2m)
+  tab = open_blank_tab()
+  tab.set_reduced_motion(true)
+  tab.visit("/?dinner={each("snack", "lunch", "supper", "banquet")}-1")
+  for keys in ["", "a s p  b a p  c b p"] {
+    type_keys(tab, keys)
+    for width in [320, 600, 601, 1001, 1440] {
+      tab.resize(width, 568)
+      settle()
+      button = tab.bounding_box(role(:button, "Hint"))
+      expect tab.bounding_boxes(css(".swimmer:not(#fish-0)")).all(box => not box.overlaps(button))
+    }
   }
 }
 

@@ -1,10 +1,15 @@
 // The ship's naturalist, who answers questions and offers whatever can be done next.
 import ../picture/portrait { Portrait }
+import ../state/game
 import ./offers { Offers }
 import ./remarks
 
 pub view Naturalist() {
-  <section class="naturalist" aria-label="The ship’s naturalist">
+  <section
+    class="naturalist"
+    class.hinting={game.hint is not none}
+    aria-label="The ship’s naturalist"
+  >
     <Portrait/>
     <div class="speech" role="status">
       <p class="headline">{remarks.remark.headline}</p>

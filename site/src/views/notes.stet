@@ -21,7 +21,7 @@ pub view Notes(
     for index, clue in clues key index {
       <li
         tabindex="0"
-        class.cited={cited.has(index)}
+        class.cited={cited.has(Size(index))}
         on.pointerenter={spotlight.point_at(clue)}
         on.pointerleave={spotlight.point_at(none)}
         on.focus={spotlight.point_at(clue)}

@@ -2,16 +2,19 @@
 .moves { display: grid; gap: 0.35rem; }
 .moves button, .skip { background: #132944; border-color: #ffffff30; }
 .moves button:hover, .skip:hover { background: #1d3b60; }
+.requests { display: grid; gap: 0.35rem; min-width: 6rem; }
+.requests:empty { display: none; }
 .ask { height: 3.25rem; min-width: 6rem; font-size: 1.1rem; }
+.hint-button { gap: 0.25rem; padding-inline: 0.5rem; color: var(--brass); }
+:global(.sea) > .hint-button { position: absolute; top: 0; right: 0; }
 
 .undo { position: absolute; top: 0.5rem; left: 0.5rem; display: flex; }
-.hint-button { position: absolute; top: 0.5rem; right: 0.5rem; gap: 0.25rem; padding-inline: 0.5rem; color: var(--brass); }
 
 @container (max-width: 45rem) {
   .offers { grid-column: 1 / -1; justify-content: end; }
   .moves { flex: 1; grid-auto-flow: column; grid-auto-columns: 1fr; }
   .moves button { height: 2.75rem; padding: 0 0.3rem; font-size: 0.8rem; line-height: 1.15; white-space: normal; }
+  .requests { grid-auto-flow: column; align-items: center; min-width: auto; }
   .ask { height: 2.75rem; min-width: 4.5rem; }
   .undo { top: 0; left: 0; }
-  .hint-button { top: 0; right: 0; }
 }

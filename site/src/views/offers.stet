@@ -7,6 +7,7 @@ import ../rules/nesting { Fish }
 import ../state/finale
 import ../state/game
 import ../state/hinting
+import ../state/stage
 
 pub view Offers() {
   <div class="offers" tabindex="-1">
@@ -14,8 +15,6 @@ pub view Offers() {
       <button class="skip" autofocus on.click={finale.reset()}>"Skip"</button>
     } else if game.round.is_over {
       <ExhibitButtons/>
-    } else if game.hint is some(hint) {
-      <div class="moves"><FollowButton gist={hint.gist}/></div>
     } else {
       <PlayButtons/>
     }
@@ -49,10 +48,18 @@ view PlayButtons() {
         <MoveButton fish={first} host={second}/>
         <MoveButton fish={second} host={first}/>
       }
-      else => {}
+      else => if game.hint is some(hint) { <FollowButton gist={hint.gist}/> }
     }
   </div>
-  <button class="primary ask" disabled={game.question is none} on.click={game.ask()}>"Ask"</button>
+  <div class="requests">
+    if game.hint is none {
+      <button class="primary ask" disabled={game.question is none} on.click={game.ask()}>
+        "Ask"
+      </button>
+    }
+
+    if stage.tank == :wide { <HintButton/> }
+  </div>
 }
 
 view FollowButton(gist: Gist) {
@@ -75,6 +82,7 @@ view MoveButton(fish: Fish, host: Fish?) {
   }
 }
 
+// A phone has no room for this beside Ask, but the top corners of its tall tank are clear of fish.
 pub view HintButton() {
   <button class="ghost hint-button" on.click={hinting.request()}>
     <Icon name={icons.lightbulb}/>"Hint"
