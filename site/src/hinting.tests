@@ -191,3 +191,12 @@ test "there's no hint once the round is over" {
 
   expect not tab.is_visible("Hint") and verdict(tab)[1].starts_with("You asked 0 questions, and")
 }
+
+test "How to play explains hints and their price, and keeps T from the game" {
+  tab = open_lunch()
+  tab.click("How to play")
+  expect tab.has_text(role(:dialog), "If you’re stuck, press Hint.")
+  expect tab.has_text(role(:dialog), "a round with a hint earns two at most.")
+  tab.press("t")
+  expect not tab.is_visible(accept_hint)
+}

@@ -63,14 +63,25 @@ view Help() {
   <h3>"Scoring"</h3>
   <p>
     "You get one try at the drawing, and a right one earns a star. It earns three if you asked no "
-    "more questions than the solver and didn’t gamble, and two if you asked up to half as many "
-    "again. The solver asks the same kind of questions and sees only their answers. It never "
-    "gambles, but you may."
+    "more questions than the solver, didn’t gamble and paid for no hint, and two if you asked up to "
+    "half as many again. The solver asks the same kind of questions and sees only their answers. "
+    "It never gambles, but you may."
   </p>
   <p>
     "It’s a gamble if your drawing fits your notes and another nesting fits them too. A gamble earns "
     "two stars at most. A right one gets two if you asked up to half as many again as the solver, "
     "rounded down, and otherwise one."
+  </p>
+  <h3>"Hints"</h3>
+  <p>
+    "If you’re stuck, press Hint. From your notes and your drawing alone, the naturalist names fish "
+    "that can’t be where they are, and the notes that say so. Failing that, she names a fish that "
+    "your notes have placed, or suggests a question. Her button makes that move, or asks that "
+    "question at the usual price."
+  </p>
+  <p>
+    "Each hint counts as a question for your stars, and a round with a hint earns two at most. A "
+    "hint that you’ve paid for already is free, and so is being told that you need none."
   </p>
   <div class="wide-only">
     <h3>"Keys"</h3>
