@@ -2,7 +2,7 @@
 // score.
 import test_tabs { BoundingBox, BrowserTab, css, open_blank_tab }
 
-import ./playing { cough, pick_both, speech, type_keys }
+import ./playing { cough, pick_both, speech, take_hint, type_keys }
 import ./rules/clues { Question, consult }
 import ./rules/dinner { Dinner, Meal, highest_number }
 import ./rules/solver { solve }
@@ -86,6 +86,7 @@ test "two dinners with the same answers look the same, though one is drawn right
   in_both(tabs, tab => type_keys(tab, "b a q"))
   in_both(tabs, tab => type_keys(tab, "s c q"))
   in_both(tabs, tab => tab.hover(css(".notes li:first-child")))
+  in_both(tabs, tab => _ = take_hint(tab))
   for fish, drawn in dinner.deal().hosts {
     host = drawn else continue
     in_both(tabs, tab => pick_both(tab, fish, host))
@@ -95,7 +96,11 @@ test "two dinners with the same answers look the same, though one is drawn right
   // An answer brings no objection to the wrong drawing, since the notes allow it.
   in_both(tabs, tab => type_keys(tab, "a b q"))
   in_both(tabs, tab => tab.press("ctrl+z"))
+  in_both(tabs, tab => tab.press("t"))
   in_both(tabs, tab => tab.press("ctrl+shift+z"))
+
+  // Nor does a hint tell the wrong drawing from the right one.
+  in_both(tabs, tab => tab.press("t"))
   expect hints_in(tabs[0], "body") == hints_in(tabs[1], "body")
   in_both(tabs, tab => tab.reload())
   in_both(tabs, tab => tab.click(cough))
