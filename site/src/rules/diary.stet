@@ -209,6 +209,7 @@ pub fn Diary.record(edit self, sitting: Sitting, move: Move? = none) {
 // app.stet lets no other part of saving look at the hidden dinner.
 fn Sitting.stars(self) -> Stars? {
   claim (result is none) == not @is_over
+  claim if result is some(stars) and not @paid_hints.is_empty() { stars <= 2 }
 
   // Solving a banquet is slow enough to notice, so it isn't done after every move.
   if not @is_over { return none }

@@ -29,15 +29,36 @@ pub proof fn same_count_means_implied(before: Int, after: Int, drawing: Nesting,
     if fits(nesting, drawing, earlier) { fits(nesting, drawing, clues) }
   }
 
+  same_count_means_same_fits(before, drawing, earlier, after, drawing, clues)
+}
+
+// More clues, or more fish drawn, leave the count as it was just when they rule nothing out.
+pub proof fn same_count_means_same_fits(
+  before: Int,
+  drawing: Nesting,
+  clues: [Clue],
+  after: Int,
+  fuller: Nesting,
+  more: [Clue],
+) {
+  require is_count(before, drawing, clues) and is_count(after, fuller, more)
+  require every nesting: Nesting {
+    if fits(nesting, fuller, more) { fits(nesting, drawing, clues) }
+  }
+
+  claim (before == after) == every nesting: Nesting {
+    if fits(nesting, drawing, clues) { fits(nesting, fuller, more) }
+  }
+
   prove every wide: Roll {
     every narrow: Roll {
-      if lists_all(wide, drawing, earlier) and lists_all(narrow, drawing, clues) {
+      if lists_all(wide, drawing, clues) and lists_all(narrow, fuller, more) {
         (wide.nestings.size == narrow.nestings.size)
           == every nesting in wide.nestings { narrow.nestings.has(nesting) }
       }
     }
   } by {
-    if lists_all(wide, drawing, earlier) and lists_all(narrow, drawing, clues) {
+    if lists_all(wide, drawing, clues) and lists_all(narrow, fuller, more) {
       pigeonhole(narrow.nestings, nesting => nesting, wide.nestings)
       if every nesting in wide.nestings { narrow.nestings.has(nesting) } {
         pigeonhole(wide.nestings, nesting => nesting, narrow.nestings)
