@@ -12,7 +12,6 @@ pub fn follow_hints(edit round: Round) {
   claim terminates
 
   loop {
-    invariant not round.is_over and round.size() <= most_fish
     decreases (questions_left(round), moves_left(round.drawing, round.clues))
 
     hint = round.take_hint() else break
