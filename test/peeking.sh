@@ -1,6 +1,6 @@
 #!/bin/sh
-# Tries, in a copy of the project, edits by which the saving code would show the hidden dinner in
-# the title of the page's heading. A claim in app.stet has to refuse each one.
+# Tries, in a copy of the project, edits by which the saving code would show the hidden dinner, or
+# a free hint, in the title of the page's heading. A claim in app.stet has to refuse each one.
 set -eu
 
 scratch=$(mktemp -d)
@@ -28,3 +28,5 @@ expect_refused() {
 expect_refused Dinner.deal '@peek = "{sitting.dinner.deal().hosts[1] else 99}"'
 expect_refused Round.finish \
   'var spare = sitting.replay(); spare.finish(); @peek = "{spare.misplaced()?.size else 99}"'
+expect_refused hint_for \
+  'var spare = sitting.replay(); @peek = "{spare.take_hint()?.reason.size else 99}"'
