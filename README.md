@@ -6,7 +6,7 @@ A deduction game in a web page. One black swallower has eaten the whole neighbor
 2. **Draw.** Drag fish into bellies, or pick two and press a button. Each note shows whether your drawing agrees with it.
 3. **Cough.** You get one try. Everyone comes back up unharmed, and your questions are compared with a solver's.
 
-Dinners have 4, 6, 9 or 12 victims. Each has its own link, and the browser remembers your games. It works with a mouse, a finger or the keys, which "How to play" lists. Small letters and capitals work alike.
+If you're stuck, she gives hints, at a price. Dinners have 4, 6, 9 or 12 victims. Each has its own link, and the browser remembers your games. It works with a mouse, a finger or the keys, which "How to play" lists. Small letters and capitals work alike.
 
     stet run --watch    # serves it at http://127.0.0.1:8080
     stet test           # runs the tests, many of them in Chromium
@@ -39,7 +39,7 @@ Until the round is over, the Hint button or T gets the first of these that appli
 | 4. Several nestings fit | "Ask about the Anglerfish and the Coffinfish." It's what the solver would ask next, if the notes were its own | Asks it |
 | 5. Otherwise | "You need no hint. Make the swallower cough!" | |
 
-For 1 and 2 she gives her reason, as in "See notes 2 and 3", and the notebook highlights those notes. They're enough to rule out those places, and wouldn't be with any one left out. Every fish that she names is ringed in the tank. A hint moves nothing and asks nothing, and stays until you pick, move or ask. Its button makes an ordinary move, or asks an ordinary paid question. At a banquet a hint comes within two seconds, and on a small phone its words and its button are on the first screen.
+For 1 and 2 she gives her reason, as in "See notes 2 and 3", and the notebook highlights those notes. They're enough to rule out those places, and wouldn't be with any one left out. Every fish that she names is ringed in the tank, the host too. A hint lets go of any picked fish, but moves nothing and asks nothing. It stays until you pick, move or ask, or another tab moves or asks. Its button makes an ordinary move, or asks an ordinary paid question. At a banquet a hint comes within two seconds, and on a small phone its words and its button are on the first screen. A long one covers the foot of the tank there, until you scroll.
 
 Hint 5 is free, and so is one that you've paid for already in this round, about the same fish and bellies, whichever notes she cites. Every other is paid, and you're warned before a round's first. With a paid hint, a right drawing gets two stars if questions and hints together are up to half as many again as the solver asked, rounded down, and otherwise one. "You've asked" and the chart count only questions.
 
@@ -48,6 +48,8 @@ These must always hold:
 - A hint depends only on the notes and the drawing, and is true of every nesting that fits the notes.
 - Following her hints, from any notes and drawing, ends at the right drawing.
 - A paid hint is never forgotten, by Undo, a reload or another tab, so its round never gets three stars, or beats or ties the solver.
+
+The last rests on the browser's storage, as the one try does. A dinner that's forgotten starts afresh, hints and all, and a tab that's still running the page from before there were hints drops them when it saves.
 
 ## What the brief left open
 
@@ -84,27 +86,36 @@ These are proved for the code in site/src/rules, at every size of dinner. The cl
 - She objects to a drawing exactly when no way of finishing it fits all the notes, and says "Taken together" exactly when no single note is crossed as well. So she never objects while each fish that's been placed is in its true belly.
 - There's no warning before the cough exactly when your drawing is the only nesting that fits, so nobody loses unwarned. It's called a gamble exactly when the drawing fits and so does another. A right drawing is never said to be wrong.
 
+**Hints**
+
+- A round's hint is worked out from its notes and its drawing alone. It's the first of the five kinds that applies, about the first fish that it applies to, and it's true of every nesting that fits the notes.
+- The places that she objects to are drawn ones, in order. They can't all be right, but could be with any one left out. The notes that she cites rule them out, and wouldn't with any one left out.
+- A question that she suggests is the solver's next, and the notes leave its answer in doubt.
+- Doing as she says, from any notes and drawing, comes to an end, and at the right drawing. That the page's button does as she says is only tested.
+- Taking a hint changes no note and moves no fish. It's charged for unless it's hint 5, or the round has paid for the same hint about the same fish and bellies.
+
 **The solver and the score**
 
 - The solver gets true answers from the same naturalist. What it asks, and when it stops, depend only on the number of fish and its earlier answers.
 - It never goes on forever, and when it stops, only the true nesting fits its answers. Each answer rules out a nesting that the earlier ones allowed. How few questions it needs is only tested.
-- A wrong drawing gets no stars. A right one gets three exactly when it was no gamble and you asked no more than the solver, and otherwise two exactly when you asked up to half as many again, rounded down. Against the solver's 7, 10 questions get two stars and 11 get one.
-- Three stars, and beating or tying the solver, go only to a right drawing that's the one nesting that fits your notes. A right drawing is a lucky guess exactly when another nesting fits too.
-- The score is worked out from the round's own notes and drawing, and its stars are saved in the same write as its end. A meal's best changes in no other way, and never falls.
+- A wrong drawing gets no stars. A right one gets three exactly when it was no gamble, you paid for no hint and you asked no more than the solver. Otherwise it gets two exactly when questions and paid hints together are up to half as many again, rounded down. Against the solver's 7, 10 questions get two stars and 11 get one.
+- Three stars, and beating or tying the solver, go only to a right drawing that's the one nesting that fits your notes, in a round with no paid hint. A right drawing is a lucky guess exactly when another nesting fits too.
+- The score is worked out from the round's own notes, paid hints and drawing, and its stars are saved in the same write as its end. A meal's best changes in no other way, and never falls.
 
 **One try, and the secret**
 
-- A round's notebook has only true answers, and no question twice. No note is ever taken back, and once a round is over, nothing changes it.
+- A round's notebook has only true answers, and no question twice. No note or paid hint is ever taken back, and once a round is over, nothing changes it.
 - Saving a dinner that's in the diary never reopens it, drops a question or adds one that wasn't asked, even from a tab that has missed what another did. Until the cough, it moves no fish but the one that the player has just moved.
+- Saving keeps every hint that's been saved for that dinner, adds the tab's own unless the saved round is over, and adds no other. A round that's saved with a hint never raises a best to three stars.
 - Saving one dinner leaves the other played ones as they were, except that a 41st pushes out the oldest.
-- A round that's read from the diary has the saved drawing, a note for each saved question about two victims, and none for a question that wasn't saved.
+- A round that's read from the diary has the saved drawing, a note for each saved question about two victims, and none for a question that wasn't saved. Its paid hints are just the saved ones.
 - Until it's over, a round doesn't give out the truth or say which fish are misplaced, and the solver's notes are kept back. Each answer either goes in the notebook or follows from it.
 
 ### Checked by the compiler
 
-The claims in site/src/app.stet cover every view, handler and task, including any that's added later. None can deal a dinner for itself, question or finish a copy of the round, or write to the diary except through the game, and only the cough button ends a round. So the page learns of the hidden dinner only through a `Round` and a `Rival`.
+The claims in site/src/app.stet cover every view, handler and task, including any that's added later. None can deal a dinner for itself, question or finish a copy of the round, or write to the diary except through the game, and only the cough button ends a round. A hint is only ever worked out by the action behind the Hint button and its key, which charges for it. So the page learns of the hidden dinner only through a `Round` and a `Rival`.
 
-The code that saves the diary is held to that too. Its one exception is `Sitting.stars`, which scores a finished round. That gives out only the stars, and is proved to return nothing for a round that isn't over. test/peeking.sh tries edits that would give the dinner away, and expects each to be refused.
+The code that saves the diary is held to that too. Its one exception is `Sitting.stars`, which scores a finished round. That gives out only the stars, and is proved to return nothing for a round that isn't over. test/peeking.sh tries edits that would give away the dinner or a hint, and expects each to be refused.
 
 That doesn't cover a method that's added to `Round` or `Rival`, the three private functions in state/game.stet that make them, or saving code that makes up a cough to learn its stars. Nor does it cover the dinner's number in the address, from which a cheat could work out the deal.
 
@@ -116,7 +127,8 @@ That a third of the victims have eaten is checked on every deal, which is made a
 
 - That the page passes the rules the right values, and shows what they return. Its marks and remarks, after moves and after answers, are compared with a model that sees only the notes and the drawing, and its counts with known ones.
 - That the page itself gives nothing away. Two dinners with the same answers and the same solver's score are played alike, so that one is drawn rightly and one wrongly. Their text, and the fish's places and classes, have to match after each step, and their titles, labels and tooltips once they're drawn. That's tried on a dinner of each size.
-- That counting and solving never panic, as they would on an overflow. The largest count at each size is compared with Cayley's formula, and the solver plays generated dinners of every size.
+- That a hint is warned of, worded, ringed and highlighted as it should be, and fits a small phone. test/hint_speed.mjs times each kind at a banquet, with up to all 66 notes. The slowest took about 0.15 seconds on a desktop machine.
+- That counting, hinting and solving never panic, as they would on an overflow. The largest count at each size is compared with Cayley's formula, and the solver plays generated dinners of every size.
 - That the solver is good. Its scores on 32 dinners are fixed. Above a snack it has to beat, over twelve dinners, a player who merely wastes no question.
 - That the deal is even, which is measured on snacks.
 - That the picture shows each fish in just the bellies that hold it, and that a drop lands where it says.
@@ -126,7 +138,7 @@ That a third of the victims have eaten is checked on every deal, which is made a
 
 | In site/src | |
 |-|-|
-| rules/ | Nestings, clues, a round, the count, the naturalist's advice, the solver and the score, with no page in them |
+| rules/ | Nestings, clues, a round, the count, the naturalist's advice and hints, the solver and the score, with no page in them |
 | rules/reasons/ | The longer proofs, none of which runs |
 | picture/ | The fish, the shape of a belly, and where each goes in the tank |
 | state/ | The page's vars, and what changes them |
