@@ -4,7 +4,7 @@ A deduction game in a web page. One black swallower has eaten the whole neighbor
 
 1. **Ask.** Pick two fish, and the ship's naturalist names the innermost fish that is or contains both. Her notebook keeps the answers, and counts the nestings that still fit them.
 2. **Draw.** Drag fish into bellies, or pick two and press a button. Each note shows whether your drawing agrees with it.
-3. **Cough.** You get one try. Everyone comes back up unharmed, and your questions are compared with a solver's.
+3. **Cough.** You get one try, and a line above the button says beforehand what it's worth. Everyone comes back up unharmed, and your questions are compared with a solver's.
 
 If you're stuck, she gives hints, at a price. Dinners have 4, 6, 9 or 12 victims. Each has its own link, and the browser remembers your games. It works with a mouse, a finger or the keys, which "How to play" lists. Small letters and capitals work alike.
 
@@ -39,7 +39,7 @@ Until the round is over, the Hint button or T gets the first of these that appli
 | 4. Several nestings fit | "Ask about the Anglerfish and the Coffinfish." It's what the solver would ask next, if the notes were its own | Asks it |
 | 5. Otherwise | "You need no hint. Make the swallower cough!" | |
 
-For 1 and 2 she gives her reason, as in "See notes 2 and 3", and the notebook highlights those notes. They're enough to rule out those places, and wouldn't be with any one left out. Every fish that she names is ringed in the tank, the host too. A hint lets go of any picked fish, but moves nothing and asks nothing. It stays until you pick, move or ask, or another tab moves or asks. Its button makes an ordinary move, or asks an ordinary paid question. At a banquet a hint comes within two seconds, and on a small phone its words and its button are on the first screen. A long one covers the foot of the tank there, until you scroll.
+For 1 and 2 she gives her reason, as in "See notes 2 and 3", and the notebook highlights those notes. Each time she gives it, the list scrolls to the first of them, but the page never scrolls. In a narrow window the list is shown whole, under the tank, so nothing moves. The notes are enough to rule out those places, and wouldn't be with any one left out. Every fish that she names is ringed in the tank, the host too. A hint lets go of any picked fish, but moves nothing and asks nothing. It stays until you pick, move or ask, or another tab moves or asks. Its button makes an ordinary move, or asks an ordinary paid question. At a banquet a hint comes within two seconds, and on a small phone its words and its button are on the first screen. A long one covers the foot of the tank there, until you scroll.
 
 Hint 5 is free, and so is one that you've paid for already in this round, about the same fish and bellies, whichever notes she cites. Every other is paid, and you're warned before a round's first. With a paid hint, a right drawing gets two stars if questions and hints together are up to half as many again as the solver asked, rounded down, and otherwise one. "You've asked" and the chart count only questions.
 
@@ -49,7 +49,33 @@ These must always hold:
 - Following her hints, from any notes and drawing, ends at the right drawing.
 - A paid hint is never forgotten, by Undo, a reload or another tab, so its round never gets three stars, or beats or ties the solver.
 
-The last rests on the browser's storage, as the one try does. A dinner that's forgotten starts afresh, hints and all, and a tab that's still running the page from before there were hints drops them when it saves.
+The last rests on the browser's storage, as the one try does. A dinner that's forgotten starts afresh, hints and all, and a tab that's still running the page from before there were hints drops them when it saves. The owner has accepted these limits.
+
+## What a cough is worth
+
+Until the round is over, a line just above "Make the swallower cough" says what coughing now would earn. It keeps up with every question, move and hint, from any tab.
+
+| When | Its first sentence |
+|-|-|
+| The drawing is unfinished, or contradicts a note | "Coughing now earns no stars." |
+| It's the only nesting that fits the notes | "Coughing now earns 3 stars.", or 2 or 1 |
+| It's a gamble | "Coughing now earns 2 stars if you're right, or none.", or 1 star |
+
+A gamble gets both outcomes, since to name the real one would tell you for free whether your drawing is right.
+
+While several nestings fit the notes, a second sentence says how much room is left. It gives a limit, and doesn't promise that so few questions can settle the dinner.
+
+| When | Its second sentence |
+|-|-|
+| No paid hint, and fewer questions than the solver asked | "3 stars allow 5 more questions." |
+| Otherwise, up to the limit for two stars | "2 stars allow 3 more questions or hints.", and at the limit "no more questions or hints" |
+| Past that limit | None |
+
+These must always hold:
+
+- The line is never false.
+- It's free, and changes no note, drawing or score.
+- It tells you nothing more about the hidden dinner. It depends only on the notes, the drawing, the number of paid hints and the solver's score.
 
 ## What the brief left open
 
@@ -58,6 +84,7 @@ The last rests on the browser's storage, as the one try does. A dinner that's fo
 - A *gamble* is a cough on a drawing that fits the notes while another nesting fits them too, by the count in the notebook. You're warned first. A right one is headed "A lucky guess", earns two stars at most, and never beats or ties the solver, which asks until it's sure.
 - A meal's best never falls. A finished round is scored afresh whenever it's opened, so a gamble that once earned three stars shows two, and its meal keeps the three.
 - Tabs on the same dinner share one round. Questions asked, hints paid for and moves made in any of them count. The first cough is the one try, and is judged by the drawing that its tab showed.
+- New dinner asks first only if the round has notes and isn't over.
 - The last 40 played dinners are remembered. A dinner has been played once it has a note, a paid hint, a fish in a belly or a cough. An older one is forgotten, finished or not, and starts afresh.
 - A dinner is dealt at random from the nestings in which at least a third of the victims have eaten. The count and the solver don't use that fact, and consider every nesting, so a drawing can be a gamble even if no other that fits is ever dealt. Every link keeps its dinner.
 - The solver's score shows from the start. It's the target, and whatever it hints at can't buy three stars. The solver picks the question that best splits a sample of the nestings that still fit, so it's good but can be beaten.
