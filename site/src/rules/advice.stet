@@ -7,7 +7,11 @@ import ./nesting { Nesting, finishes }
 import ./reasons/counting { is_count, same_count_means_implied }
 
 // The notes, and how many nestings fit before any of them, after the first, and so on.
-pub type Evidence { size: Size, clues: List<Clue>, pub readonly counts: List<Int> }
+pub type Evidence {
+  pub readonly size: Size,
+  pub readonly clues: List<Clue>,
+  pub readonly counts: List<Int>,
+}
   claim 0 < @size <= most_fish and @counts.size == @clues.size + 1
   claim every asked, count in @counts { is_count(count, Nesting(@size), @clues[..asked]) }
 
