@@ -3,7 +3,7 @@ import test_tabs { BrowserTab, css, open_tab, role }
 
 import ./playing {
   accept_hint, best, cough, figures, hints_button, hints_taken, hosts, marks, notes, open_lunch,
-  picked, speech, take_hint, type_keys, verdict,
+  picked, prospect, speech, take_hint, type_keys, verdict,
 }
 
 with test_tabs
@@ -166,6 +166,7 @@ test "her hints alone unpack a banquet" {
   tab = open_tab("/?dinner=banquet-1")
   tab.set_frame_rate(2)
   expect follow_hints(tab).size == 31 and hosts(tab) == "ILSCSGCFDBCI"
+  expect prospect(tab) == "Coughing now earns 1 star."
   finish(tab)
   expect verdict(tab)[1]
     .starts_with("You asked 19 questions and took 31 hints, and the solver asked 19.")

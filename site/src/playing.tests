@@ -47,6 +47,9 @@ pub fn verdict(tab: BrowserTab) -> List<Text> {
 
 pub fn hints_taken(tab: BrowserTab) -> Text { tab.texts(css(".hints-taken")).join("") }
 
+// The line that says what a cough is worth.
+pub fn prospect(tab: BrowserTab) -> Text { tab.texts(css(".prospect")).join("") }
+
 // Presses Hint, accepts the warning if there's one, and returns what she says.
 pub fn take_hint(tab: BrowserTab) -> Text {
   tab.click("Hint")
@@ -99,6 +102,9 @@ pub fn pin_down_lunch(tab: BrowserTab) {
   ask(tab, "Barreleye", "Dragonfish")
   ask(tab, "Barreleye", "Fangtooth")
 }
+
+// These keys draw the lunch as it really is.
+pub const true_lunch = "a s p  e a p  b e p  f e p  d b p  c s p"
 
 pub const ruled_out = "Taken together, your notes rule out that drawing."
 pub const accept_hint = role(:button, "Take a hint")

@@ -2,8 +2,8 @@ import json
 import test_tabs { BrowserTab, css, open_blank_tab, role }
 
 import ./playing {
-  ask, cough, diary_key, hints_button, open_lunch, pick, ruled_out, settle, speech, take_hint,
-  type_keys,
+  ask, cough, diary_key, hints_button, open_lunch, pick, prospect, ruled_out, settle, speech,
+  take_hint, true_lunch, type_keys,
 }
 import ./rules/clues { Question }
 import ./rules/diary { Diary, Sitting }
@@ -130,6 +130,28 @@ test "the Hint button covers no victim" {
       expect tab.bounding_boxes(css(".swimmer:not(#fish-0)")).all(box => not box.overlaps(button))
     }
   }
+}
+
+test "what a cough is worth is readable just above its button, and covers nothing" {
+  set_time_limit(2m)
+  tab = open_lunch()
+
+  // The directions are showing at first. Then there are notes, and the line is at its longest.
+  for keys in ["", "a b q  a c q  a d q  a e q  a f q  b c q  b e q  b f q  c d q  {true_lunch}"] {
+    type_keys(tab, keys)
+    for (width, height) in [(320, 568), (768, 600), (1001, 568), (1280, 800)] {
+      tab.resize(width, height)
+      (line, button) = (tab.bounding_box(css(".prospect")), tab.bounding_box(cough))
+      expect 0.0 <= button.y - (line.y + line.height) <= 16.0 and line.height >= 32.0
+      expect tab.bounding_boxes(css(".notes, .directions, button"))
+        .all(box => not box.overlaps(line))
+      expect not tab.overflows_horizontally(css("html, .paper, .prospect"))
+      paper = tab.bounding_box(css(".paper"))
+      expect button.y + button.height <= paper.y + paper.height
+    }
+  }
+
+  expect prospect(tab).ends_with("or none. 2 stars allow 3 more questions or hints.")
 }
 
 test "a note's mark shows on a screen that's 320 pixels wide" {

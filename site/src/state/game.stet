@@ -7,6 +7,7 @@ import ../rules/diary { Move, Sitting }
 import ../rules/dinner { Dinner }
 import ../rules/hints { Hint }
 import ../rules/nesting { Fish, Nesting }
+import ../rules/prospect { prospect_for }
 import ../rules/rival { Rival }
 import ../rules/round { Round }
 import ./address
@@ -51,6 +52,7 @@ pub live solver_clues = @rival.notes_after(@round) else []
 pub live standing = @evidence.standing(@round.drawing)
 pub live doubt = @evidence.doubt(@round.drawing)
 
+pub live prospect = prospect_for(@evidence, @round.drawing, @round.paid_hints.size, @solver_score)
 pub live score = @rival.judge(@round)
 
 pub live question: Question? = if @picked is [first, second] {

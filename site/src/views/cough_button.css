@@ -1,7 +1,6 @@
 .cough {
   flex: none;
   height: 3rem;
-  margin-top: auto;
   font: bold 1.1rem var(--font-heading);
   color: var(--ink);
   background: none;

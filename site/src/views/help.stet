@@ -72,6 +72,11 @@ view Help() {
     "two stars at most. A right one gets two if you asked up to half as many again as the solver, "
     "rounded down, and otherwise one."
   </p>
+  <p>
+    "The line above “Make the swallower cough” says how many stars you’d earn by coughing now, or "
+    "for a gamble, how many if you’re right. While several nestings fit your notes, it also says "
+    "how many more questions three stars allow, or questions and hints for two. Reading it is free."
+  </p>
   <h3>"Hints"</h3>
   <p>
     "If you’re stuck, press Hint. From your notes and your drawing alone, the naturalist names fish "

@@ -3,6 +3,7 @@ import ../state/finale
 import ../state/game
 import ./cough_button { CoughButton }
 import ./notes { Notes }
+import ./prospect_line { ProspectLine }
 import ./results { Results }
 import ./wording { short_count }
 
@@ -39,7 +40,7 @@ view Progress() {
     />
   }
 
-  if not game.round.is_over { <CoughButton/> }
+  if not game.round.is_over { <ProspectLine/><CoughButton/> }
 }
 
 view Directions() {
