@@ -2,7 +2,7 @@ import test_tabs { BrowserTab, css, open_blank_tab, open_tab, wait }
 
 import ./playing {
   accept_hint, ask, best, cough, diary_key, draw_lunch, figures, hints_taken, hosts, notes,
-  open_lunch, put, speech, take_hint, type_keys, verdict,
+  open_lunch, prospect, put, speech, take_hint, true_lunch, type_keys, verdict,
 }
 
 with test_tabs
@@ -118,6 +118,21 @@ test "a tab that slept through a hint doesn't get three stars" {
   expect verdict(tab)[0] == "Dinner unpacked" and best(tab, "lunch") == "2 of 3 stars"
 }
 
+test "a tab that slept through a hint says what a cough is worth as soon as it's shown again" {
+  solving = "d b q  b f q  e a q  a c q  {true_lunch}"
+  tab = open_lunch()
+  type_keys(tab, solving)
+  expect prospect(tab) == "Coughing now earns 3 stars."
+  tab.hide()
+  sleep_through(tab, awake => {
+    _ = take_hint(awake)
+    type_keys(awake, solving)
+  })
+
+  tab.show()
+  expect prospect(tab) == "Coughing now earns 2 stars."
+}
+
 test "a tab that slept through some play catches up before it gives a hint" {
   tab = open_lunch()
   sleep_through(tab, awake => type_keys(awake, "d f q  f d p"))
@@ -166,6 +181,19 @@ test "the game goes on when storage is full" {
   ask(tab, "Anglerfish", "Eelpout")
   put(tab, "Eelpout", "Anglerfish")
   expect figures(tab)[0] == "2" and hosts(tab) == "----A-"
+}
+
+test "a tab that's hidden and shown again loses nothing, even when storage is full" {
+  tab = open_lunch()
+  type_keys(tab, "d f q")
+  tab.set_storage_full(each(false, true))
+  type_keys(tab, "a e q  d a p")
+  hint = take_hint(tab)
+  tab.hide()
+  tab.show()
+  expect figures(tab)[0] == "2" and hosts(tab) == "---A--" and tab.is_enabled("Undo")
+  expect speech(tab).join(" ") == hint
+  expect prospect(tab).ends_with("2 stars allow 9 more questions or hints.")
 }
 
 test "a hint loses nothing when storage is full" {

@@ -171,6 +171,14 @@ task catch_up {
   if @saved_sitting is some(newer) and newer != @sitting { take_up(newer) }
 }
 
+// A tab that was asleep would otherwise go on promising stars that another has spent.
+task wake_up {
+  loop {
+    await Window.wait_for(["visibilitychange", "pageshow"])
+    look_for_news()
+  }
+}
+
 // A tab that was asleep would otherwise charge for a hint, catch up, and so take the hint away.
 pub fn look_for_news() {
   known = copy @saved_sitting
