@@ -1,5 +1,6 @@
 #!/usr/bin/env node
 // Times hints at a banquet, in the built site. A page test can't, since its clock is simulated.
+// For the same reason, this also checks that a cited note is scrolled to in real frames.
 import { spawn } from "node:child_process";
 import { mkdtempSync, readFileSync, rmSync } from "node:fs";
 import { createServer } from "node:http";
@@ -105,19 +106,47 @@ async function timeHint() {
   return { ms: Math.round(performance.now() - start), hint: words() };
 }
 
-for (const [due, questions, hosts] of cases) {
-  // With a hint paid for already, there's no warning to wait for.
-  const paid_hints = [{ ask: { first: 1, second: 2 } }];
+// This runs in the page too. It takes the round's first hint, which makes the list shorter.
+async function showsCitedNote() {
+  const frame = () => new Promise(requestAnimationFrame);
+  async function find(selector) {
+    while (!document.querySelector(selector)) await frame();
+    return document.querySelector(selector);
+  }
+
+  (await find(".hint-button")).click();
+  (await find(".confirm-buttons .primary")).click();
+  const cited = await find(".cited");
+  for (let frames = 0; frames < 30; frames++) await frame();
+  const [note, list] = [cited, cited.parentElement].map((it) => it.getBoundingClientRect());
+  return list.top <= note.top && note.bottom <= list.bottom;
+}
+
+async function openBanquet(questions, hosts, paid_hints) {
   const dinner = { meal: "banquet", number: 1 };
   const diary = { sittings: [{ dinner, questions, paid_hints, hosts, is_over: false }] };
   await visit("/icon.svg");
   await inPage((text) => localStorage.setItem("who-swallowed-whom", text), JSON.stringify(diary));
   await visit("/?dinner=banquet-1");
+}
+
+for (const [due, questions, hosts] of cases) {
+  // With a hint paid for already, there's no warning to wait for.
+  await openBanquet(questions, hosts, [{ ask: { first: 1, second: 2 } }]);
   const { ms, hint } = await inPage(timeHint);
   const isGood = ms < limitMs && hint.includes(due);
   console.log(`${isGood ? "ok" : "FAILED"}: ${ms} ms with ${questions.length} notes: ${hint}`);
   if (!isGood) process.exitCode = 1;
 }
+
+// Only the first note says anything of the Fangtooth, which is drawn holding the Gulper eel.
+const wide = { width: 1280, height: 800, deviceScaleFactor: 1, mobile: false };
+const others = everyPair.filter((it) => it.first !== 6 && it.second !== 6).slice(0, 20);
+await send("Emulation.setDeviceMetricsOverride", wide, sessionId);
+await openBanquet([{ first: 7, second: 6 }, ...others], openWater.with(7, 6), []);
+const isShown = await inPage(showsCitedNote);
+console.log(`${isShown ? "ok" : "FAILED"}: the first cited note is scrolled into view`);
+if (!isShown) process.exitCode = 1;
 
 send("Browser.close");
 await closed;

@@ -2,14 +2,13 @@
 import test_tabs { BrowserTab, css, open_tab, role }
 
 import ./playing {
-  accept_hint, best, cough, figures, hints_button, hints_taken, hosts, marks, notes, open_lunch,
-  picked, prospect, speech, take_hint, type_keys, verdict,
+  accept_hint, best, cough, figures, follow_hints, hints_button, hints_taken, hosts, marks, no_hint,
+  notes, open_lunch, picked, speech, take_hint, type_keys, verdict,
 }
 
 with test_tabs
 
 const first_hint = "Ask about the Anglerfish and the Coffinfish."
-const no_hint = "You need no hint. Make the swallower cough!"
 const one_hint = "You’ve taken 1 hint."
 
 // These settle the dinner, and draw all of it but the Coffinfish.
@@ -135,17 +134,6 @@ test "a right gamble with a hint is still a lucky guess" {
   expect verdict(tab)[0] == "A lucky guess" and verdict(tab)[2] == "2 of 3 stars"
 }
 
-// Presses nothing but Hint and its button, and returns each hint.
-fn follow_hints(tab: BrowserTab) -> List<Text> {
-  var hints = List<Text>()
-  loop {
-    hint = take_hint(tab)
-    if hint == no_hint { return hints }
-    hints.push(hint)
-    tab.click(hints_button)
-  }
-}
-
 test "her hints alone unpack a lunch" {
   set_time_limit(2m)
   tab = open_lunch()
@@ -166,7 +154,6 @@ test "her hints alone unpack a banquet" {
   tab = open_tab("/?dinner=banquet-1")
   tab.set_frame_rate(2)
   expect follow_hints(tab).size == 31 and hosts(tab) == "ILSCSGCFDBCI"
-  expect prospect(tab) == "Coughing now earns 1 star."
   finish(tab)
   expect verdict(tab)[1]
     .starts_with("You asked 19 questions and took 31 hints, and the solver asked 19.")

@@ -50,11 +50,30 @@ pub fn hints_taken(tab: BrowserTab) -> Text { tab.texts(css(".hints-taken")).joi
 // The line that says what a cough is worth.
 pub fn prospect(tab: BrowserTab) -> Text { tab.texts(css(".prospect")).join("") }
 
+// Whether the list is scrolled so that all of this note shows. Its place may be off by part of a
+// pixel, since a list scrolls by whole ones.
+pub fn is_in_view(tab: BrowserTab, number: Int) -> Bool {
+  (list, note) =
+    (tab.bounding_box(css(".notes")), tab.bounding_box(css(".notes li:nth-child({number})")))
+  list.y <= note.y and note.y + note.height < list.y + list.height + 1.0
+}
+
 // Presses Hint, accepts the warning if there's one, and returns what she says.
 pub fn take_hint(tab: BrowserTab) -> Text {
   tab.click("Hint")
   if tab.is_visible(accept_hint) { tab.click(accept_hint) }
   speech(tab).join(" ").trim()
+}
+
+// Presses nothing but Hint and its button, and returns each hint.
+pub fn follow_hints(tab: BrowserTab) -> List<Text> {
+  var hints = List<Text>()
+  loop {
+    hint = take_hint(tab)
+    if hint == no_hint { return hints }
+    hints.push(hint)
+    tab.click(hints_button)
+  }
 }
 
 pub fn notes(tab: BrowserTab) -> List<Text> { tab.texts(css(".shorthand")) }
@@ -107,6 +126,7 @@ pub fn pin_down_lunch(tab: BrowserTab) {
 pub const true_lunch = "a s p  e a p  b e p  f e p  d b p  c s p"
 
 pub const ruled_out = "Taken together, your notes rule out that drawing."
+pub const no_hint = "You need no hint. Make the swallower cough!"
 pub const accept_hint = role(:button, "Take a hint")
 pub const hints_button = css(".moves button")
 pub const cough = "Make the swallower cough"

@@ -7,6 +7,9 @@ import ./game
 live needs_warning =
   not game.round.is_over and game.round.paid_hints.is_empty() and game.doubt is not none
 
+// This changes with each hint, even one that's the same as the last.
+pub var times_hinted = 0
+
 pub action request() {
   skip if running
 
@@ -22,6 +25,7 @@ pub action request() {
   }
 
   game.take_hint()
+  @times_hinted += 1
 }
 
 // Another tab may end the round meanwhile, or pay for its first hint.
