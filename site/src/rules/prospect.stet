@@ -1,6 +1,7 @@
 // What a cough would earn, told beforehand. It's never given the hidden dinner, so it can't tell a
 // right gamble from a wrong one.
 import ./advice { Evidence }
+import ./clues { is_possible, is_settled }
 import ./nesting { Nesting }
 import ./score { Score, Stars }
 
@@ -20,6 +21,23 @@ pub fn prospect_for(
   solver_asked: Size,
 ) -> Prospect {
   require drawing.size() == evidence.size
+
+  spec asked = evidence.clues.size
+  spec is_sure = is_settled(evidence.size, evidence.clues)
+  spec can_be_right = is_possible(drawing, evidence.size, evidence.clues)
+
+  // Only a gamble has an "if", and only a drawing that can't be right is worth nothing.
+  claim (result.worth is :if_right(_)) == (can_be_right and not is_sure)
+  claim (result.worth is :sure(0) | :if_right(0)) == not can_be_right
+
+  claim (result.room is none) == (is_sure or 2 * (asked + hints) > 3 * solver_asked)
+  claim (result.room is some(:for_three(_)))
+    == (not is_sure and hints == 0 and asked < solver_asked)
+  claim match result.room {
+    some(:for_three(more)) => asked + more == solver_asked
+    some(:for_two(more)) => asked + hints + more == 3 * solver_asked / 2
+    none => true
+  }
 
   best = Score {
     is_right: true,

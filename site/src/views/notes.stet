@@ -43,7 +43,12 @@ pub view Notes(
     Window.scroll("notes", 0, top)
   }
 
-  <ol id="notes" class="notes" aria-label={label} follow={if is_growing and not @is_held { clues.size }}>
+  <ol
+    id="notes"
+    class="notes"
+    aria-label={label}
+    follow={if is_growing and not @is_held { clues.size }}
+  >
     for index, clue in clues key index {
       <li
         tabindex="0"
