@@ -39,7 +39,7 @@ Until the round is over, the Hint button or T gets the first of these that appli
 | 4. Several nestings fit | "Ask about the Anglerfish and the Coffinfish." It's what the solver would ask next, if the notes were its own | Asks it |
 | 5. Otherwise | "You need no hint. Make the swallower cough!" | |
 
-For 1 and 2 she gives her reason, as in "See notes 2 and 3", and the notebook highlights those notes. Each time she gives it, the list scrolls to the first of them, but the page never scrolls. In a narrow window the list is shown whole, under the tank, so nothing moves. The notes are enough to rule out those places, and wouldn't be with any one left out. Every fish that she names is ringed in the tank, the host too. A hint lets go of any picked fish, but moves nothing and asks nothing. It stays until you pick, move or ask, or another tab moves or asks. Its button makes an ordinary move, or asks an ordinary paid question. At a banquet a hint comes within two seconds, and on a small phone its words and its button are on the first screen. A long one covers the foot of the tank there, until you scroll.
+For 1 and 2 she gives her reason, as in "See notes 2 and 3", and the notebook highlights those notes. Each time she gives it, the list scrolls to the first of them, but the page never scrolls. The next note brings the list back to its end. In a narrow window the list is shown whole, under the tank, so nothing moves. The notes are enough to rule out those places, and wouldn't be with any one left out. Every fish that she names is ringed in the tank, the host too. A hint lets go of any picked fish, but moves nothing and asks nothing. It stays until you pick, move or ask, or another tab moves or asks. Its button makes an ordinary move, or asks an ordinary paid question. At a banquet a hint comes within two seconds, and on a small phone its words and its button are on the first screen. A long one covers the foot of the tank there, until you scroll.
 
 Hint 5 is free, and so is one that you've paid for already in this round, about the same fish and bellies, whichever notes she cites. Every other is paid, and you're warned before a round's first. With a paid hint, a right drawing gets two stars if questions and hints together are up to half as many again as the solver asked, rounded down, and otherwise one. "You've asked" and the chart count only questions.
 
@@ -53,7 +53,7 @@ The last rests on the browser's storage, as the one try does. A dinner that's fo
 
 ## What a cough is worth
 
-Until the round is over, a line just above "Make the swallower cough" says what coughing now would earn. It keeps up with every question, move and hint, from any tab.
+Until the round is over, a line just above "Make the swallower cough" says what coughing now would earn. It keeps up with every question, move and hint, from any tab. A tab that was asleep catches up as soon as it's shown again.
 
 | When | Its first sentence |
 |-|-|
@@ -129,6 +129,14 @@ These are proved for the code in site/src/rules, at every size of dinner. The cl
 - Three stars, and beating or tying the solver, go only to a right drawing that's the one nesting that fits your notes, in a round with no paid hint. A right drawing is a lucky guess exactly when another nesting fits too.
 - The score is worked out from the round's own notes, paid hints and drawing, and its stars are saved in the same write as its end. A meal's best changes in no other way, and never falls.
 
+**What a cough is worth**
+
+- The stars that are named are the stars that a cough with those notes, hints and drawing gets. For a gamble, it gets them if the drawing is the true one, and otherwise none.
+- There's an "if you're right" exactly when the drawing is a gamble, and "no stars" exactly when it's unfinished or contradicts a note.
+- Room is given exactly while several nestings fit and the limit for two stars hasn't been passed. It's for three stars exactly when there's no paid hint and you've asked fewer questions than the solver.
+- The room is exact. If you play on to a right drawing that's no gamble, you get at least the stars that it named if you kept within it, and fewer if you didn't.
+- Both are worked out by a function that changes nothing, and is given only the notes, the drawing, the number of paid hints and the solver's score. That the page gives it the current ones, and words its answer rightly, is only tested.
+
 **One try, and the secret**
 
 - A round's notebook has only true answers, and no question twice. No note or paid hint is ever taken back, and once a round is over, nothing changes it.
@@ -155,6 +163,8 @@ That a third of the victims have eaten is checked on every deal, which is made a
 - That the page passes the rules the right values, and shows what they return. Its marks and remarks, after moves and after answers, are compared with a model that sees only the notes and the drawing, and its counts with known ones.
 - That the page itself gives nothing away. Two dinners with the same answers and the same solver's score are played alike, so that one is drawn rightly and one wrongly. Their text, and the fish's places and classes, have to match after each step, and their titles, labels and tooltips once they're drawn. That's tried on a dinner of each size.
 - That a hint is warned of, worded, ringed and highlighted as it should be, and fits a small phone. test/hint_speed.mjs times each kind at a banquet, with up to all 66 notes. The slowest took about 0.15 seconds on a desktop machine.
+- That the list scrolls to a hint's first cited note, and the page stays put. test/hint_speed.mjs tries the list in real frames too.
+- That the line about a cough keeps up with the round, in a second tab and in one that has slept, and covers nothing at 320 by 568 or in wider windows. The two dinners that are played alike have the same line, though one's gamble is right and the other's is wrong.
 - That counting, hinting and solving never panic, as they would on an overflow. The largest count at each size is compared with Cayley's formula, and the solver plays generated dinners of every size.
 - That the solver is good. Its scores on 32 dinners are fixed. Above a snack it has to beat, over twelve dinners, a player who merely wastes no question.
 - That the deal is even, which is measured on snacks.
@@ -165,7 +175,7 @@ That a third of the victims have eaten is checked on every deal, which is made a
 
 | In site/src | |
 |-|-|
-| rules/ | Nestings, clues, a round, the count, the naturalist's advice and hints, the solver and the score, with no page in them |
+| rules/ | Nestings, clues, a round, the count, the naturalist's advice and hints, the solver, the score and what a cough is worth, with no page in them |
 | rules/reasons/ | The longer proofs, none of which runs |
 | picture/ | The fish, the shape of a belly, and where each goes in the tank |
 | state/ | The page's vars, and what changes them |
