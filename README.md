@@ -85,7 +85,7 @@ These must always hold:
 - A meal's best never falls. A finished round is scored afresh whenever it's opened, so a gamble that once earned three stars shows two, and its meal keeps the three.
 - Tabs on the same dinner share one round. Questions asked, hints paid for and moves made in any of them count. The first cough is the one try, and is judged by the drawing that its tab showed.
 - New dinner asks first only if the round has notes and isn't over.
-- The last 40 played dinners are remembered. A dinner has been played once it has a note, a paid hint, a fish in a belly or a cough. An older one is forgotten, finished or not, and starts afresh.
+- Of the dinners that you've played, the 40 that you opened last are remembered. A dinner has been played once it has a note, a paid hint, a fish in a belly or a cough. An older one is forgotten, finished or not, and starts afresh.
 - A dinner is dealt at random from the nestings in which at least a third of the victims have eaten. The count and the solver don't use that fact, and consider every nesting, so a drawing can be a gamble even if no other that fits is ever dealt. Every link keeps its dinner.
 - The solver's score shows from the start. It's the target, and whatever it hints at can't buy three stars. The solver picks the question that best splits a sample of the nestings that still fit, so it's good but can be beaten.
 - The one try rests on the browser's storage, with no server. Dinners are dealt in the browser too, so nothing stops a player who's determined to cheat, as by giving up in a private window.
@@ -94,7 +94,7 @@ These must always hold:
 
 ### Proved
 
-These are proved for the code in site/src/rules, at every size of dinner. The claims are about calls that return, so they don't rule out a panic. They stop at the values that the rules hand to the page.
+These are proved for the code in site/src/rules, at every size of dinner. The proofs don't rule out a panic. That the page gives the rules the right values, and shows and does what they say, is only tested.
 
 **Nestings and notes**
 
@@ -104,21 +104,21 @@ These are proved for the code in site/src/rules, at every size of dinner. The cl
 - Questions are enough: two nestings that give all the same answers are the same nesting.
 - A move changes one fish's host and no other's. A victim can go in any fish but itself and those that it holds.
 - A note is ticked exactly when it's true of the drawing, and crossed exactly when no way of finishing the drawing makes it true. The mark depends only on the note and the drawing.
-- There's a fish to cough up for as long as any is inside another, and the one that coughs is always free itself.
+- The coughing doesn't stop while any fish is inside another, and only a fish that's already out coughs.
 
 **The count, and what the naturalist makes of it**
 
 - The count is exact. Each nesting that fits the notes is counted once, and no other is.
-- She says that your notes implied an answer exactly when it's true of every nesting that they allowed. Otherwise she says "That settles it" exactly when one nesting is left.
+- After a paid answer, she says that your notes implied it exactly when it's true of every nesting that they allowed. Otherwise she says "That settles it" exactly when one nesting is left.
 - She objects to a drawing exactly when no way of finishing it fits all the notes, and says "Taken together" exactly when no single note is crossed as well. So she never objects while each fish that's been placed is in its true belly.
 - There's no warning before the cough exactly when your drawing is the only nesting that fits, so nobody loses unwarned. It's called a gamble exactly when the drawing fits and so does another. A right drawing is never said to be wrong.
 
 **Hints**
 
-- A round's hint is worked out from its notes and its drawing alone. It's the first of the five kinds that applies, about the first fish that it applies to, and it's true of every nesting that fits the notes.
-- The places that she objects to are drawn ones, in order. They can't all be right, but could be with any one left out. The notes that she cites rule them out, and wouldn't with any one left out.
+- A round's hint is worked out from its notes and its drawing alone. It's the first of the five kinds that applies, and it's true of every nesting that fits the notes. Hints 1 and 3 name the first fish that they apply to. If hint 2 could name several sets of fish, it may name any of them.
+- In hints 1 and 2, the fish that she names can't all be where you drew them, but with any one left out, the rest could. The notes that she cites rule those places out, and wouldn't with any one left out.
 - A question that she suggests is the solver's next, and the notes leave its answer in doubt.
-- Doing as she says, from any notes and drawing, comes to an end, and at the right drawing. That the page's button does as she says is only tested.
+- Doing as she says, from any notes and drawing, comes to an end, and at the right drawing.
 - Taking a hint changes no note and moves no fish. It's charged for unless it's hint 5, or the round has paid for the same hint about the same fish and bellies.
 
 **The solver and the score**
@@ -127,28 +127,36 @@ These are proved for the code in site/src/rules, at every size of dinner. The cl
 - It never goes on forever, and when it stops, only the true nesting fits its answers. Each answer rules out a nesting that the earlier ones allowed. How few questions it needs is only tested.
 - A wrong drawing gets no stars. A right one gets three exactly when it was no gamble, you paid for no hint and you asked no more than the solver. Otherwise it gets two exactly when questions and paid hints together are up to half as many again, rounded down. Against the solver's 7, 10 questions get two stars and 11 get one.
 - Three stars, and beating or tying the solver, go only to a right drawing that's the one nesting that fits your notes, in a round with no paid hint. A right drawing is a lucky guess exactly when another nesting fits too.
-- The score is worked out from the round's own notes, paid hints and drawing, and its stars are saved in the same write as its end. A meal's best changes in no other way, and never falls.
+- The score is worked out from the round's own notes, paid hints and drawing.
 
 **What a cough is worth**
 
 - The stars that are named are the stars that a cough with those notes, hints and drawing gets. For a gamble, it gets them if the drawing is the true one, and otherwise none.
 - There's an "if you're right" exactly when the drawing is a gamble, and "no stars" exactly when it's unfinished or contradicts a note.
 - Room is given exactly while several nestings fit and the limit for two stars hasn't been passed. It's for three stars exactly when there's no paid hint and you've asked fewer questions than the solver.
-- The room is exact. If you play on to a right drawing that's no gamble, you get at least the stars that it named if you kept within it, and fewer if you didn't.
-- Both are worked out by a function that changes nothing, and is given only the notes, the drawing, the number of paid hints and the solver's score. That the page gives it the current ones, and words its answer rightly, is only tested.
+- The room is exact. If you play on to a right drawing that's no gamble, you get at least the stars that it named if you kept within it, and fewer if you didn't. The room for three stars allows no paid hint.
+- Working out the stars and the room changes nothing, and uses only the notes, the drawing, the number of paid hints and the solver's score.
 
 **One try, and the secret**
 
 - A round's notebook has only true answers, and no question twice. No note or paid hint is ever taken back, and once a round is over, nothing changes it.
-- Saving a dinner that's in the diary never reopens it, drops a question or adds one that wasn't asked, even from a tab that has missed what another did. Until the cough, it moves no fish but the one that the player has just moved.
-- Saving keeps every hint that's been saved for that dinner, adds the tab's own unless the saved round is over, and adds no other. A round that's saved with a hint never raises a best to three stars.
-- Saving one dinner leaves the other played ones as they were, except that a 41st pushes out the oldest.
-- A round that's read from the diary has the saved drawing, a note for each saved question about two victims, and none for a question that wasn't saved. Its paid hints are just the saved ones.
 - Until it's over, a round doesn't give out the truth or say which fish are misplaced, and the solver's notes are kept back. Each answer either goes in the notebook or follows from it.
+
+**Saved games**
+
+- Saving a dinner that's still remembered never reopens it, drops a question or adds one that wasn't asked, even from a tab that has missed what another did. Until the cough, it moves no fish but the one that you've just moved.
+- Saving keeps every hint that's been saved for that dinner, adds the tab's own unless the saved round is over, and adds no other. A round that's saved with a hint never raises a best to three stars.
+- A round's stars are saved together with its end. Saving changes a meal's best in no other way, and never lowers it.
+- Saving one dinner leaves the other played ones as they were, except that a 41st pushes out one of them. That it's the one opened longest ago is only tested.
+- A round that's opened again has the saved drawing, just the saved hints, and a note for each saved question about two victims and no other.
+
+Two steps around these are only tested: that a tab hands over its own questions, drawing and cough to be saved, and that a round is opened again on the same hidden dinner, and so with the same answers.
+
+All five also rest on the browser's storage. If it's full, the page warns you, and a reload forgets what wasn't saved, even a paid hint. If it's cleared or damaged, every game and every best is lost. If two tabs save at the very same instant, one's change can be lost.
 
 ### Checked by the compiler
 
-The claims in site/src/app.stet cover every view, handler and task, including any that's added later. None can deal a dinner for itself, question or finish a copy of the round, or write to the diary except through the game, and only the cough button ends a round. A hint is only ever worked out by the action behind the Hint button and its key, which charges for it. So the page learns of the hidden dinner only through a `Round` and a `Rival`.
+The claims in site/src/app.stet cover every view, handler and task, including any that's added later. None can deal a dinner for itself, question or finish a copy of the round, or write to the diary, which holds the saved games, except through the game, and only the cough button ends a round. A hint is only ever worked out by the action behind the Hint button and its key, which charges for it. So the page learns of the hidden dinner only through a `Round` and a `Rival`.
 
 The code that saves the diary is held to that too. Its one exception is `Sitting.stars`, which scores a finished round. That gives out only the stars, and is proved to return nothing for a round that isn't over. test/peeking.sh tries edits that would give away the dinner or a hint, and expects each to be refused.
 
