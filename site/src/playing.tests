@@ -92,6 +92,11 @@ pub fn put(tab: BrowserTab, name: Str, host: Str) {
   settle()
 }
 
+// Ends a round whose drawing is unfinished, and goes straight to its results.
+pub fn give_up(tab: BrowserTab) {
+  for button in [cough, "Give up", "Skip"] { tab.click(button) }
+}
+
 // The initial of each victim's host, as a screen reader hears it, with "-" for open water.
 pub fn hosts(tab: BrowserTab) -> Text {
   var initials = ""
