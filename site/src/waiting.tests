@@ -1,4 +1,5 @@
 // Where a meal's button leads.
+import random
 import test_tabs { BrowserTab, css, open_tab }
 
 import ./playing { cough, figures, give_up, hosts, notes, open_lunch, put, type_keys }
@@ -81,4 +82,103 @@ test "a lunch that's left by New dinner keeps its notes, and only waits once it'
   tab.visit("/?dinner=lunch-2")
   press_meals(tab, "lunch")
   expect tab.address() == "/?dinner=lunch-1" and notes(tab) == three_notes
+}
+
+// What the player knows of a dinner, with nothing taken from the diary.
+data Known {
+  address: Text,
+  has_note: Bool = false,
+  has_move: Bool = false,
+  is_over: Bool = false,
+  is_left: Bool = false,
+}
+
+fn Known.is_waiting(self) -> Bool { (@has_note or @has_move) and not @is_over and not @is_left }
+
+// The dinner that was opened or played last is last.
+data Memory { dinners: List<Known> = [] }
+
+fn Memory.of(self, address: Str) -> Known {
+  @dinners.first_where(it => it.address == address) else Known { address }
+}
+
+fn Memory.open_or_play(edit self, dinner: Known) {
+  @dinners.retain(it => it.address != dinner.address)
+  @dinners.push(Known { ..dinner, is_left: false })
+}
+
+// This is none if the button should deal a new dinner.
+fn Memory.destination(self, meal: Str, here: Known) -> Text? {
+  is_here = here.address.contains(meal)
+  if is_here and here.is_waiting() { return here.address }
+  dinners = @dinners.filter(it => it.address.contains(meal))
+  if dinners.last_where(it => it.is_waiting()) is some(waiting) { return waiting.address }
+  if is_here { return here.address }
+  latest = try dinners.last()
+  if latest.is_over { none } else { latest.address }
+}
+
+type Step = link | meal | ask | move | give_up | new_dinner | reload | next_visit
+
+// Links and meals are drawn most often, since it's between them that a dinner can get lost.
+const steps: List<Step> = [
+  :link, :link, :link, :meal, :meal, :meal, :meal, :ask, :ask, :move, :move, :give_up, :new_dinner,
+  :new_dinner, :reload, :next_visit,
+]
+
+test "whatever two tabs open, play and leave, a meal's button leads to the dinner that's waiting" {
+  set_time_limit(4m)
+  var rng = random.new(each(1..=3))
+  tabs = [open_lunch(), open_tab("/?dinner=lunch-2")]
+  var memory = Memory {}
+
+  // There's something to lose from the start.
+  for tab in tabs {
+    type_keys(tab, "a b q")
+    memory.open_or_play(Known { address: tab.address(), has_note: true })
+  }
+
+  for _ in 0..40 {
+    tab = tabs[rng.below(2)]
+    here = memory.of(tab.address())
+    meal = ["snack", "lunch", "lunch"][rng.below(3)]
+    step = steps[rng.below(steps.size)]
+    if here.is_over and step is :ask | :move | :give_up { continue }
+    match step {
+      :link => tab.visit("/?dinner={meal}-{1 + rng.below(3)}")
+      :meal => {
+        press_meals(tab, meal)
+        if memory.destination(meal, here) is some(due) {
+          expect tab.address() == due
+        } else {
+          expect tab.address().contains(meal)
+          expect memory.dinners.all(it => it.address != tab.address())
+        }
+
+        if tab.address() == here.address { continue }
+      }
+      :ask => type_keys(tab, "a b q")
+      :move => type_keys(tab, if here.has_move { "a o" } else { "a s p" })
+      :give_up => give_up(tab)
+      :new_dinner => {
+        tab.click("New dinner")
+        if here.has_note and not here.is_over { tab.click("Start") }
+        for edit dinner in memory.dinners {
+          if dinner.address == here.address { dinner.is_left = true }
+        }
+      }
+      :reload => tab.reload()
+      :next_visit => {
+        tab.visit("/")
+        expect tab.address() == memory.dinners.last()?.address
+      }
+    }
+
+    var now = memory.of(tab.address())
+    if step == :ask { now.has_note = true }
+    if step == :move { now.has_move = not now.has_move }
+    if step == :give_up { now.is_over = true }
+    memory.open_or_play(now)
+    expect notes(tab).size == if now.has_note { 1 } else { 0 }
+  }
 }
