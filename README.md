@@ -77,6 +77,24 @@ These must always hold:
 - It's free, and changes no note, drawing or score.
 - It tells you nothing more about the hidden dinner. It depends only on the notes, the drawing, the number of paid hints and the solver's score.
 
+## Getting back to a dinner
+
+A dinner is *waiting* if it's remembered, has been played, isn't over, and you haven't left it by New dinner since you last opened or played it, in any tab. A meal's button does the first of these that applies.
+
+| When | The button |
+|-|-|
+| The dinner in front of you is of that meal, and is waiting | Does nothing |
+| A dinner of that meal is waiting | Leads to the one that you opened or played last |
+| You're at that meal | Does nothing |
+| That meal's latest dinner isn't over | Leads to it |
+| Otherwise | Deals a new one |
+
+A visit with no link opens the dinner that you opened or played last, waiting or not. One that you left by New dinner keeps its notes and hints, and its link or Back makes it wait again. A game that was saved before dinners could wait counts as never left.
+
+This must always hold:
+
+- Only looking at another dinner never costs you the way back to a waiting one.
+
 ## What the brief left open
 
 - A question that's repeated, or that names the swallower, is answered for free. One that your notes merely imply still counts.

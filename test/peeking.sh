@@ -13,7 +13,7 @@ expect_refused() {
   cp -R site/index.html site/public site/src site/style.css "$scratch/project/site"
   (
     cd "$scratch/project"
-    sed -i "s/@slot.change(/$2; &/" site/src/state/saved.stet
+    sed -i "s/@slot.change(it => it.record(/$2; &/" site/src/state/saved.stet
     echo 'pub var peek = ""' >> site/src/state/saved.stet
     sed -i 's/<h1>/<h1 title={saved.peek}>/' site/src/app.stet
     if stet check > ../report 2>&1 || ! grep -q "other-route.*claim never uses [A-Za-z.]*$1" ../report; then

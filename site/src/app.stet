@@ -8,6 +8,7 @@ import ./rules/diary { Diary, Sitting }
 import ./rules/dinner { Dinner }
 import ./rules/hints { hint_for }
 import ./rules/round { Round }
+import ./state/dining
 import ./state/game
 import ./state/hinting
 import ./state/keys
@@ -39,7 +40,11 @@ claim never uses game.take_hint except [hinting.request]
 // end it too, so only the game saves.
 claim never uses game.finish except [cough_button.cough]
 claim never uses saved.record except [game.save]
-claim never uses Storage.set except [saved.record]
+claim never uses Storage.set except [saved.record, saved.leave]
+
+// The only other write marks a dinner as left, and only asking for a new one does that.
+claim never uses saved.leave except [dining.serve_another]
+claim never uses dining.serve_another except [menu.start_another]
 
 // Recording a made-up cough in a spare diary would tell whether a drawing is right.
 claim never uses Sitting.stars except [Diary.record]

@@ -162,6 +162,11 @@ test "games that were saved before there were hints open as they were" {
     "3 of 3 stars",
   ]
   expect best(tab, "lunch") == "3 of 3 stars" and not tab.is_visible("Hint")
+
+  // One that was half played is waiting.
+  tab.visit("/?dinner=supper-2")
+  tab.click(css("#meal-supper"))
+  expect tab.address() == "/?dinner=supper-1"
 }
 
 test "a saved question that makes no sense is passed over, and doesn't interrupt the game" {

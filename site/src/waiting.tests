@@ -2,7 +2,9 @@
 import random
 import test_tabs { BrowserTab, css, open_tab }
 
-import ./playing { cough, figures, give_up, hosts, notes, open_lunch, put, type_keys }
+import ./playing {
+  cough, figures, give_up, hints_taken, hosts, notes, open_lunch, put, take_hint, type_keys,
+}
 
 with test_tabs
 
@@ -82,6 +84,45 @@ test "a lunch that's left by New dinner keeps its notes, and only waits once it'
   tab.visit("/?dinner=lunch-2")
   press_meals(tab, "lunch")
   expect tab.address() == "/?dinner=lunch-1" and notes(tab) == three_notes
+}
+
+test "a lunch that's waiting in front of me stays there, though another was played since" {
+  tab = begin_lunch()
+  type_keys(open_tab("/?dinner=lunch-2"), "a b q")
+  press_meals(tab, "lunch")
+  expect tab.address() == "/?dinner=lunch-1"
+  press_meals(tab, "snack lunch")
+  expect tab.address() == "/?dinner=lunch-2"
+}
+
+test "a lunch that one tab leaves keeps its hint, and waits again once another tab plays it" {
+  (tab, other) = (begin_lunch(), open_lunch())
+  _ = take_hint(tab)
+  for button in ["New dinner", "Start"] { tab.click(button) }
+  untouched = tab.address()
+  press_meals(tab, "snack lunch")
+  expect tab.address() == untouched
+
+  put(other, "Anglerfish", "Swallower")
+  press_meals(tab, "lunch")
+  expect notes(tab) == three_notes and hints_taken(tab) == "You’ve taken 1 hint."
+}
+
+test "Keep going doesn't leave a lunch" {
+  tab = begin_lunch()
+  for button in ["New dinner", "Keep going"] { tab.click(button) }
+  open_tab("/?dinner=lunch-2").close()
+  press_meals(tab, "snack lunch")
+  expect tab.address() == "/?dinner=lunch-1"
+}
+
+test "Lunch doesn't take away the lunch that I'm playing when storage is full" {
+  tab = begin_lunch()
+  tab.visit("/?dinner=lunch-2")
+  tab.set_storage_full(true)
+  type_keys(tab, "a b q")
+  press_meals(tab, "lunch")
+  expect tab.address() == "/?dinner=lunch-2" and notes(tab).size == 1
 }
 
 // What the player knows of a dinner, with nothing taken from the diary.

@@ -20,13 +20,16 @@ pub data Sitting {
   paid_hints: List<Gist> = [],
   hosts: List<Fish?>,
   is_over: Bool,
+
+  // Whether the player has left it by New dinner, and hasn't opened or played it since.
+  is_left: Bool = false,
 }
 
 pub data Move { fish: Fish, host: Fish? }
 
 pub data Best { meal: Meal, stars: Stars }
 
-// The newest sitting is last.
+// The sitting that was opened or played last is last.
 pub data Diary { sittings: List<Sitting> = [], bests: List<Best> = [] }
 
 pub Diary is Json
@@ -114,6 +117,8 @@ fn Sitting.is_played(self) -> Bool {
     or not @paid_hints.is_empty()
     or @hosts.any(host => host is not none)
 }
+
+fn Sitting.is_waiting(self) -> Bool { @is_played() and not @is_over and not @is_left }
 
 // A tab that was asleep may have missed what another did, so its news is added to what's saved.
 fn Sitting.followed_by(self, news: Sitting, move: Move?) -> Sitting {
@@ -206,6 +211,13 @@ pub fn Diary.record(edit self, sitting: Sitting, move: Move? = none) {
   if kept.stars() is some(stars) { @award(kept.dinner.meal, stars) }
 }
 
+// The dinner keeps its place among the others, since leaving it isn't opening it.
+pub fn Diary.leave(edit self, dinner: Dinner) {
+  for edit sitting in @sittings {
+    if sitting.dinner == dinner and not sitting.is_over { sitting.is_left = true }
+  }
+}
+
 // app.stet lets no other part of saving look at the hidden dinner.
 fn Sitting.stars(self) -> Stars? {
   claim (result is none) == not @is_over
@@ -253,10 +265,17 @@ pub fn Diary.round_for(self, dinner: Dinner) -> Round {
   if @sitting_for(dinner) is some(sitting) { sitting.replay() } else { Round(dinner.deal()) }
 }
 
-// The latest dinner of this size, if it's still being played.
-pub fn Diary.unfinished(self, meal: Meal) -> Dinner? {
+// Where a meal's button leads a player who's at `here`. It's none if a new dinner is due.
+pub fn Diary.destination(self, meal: Meal, here: Dinner) -> Dinner? {
+  if here.meal == meal and @sitting_for(here)?.is_waiting() == true { return here }
+  if @last_waiting(meal) is some(waiting) { return waiting }
+  if here.meal == meal { return here }
   latest = try @sittings.last_where(sitting => sitting.dinner.meal == meal)
   if latest.is_over { none } else { latest.dinner }
+}
+
+fn Diary.last_waiting(self, meal: Meal) -> Dinner? {
+  @sittings.last_where(sitting => sitting.dinner.meal == meal and sitting.is_waiting())?.dinner
 }
 
 pub fn Diary.best(self, meal: Meal) -> Stars {

@@ -16,10 +16,12 @@ task follow_address {
   game.open(wanted)
 }
 
-// Goes back to the meal's dinner if one is under way, and otherwise serves a new one.
 pub fn choose(meal: Meal) {
-  if meal == game.dinner.meal { return }
-  address.go_to(saved.diary.unfinished(meal) else address.fresh_dinner(meal))
+  wanted = saved.diary.destination(meal, game.dinner) else address.fresh_dinner(meal)
+  if wanted != game.dinner { address.go_to(wanted) }
 }
 
-pub fn serve_another() { address.go_to(address.fresh_dinner(game.dinner.meal)) }
+pub fn serve_another() {
+  saved.leave(game.dinner)
+  address.go_to(address.fresh_dinner(game.dinner.meal))
+}
