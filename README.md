@@ -167,14 +167,16 @@ These are proved for the code in site/src/rules, at every size of dinner. The pr
 - A round's stars are saved together with its end. Saving changes a meal's best in no other way, and never lowers it.
 - Saving one dinner leaves the other played ones as they were, except that a 41st pushes out one of them. That it's the one opened longest ago is only tested.
 - A round that's opened again has the saved drawing, just the saved hints, and a note for each saved question about two victims and no other.
+- A meal's button leads where the table under "Getting back to a dinner" says, so it leads to a waiting dinner whenever its meal has one. Saving a dinner makes it the latest, and no longer left unless it's over.
+- Looking at a dinner that's unplayed, or is among the 40, stops no other from waiting. Leaving one stops it from waiting, and changes nothing else that's saved.
 
-Two steps around these are only tested: that a tab hands over its own questions, drawing and cough to be saved, and that a round is opened again on the same hidden dinner, and so with the same answers.
+Three steps around these are only tested: that a tab hands over its own questions, drawing and cough to be saved, that it saves a dinner whenever it's opened or played, and marks it when it's left, and that a round is opened again on the same hidden dinner, and so with the same answers.
 
-All five also rest on the browser's storage. If it's full, the page warns you, and a reload forgets what wasn't saved, even a paid hint. If it's cleared or damaged, every game and every best is lost. If two tabs save at the very same instant, one's change can be lost.
+All of these also rest on the browser's storage. If it's full, the page warns you, and a reload forgets what wasn't saved, even a paid hint. If it's cleared or damaged, every game and every best is lost. If two tabs save at the very same instant, one's change can be lost.
 
 ### Checked by the compiler
 
-The claims in site/src/app.stet cover every view, handler and task, including any that's added later. None can deal a dinner for itself, question or finish a copy of the round, or write to the diary, which holds the saved games, except through the game, and only the cough button ends a round. A hint is only ever worked out by the action behind the Hint button and its key, which charges for it. So the page learns of the hidden dinner only through a `Round` and a `Rival`.
+The claims in site/src/app.stet cover every view, handler and task, including any that's added later. None can deal a dinner for itself, question or finish a copy of the round, or write to the diary, which holds the saved games, except through the game, and only the cough button ends a round. The one other write marks a dinner as left, and only the action behind New dinner and "Another lunch" makes it. A hint is only ever worked out by the action behind the Hint button and its key, which charges for it. So the page learns of the hidden dinner only through a `Round` and a `Rival`.
 
 The code that saves the diary is held to that too. Its one exception is `Sitting.stars`, which scores a finished round. That gives out only the stars, and is proved to return nothing for a round that isn't over. test/peeking.sh tries edits that would give away the dinner or a hint, and expects each to be refused.
 
@@ -195,6 +197,7 @@ That a third of the victims have eaten is checked on every deal, which is made a
 - That the solver is good. Its scores on 32 dinners are fixed. Above a snack it has to beat, over twelve dinners, a player who merely wastes no question.
 - That the deal is even, which is measured on snacks.
 - That the picture shows each fish in just the bellies that hold it, and that a drop lands where it says.
+- That the page's meal buttons lead where the rules say. Two tabs open, play, finish and leave dinners at random, and each press is compared with a plain model.
 - That the page puts the right round and move in the diary, and that the browser keeps it. So too links, and everything else that the page shows and does. Page tests play it by mouse, finger and keys, and read back the notes, the figures, the bellies and the chart.
 
 ## The code

@@ -37,7 +37,7 @@ Sitting is Json
 Best is Json
 
 pub fn Sitting.new(dinner: Dinner, round: Round) -> Sitting {
-  claim result.paid_hints == round.paid_hints
+  claim result.paid_hints == round.paid_hints and not result.is_left
 
   questions = round.clues.map(clue => clue.question)
   Sitting {
@@ -200,6 +200,20 @@ pub fn Diary.record(edit self, sitting: Sitting, move: Move? = none) {
     and @sittings.filter(it => it.dinner != sitting.dinner and it.is_played())
       == if after.is_played() and others.size >= 40 { others[1..] } else { others }
 
+  // So a look, at a dinner that's unplayed or is among the 40 already, stops no other from waiting.
+  spec is_among_them = (old @sitting_for(sitting.dinner))?.is_played() == true
+    and (old @sittings).count(it => it.is_played()) <= 40
+  claim if is_among_them or @sitting_for(sitting.dinner)?.is_played() == false {
+    every other in old @sittings {
+      other.dinner == sitting.dinner or not other.is_waiting() or @sittings.has(other)
+    }
+  }
+
+  // The dinner is now the one that was opened or played last, and no longer counts as left.
+  claim @sittings.last() is some(after)
+    and after.dinner == sitting.dinner
+    and (after.is_over or after.is_left == sitting.is_left)
+
   kept = if @sitting_for(sitting.dinner) is some(saved) {
     saved.followed_by(sitting, move)
   } else {
@@ -213,6 +227,17 @@ pub fn Diary.record(edit self, sitting: Sitting, move: Move? = none) {
 
 // The dinner keeps its place among the others, since leaving it isn't opening it.
 pub fn Diary.leave(edit self, dinner: Dinner) {
+  // That dinner stops waiting, but loses nothing, and no other changes at all.
+  claim @bests == old @bests and @sittings.size == (old @sittings).size
+  claim every index, before in old @sittings {
+    if before.dinner == dinner {
+      not @sittings[index].is_waiting()
+        and Sitting { ..@sittings[index], is_left: before.is_left } == before
+    } else {
+      @sittings[index] == before
+    }
+  }
+
   for edit sitting in @sittings {
     if sitting.dinner == dinner and not sitting.is_over { sitting.is_left = true }
   }
@@ -267,11 +292,34 @@ pub fn Diary.round_for(self, dinner: Dinner) -> Round {
 
 // Where a meal's button leads a player who's at `here`. It's none if a new dinner is due.
 pub fn Diary.destination(self, meal: Meal, here: Dinner) -> Dinner? {
+  spec waiting = @waiting_at(meal)
+  claim if here.meal == meal and @sitting_for(here)?.is_waiting() == true {
+    result == here
+  } else if not waiting.is_empty() {
+    result == waiting[waiting.size - 1].dinner
+  } else if here.meal == meal {
+    result == here
+  } else {
+    match @sittings.filter(it => it.dinner.meal == meal).last() {
+      some(latest) if not latest.is_over => result == latest.dinner
+      else => result is none
+    }
+  }
+
+  // While a dinner is waiting, the button never deals, or strands the player at one that isn't.
+  claim if not waiting.is_empty() { waiting.any(it => result == it.dinner) }
+
   if here.meal == meal and @sitting_for(here)?.is_waiting() == true { return here }
-  if @last_waiting(meal) is some(waiting) { return waiting }
+  if @last_waiting(meal) is some(dinner) { return dinner }
   if here.meal == meal { return here }
   latest = try @sittings.last_where(sitting => sitting.dinner.meal == meal)
   if latest.is_over { none } else { latest.dinner }
+}
+
+spec fn Diary.waiting_at(self, meal: Meal) -> [Sitting] {
+  @sittings.filter(
+    it => it.dinner.meal == meal and it.is_played() and not it.is_over and not it.is_left
+  )
 }
 
 fn Diary.last_waiting(self, meal: Meal) -> Dinner? {
