@@ -1,11 +1,7 @@
 #!/usr/bin/env node
 // Times hints at a banquet, in the built site. A page test can't, since its clock is simulated.
 // For the same reason, this also checks that a cited note is scrolled to in real frames.
-import { spawn } from "node:child_process";
-import { mkdtempSync, readFileSync, rmSync } from "node:fs";
-import { createServer } from "node:http";
-import { tmpdir } from "node:os";
-import { extname, join } from "node:path";
+import { close, inPage, report, send, visitWith } from "./chromium.mjs";
 
 const limitMs = 2000;
 
@@ -28,70 +24,6 @@ const cases = [
   ["Ask about", notAboutLast, openWater],
   ["You need no hint", everyPair, truth],
 ];
-
-const types = { ".html": "text/html", ".js": "text/javascript", ".css": "text/css" };
-const server = createServer((request, response) => {
-  const path = new URL(request.url, "http://127.0.0.1").pathname;
-  const file = join(process.env.SITE, path === "/" ? "index.html" : path);
-  try {
-    const body = readFileSync(file);
-    response.writeHead(200, { "content-type": types[extname(file)] ?? "text/plain" }).end(body);
-  } catch {
-    response.writeHead(404).end();
-  }
-});
-await new Promise((listening) => server.listen(0, "127.0.0.1", listening));
-const site = `http://127.0.0.1:${server.address().port}`;
-
-const profile = mkdtempSync(join(tmpdir(), "hint-speed-"));
-const browser = spawn(
-  process.env.CHROME_PATH ?? "chromium",
-  ["--headless", "--no-sandbox", "--remote-debugging-pipe", `--user-data-dir=${profile}`],
-  { stdio: ["ignore", "ignore", "ignore", "pipe", "pipe"] },
-);
-const closed = new Promise((done) => browser.on("exit", done));
-const watchdog = setTimeout(() => {
-  console.log("The page never answered.");
-  browser.kill("SIGKILL");
-  process.exit(1);
-}, 120_000);
-
-// Chromium's protocol sends each message as JSON, with a zero byte after it.
-const waiting = new Map();
-let unread = "";
-let lastId = 0;
-browser.stdio[4].setEncoding("utf8").on("data", (text) => {
-  const messages = (unread + text).split("\0");
-  unread = messages.pop();
-  for (const message of messages.map((it) => JSON.parse(it))) {
-    waiting.get(message.id ?? message.method)?.(message.result);
-  }
-});
-
-function heard(key) {
-  return new Promise((done) => waiting.set(key, done));
-}
-
-function send(method, params, sessionId) {
-  browser.stdio[3].write(JSON.stringify({ id: ++lastId, method, params, sessionId }) + "\0");
-  return heard(lastId);
-}
-
-const { targetId } = await send("Target.createTarget", { url: "about:blank" });
-const { sessionId } = await send("Target.attachToTarget", { targetId, flatten: true });
-await send("Page.enable", {}, sessionId);
-
-async function visit(path) {
-  const loaded = heard("Page.loadEventFired");
-  await send("Page.navigate", { url: site + path }, sessionId);
-  await loaded;
-}
-
-async function inPage(code, argument) {
-  const expression = `(${code})(${JSON.stringify(argument)})`;
-  const options = { expression, awaitPromise: true, returnByValue: true };
-  return (await send("Runtime.evaluate", options, sessionId)).result.value;
-}
 
 // This runs in the page, from the press until the frame after her words have changed.
 async function timeHint() {
@@ -124,32 +56,21 @@ async function showsCitedNote() {
 
 async function openBanquet(questions, hosts, paid_hints) {
   const dinner = { meal: "banquet", number: 1 };
-  const diary = { sittings: [{ dinner, questions, paid_hints, hosts, is_over: false }] };
-  await visit("/icon.svg");
-  await inPage((text) => localStorage.setItem("who-swallowed-whom", text), JSON.stringify(diary));
-  await visit("/?dinner=banquet-1");
+  await visitWith([{ dinner, questions, paid_hints, hosts, is_over: false }], "/?dinner=banquet-1");
 }
 
 for (const [due, questions, hosts] of cases) {
   // With a hint paid for already, there's no warning to wait for.
   await openBanquet(questions, hosts, [{ ask: { first: 1, second: 2 } }]);
   const { ms, hint } = await inPage(timeHint);
-  const isGood = ms < limitMs && hint.includes(due);
-  console.log(`${isGood ? "ok" : "FAILED"}: ${ms} ms with ${questions.length} notes: ${hint}`);
-  if (!isGood) process.exitCode = 1;
+  report(ms < limitMs && hint.includes(due), `${ms} ms with ${questions.length} notes: ${hint}`);
 }
 
 // Only the first note says anything of the Fangtooth, which is drawn holding the Gulper eel.
 const wide = { width: 1280, height: 800, deviceScaleFactor: 1, mobile: false };
 const others = everyPair.filter((it) => it.first !== 6 && it.second !== 6).slice(0, 20);
-await send("Emulation.setDeviceMetricsOverride", wide, sessionId);
+await send("Emulation.setDeviceMetricsOverride", wide);
 await openBanquet([{ first: 7, second: 6 }, ...others], openWater.with(7, 6), []);
-const isShown = await inPage(showsCitedNote);
-console.log(`${isShown ? "ok" : "FAILED"}: the first cited note is scrolled into view`);
-if (!isShown) process.exitCode = 1;
+report(await inPage(showsCitedNote), "the first cited note is scrolled into view");
 
-send("Browser.close");
-await closed;
-clearTimeout(watchdog);
-server.close();
-rmSync(profile, { recursive: true, force: true, maxRetries: 5 });
+await close();
