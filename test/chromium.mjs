@@ -73,7 +73,12 @@ export async function visit(path) {
 export async function inPage(code, argument) {
   const expression = `(${code})(${JSON.stringify(argument)})`;
   const options = { expression, awaitPromise: true, returnByValue: true };
-  return (await send("Runtime.evaluate", options)).result.value;
+  return (await send("Runtime.evaluate", options))?.result.value;
+}
+
+// Waits until `code` is true in the page, even across a change of page.
+export async function until(code, argument) {
+  while (!(await inPage(code, argument))) await new Promise((done) => setTimeout(done, 20));
 }
 
 // Opens `path` with just these sittings saved.

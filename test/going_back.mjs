@@ -1,0 +1,26 @@
+#!/usr/bin/env node
+// Back may bring a whole page out of the browser's cache, with no load. A page test has no such
+// cache, so this checks in the built site that it still counts as opening the page's dinner.
+import { close, inPage, report, until, visit, visitWith } from "./chromium.mjs";
+
+function begun(number) {
+  const questions = [{ first: 1, second: 2 }];
+  return { dinner: { meal: "lunch", number }, questions, hosts: [], is_over: false };
+}
+
+await visitWith([begun(1), begun(2)], "/?dinner=lunch-1");
+await until(() => document.querySelector(".meals") !== null);
+await inPage(() => addEventListener("pageshow", () => (window.cameBack = true)));
+await visit("/?dinner=lunch-2");
+await until(() => document.querySelector(".meals") !== null);
+await inPage(() => history.back());
+await until(() => window.cameBack);
+
+for (const meal of ["snack", "lunch"]) {
+  await inPage((meal) => document.querySelector(`#meal-${meal}`).click(), meal);
+  await until((meal) => document.querySelector(`#meal-${meal}`).ariaPressed === "true", meal);
+}
+
+const address = await inPage(() => location.search);
+report(address === "?dinner=lunch-1", `after Back to lunch-1, Snack and Lunch lead to ${address}`);
+await close();
