@@ -197,7 +197,7 @@ That a third of the victims have eaten is checked on every deal, which is made a
 - That the solver is good. Its scores on 32 dinners are fixed. Above a snack it has to beat, over twelve dinners, a player who merely wastes no question.
 - That the deal is even, which is measured on snacks.
 - That the picture shows each fish in just the bellies that hold it, and that a drop lands where it says.
-- That the page's meal buttons lead where the rules say. Two tabs open, play, finish and leave dinners at random, and each press is compared with a plain model.
+- That the page's meal buttons lead where the rules say. Two tabs open, play, finish and leave dinners at random, and each press is compared with a plain model. test/going_back.mjs tries Back to a page that the browser has cached.
 - That the page puts the right round and move in the diary, and that the browser keeps it. So too links, and everything else that the page shows and does. Page tests play it by mouse, finger and keys, and read back the notes, the figures, the bellies and the chart.
 
 ## The code

@@ -8,13 +8,17 @@ function begun(number) {
   return { dinner: { meal: "lunch", number }, questions, hosts: [], is_over: false };
 }
 
+// This runs in the page.
+function isAt(code) {
+  return location.search === `?dinner=${code}` && document.querySelector(".meals") !== null;
+}
+
 await visitWith([begun(1), begun(2)], "/?dinner=lunch-1");
-await until(() => document.querySelector(".meals") !== null);
-await inPage(() => addEventListener("pageshow", () => (window.cameBack = true)));
+await until(isAt, "lunch-1");
 await visit("/?dinner=lunch-2");
-await until(() => document.querySelector(".meals") !== null);
+await until(isAt, "lunch-2");
 await inPage(() => history.back());
-await until(() => window.cameBack);
+await until(isAt, "lunch-1");
 
 for (const meal of ["snack", "lunch"]) {
   await inPage((meal) => document.querySelector(`#meal-${meal}`).click(), meal);

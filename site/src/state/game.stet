@@ -161,8 +161,14 @@ live saved_sitting = saved.diary.sitting_for(@dinner)
 
 fn save(made: Move? = none) { saved.record(@sitting, made) }
 
-// The first dinner is remembered just as one that's opened later is.
-task note_arrival { save() }
+// The first dinner is remembered just as one that's opened later is. So is one whose page Back
+// brings out of the browser's cache.
+task note_arrival {
+  loop {
+    save()
+    await Window.wait_for(["pageshow"])
+  }
+}
 
 // Another tab may be playing the same dinner.
 task catch_up {
