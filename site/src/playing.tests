@@ -1,5 +1,5 @@
 // Steps and readings that the page's tests share.
-import test_tabs { BrowserTab, css, open_tab, role, wait }
+import test_tabs { BrowserTab, css, open_blank_tab, open_tab, role, wait }
 
 import ./picture/species { initial_of }
 import ./rules/nesting { Fish }
@@ -9,6 +9,15 @@ import ./rules/nesting { Fish }
 pub fn open_lunch() -> BrowserTab {
   tab = open_tab("/?dinner=lunch-1")
   tab.set_frame_rate(5)
+  tab
+}
+
+pub fn open_on_phone(dinner: Str, width: Int, height: Int) -> BrowserTab {
+  tab = open_blank_tab()
+  tab.add_touch_screen()
+  tab.resize(width, height)
+  tab.set_frame_rate(5)
+  tab.visit("/?dinner={dinner}")
   tab
 }
 
