@@ -1,7 +1,8 @@
 // Touches with more than one finger.
+import random
 import test_tabs { BrowserTab, css, role }
 
-import ./playing { hosts, open_on_phone, picked, settle }
+import ./playing { hosts, open_on_phone, picked, settle, type_keys }
 
 with test_tabs
 
@@ -54,4 +55,55 @@ test "a pinch moves no fish, and a drag straight afterwards does" {
   slide_to(tab, role(:button, "Swallower"), 1)
   tab.finger_up()
   expect hosts(tab) == "-----S------"
+}
+
+// A finger can come down on a fish, on a button that would move one, or on nothing much.
+const places: List<Text> = [
+  "#fish-1", "#fish-2", "#fish-3", "#fish-4", "#fish-0", ".moves button:first-child",
+  ".undo button:first-child", ".undo button:disabled", "h1", ".speech", ".figures", "#tank", "body",
+]
+
+fn land(tab: BrowserTab, place: Str, finger: Int) {
+  match place {
+    "#tank" => tab.finger_down(tank, 900.0, 600.0, finger: finger)
+    // In a tall window, this is below everything that the page draws.
+    "body" => tab.finger_down(css("body"), 100.0, 1590.0, finger: finger)
+    else => touch(tab, css(place), finger)
+  }
+}
+
+test "no touch that has had two fingers down moves or picks a fish, whatever the fingers do" {
+  set_time_limit(4m)
+  var rng = random.new(each(1..=2))
+  tab = open_on_phone("lunch-1", 800, 1600)
+  type_keys(tab, "d b p  e f")
+  settle()
+  for _ in 0..12 {
+    var down = List<Int>(), has_had_two = false, steps = 0
+    while not has_had_two or not down.is_empty() {
+      finger = 1 + rng.below(3)
+      steps += 1
+      if not down.has(finger) {
+        if has_had_two and steps > 6 { continue }
+        land(tab, places[rng.below(places.size)], finger)
+        down.push(finger)
+        if down.size == 2 { has_had_two = true }
+      } else if has_had_two and rng.below(2) == 0 {
+        tab.finger_up(finger: finger)
+        down.retain(it => it != finger)
+      } else {
+        slide_to(tab, css("#fish-{rng.below(7)}"), finger)
+      }
+
+      if has_had_two { expect tab.count(css(".carried, .lifted")) == 0 }
+    }
+
+    expect hosts(tab) == "---B--" and picked(tab) == ["Eelpout", "Fangtooth"]
+
+    // The next touch is an ordinary one.
+    for expected in [1, 2] {
+      tab.tap(fangtooth)
+      expect picked(tab).size == expected
+    }
+  }
 }
