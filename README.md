@@ -95,6 +95,16 @@ This must always hold:
 
 - Only looking at another dinner never costs you the way back to a waiting one.
 
+## Touch
+
+Once two fingers are down together, wherever they land, that touch moves and picks no fish, and a fish that was being dragged goes back. The touch lasts until every finger has lifted. A pinch on empty water zooms the page.
+
+One finger that slides from a fish is always a drag, even if you meant to scroll. To scroll, start on water or anywhere outside the tank. Undo takes a stray move back.
+
+This must always hold:
+
+- A two-finger touch never changes your drawing.
+
 ## What the brief left open
 
 - A question that's repeated, or that names the swallower, is answered for free. One that your notes merely imply still counts.
@@ -197,6 +207,7 @@ That a third of the victims have eaten is checked on every deal, which is made a
 - That the solver is good. Its scores on 32 dinners are fixed. Above a snack it has to beat, over twelve dinners, a player who merely wastes no question.
 - That the deal is even, which is measured on snacks.
 - That the picture shows each fish in just the bellies that hold it, and that a drop lands where it says.
+- That two fingers move and pick nothing. Up to three land, slide and lift at random, all over the page. test/fingers.mjs sees that a pinch still zooms, and lands a finger below the page.
 - That the page's meal buttons lead where the rules say. Two tabs open, play, finish and leave dinners at random, and each press is compared with a plain model. test/going_back.mjs tries Back to a page that the browser has cached.
 - That the page puts the right round and move in the diary, and that the browser keeps it. So too links, and everything else that the page shows and does. Page tests play it by mouse, finger and keys, and read back the notes, the figures, the bellies and the chart.
 

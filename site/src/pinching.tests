@@ -60,14 +60,16 @@ test "a pinch moves no fish, and a drag straight afterwards does" {
 // A finger can come down on a fish, on a button that would move one, or on nothing much.
 const places: List<Text> = [
   "#fish-1", "#fish-2", "#fish-3", "#fish-4", "#fish-0", ".moves button:first-child",
-  ".undo button:first-child", ".undo button:disabled", "h1", ".speech", ".figures", "#tank", "body",
+  ".undo button:first-child", ".undo", "h1", ".speech", ".figures", "#tank", ".page",
 ]
 
 fn land(tab: BrowserTab, place: Str, finger: Int) {
   match place {
     "#tank" => tab.finger_down(tank, 900.0, 600.0, finger: finger)
-    // In a tall window, this is below everything that the page draws.
-    "body" => tab.finger_down(css("body"), 100.0, 1590.0, finger: finger)
+    // This is on Redo, which is disabled, and so can't be a step's target.
+    ".undo" => tab.finger_down(css(".undo"), 66.0, 22.0, finger: finger)
+    // This is the margin beside the tank.
+    ".page" => tab.finger_down(css(".page"), 4.0, 400.0, finger: finger)
     else => touch(tab, css(place), finger)
   }
 }
@@ -79,20 +81,22 @@ test "no touch that has had two fingers down moves or picks a fish, whatever the
   type_keys(tab, "d b p  e f")
   settle()
   for _ in 0..12 {
-    var down = List<Int>(), has_had_two = false, steps = 0
+    // A slide with several fingers down zooms the page, and may take any target off the screen. So
+    // after one they only lift.
+    var down = List<Int>(), has_had_two = false, is_ending = false
     while not has_had_two or not down.is_empty() {
       finger = 1 + rng.below(3)
-      steps += 1
       if not down.has(finger) {
-        if has_had_two and steps > 6 { continue }
+        if is_ending { continue }
         land(tab, places[rng.below(places.size)], finger)
         down.push(finger)
         if down.size == 2 { has_had_two = true }
-      } else if has_had_two and rng.below(2) == 0 {
+      } else if is_ending or (has_had_two and rng.below(2) == 0) {
         tab.finger_up(finger: finger)
         down.retain(it => it != finger)
       } else {
         slide_to(tab, css("#fish-{rng.below(7)}"), finger)
+        is_ending = down.size > 1
       }
 
       if has_had_two { expect tab.count(css(".carried, .lifted")) == 0 }

@@ -1,4 +1,5 @@
 // Dragging a fish. Nothing changes until it's dropped, so a drag can be abandoned at any time.
+import browser
 import page
 import extra/sortable/dragging
 
@@ -49,6 +50,12 @@ pub fn click(fish: Fish) {
 pub fn abandon() {
   @drag.stop()
   @load = none
+}
+
+// A touch with two fingers is never a drag, wherever they land. Each finger's touchstart comes after
+// its press, so this also ends a drag that the newest has begun. The browser sends no click for it.
+pub fn watch_for_second_finger() {
+  window.on_touchstart(touch => if touch.touches.size > 1 { abandon() }, capture: true)
 }
 
 fn carry(fish: Fish) {

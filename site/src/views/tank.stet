@@ -24,6 +24,7 @@ pub view Water() {
     viewBox="0 0 {stage.tank.width} {stage.tank.height}"
     role="group"
     aria-label="The fish"
+    on.mount={carrying.watch_for_second_finger()}
     on.touchmove={if carrying.drag.is_pressed { event.prevent_default() }}
   >
     for fish in stage.nesting.outermost_first() {
