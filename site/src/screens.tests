@@ -2,8 +2,8 @@ import json
 import test_tabs { BrowserTab, css, open_blank_tab, role }
 
 import ./playing {
-  accept_hint, ask, cough, diary_key, follow_hints, hints_button, is_in_view, open_lunch, pick,
-  prospect, ruled_out, settle, speech, take_hint, true_lunch, type_keys,
+  accept_hint, ask, cough, diary_key, follow_hints, give_up, hints_button, is_in_view, open_lunch,
+  open_on_phone, pick, prospect, ruled_out, settle, speech, take_hint, true_lunch, type_keys,
 }
 import ./rules/clues { Question }
 import ./rules/diary { Diary, Sitting }
@@ -182,6 +182,26 @@ test "nothing runs off the side of the notebook or the help, at any width from 3
   expect_fit(tab, "html, .paper, .notes, .offers, .next")
   tab.click("How to play")
   expect_fit(tab, "dialog, dialog li")
+}
+
+test "every button after the cough is whole on a small phone, and Watch again can be tapped" {
+  (width, height) = each((320, 568), (344, 700), (360, 640))
+  tab = open_on_phone("banquet-1", width, height)
+  give_up(tab)
+  for (frame, names) in [
+    (".deep", "Watch again,Set free,The truth,Your drawing"),
+    (".paper", "Challenge a friend,Another banquet"),
+  ] {
+    edges = tab.bounding_box(css(frame))
+    for name in names.split(',') {
+      box = tab.bounding_box(role(:button, name))
+      expect edges.x <= box.x and box.x + box.width <= edges.x + edges.width
+    }
+  }
+
+  expect not tab.overflows_horizontally(css("html, .offers button, .next button"))
+  tab.tap("Watch again")
+  expect tab.is_visible("Skip")
 }
 
 // The results of a banquet that takes the solver 25 questions.

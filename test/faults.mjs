@@ -1,0 +1,59 @@
+// This runs in the page, in a window that's `width` wide. It returns a sentence for each button,
+// note or mark that can't be seen whole by scrolling up and down, or that something else covers.
+export function findFaults(width) {
+  const slack = 0.75;
+  const boxOf = (it) => it.getBoundingClientRect();
+  const fitsAcross = (box, frame) => frame.left - slack <= box.left && box.right <= frame.right + slack;
+  const fitsDown = (box, frame) => frame.top - slack <= box.top && box.bottom <= frame.bottom + slack;
+  const root = document.documentElement;
+  const screen = { left: 0, right: Math.min(width, root.clientWidth), top: 0, bottom: innerHeight };
+
+  // These are the boxes that would cut it off, and the paper, which it mustn't hang over.
+  function framesOf(element) {
+    const outer = element.matches("dialog") ? null : element.parentElement;
+    if (outer === null || outer === document.body) return [];
+    const isFrame = outer.matches(".paper") || getComputedStyle(outer).overflow !== "visible";
+    return [...(isFrame ? [outer] : []), ...framesOf(outer)];
+  }
+
+  function holdsItsLabel(button) {
+    const label = new Range();
+    label.selectNodeContents(button);
+    return fitsAcross(boxOf(label), boxOf(button)) && fitsDown(boxOf(label), boxOf(button));
+  }
+
+  // It tries the middle, and just inside each edge.
+  function isUncovered(element) {
+    const { x, y, width, height } = boxOf(element);
+    return [[0.5, 0.5], [0.08, 0.5], [0.92, 0.5], [0.5, 0.12], [0.5, 0.88]].every(([across, down]) =>
+      element.contains(document.elementFromPoint(x + across * width, y + down * height)),
+    );
+  }
+
+  function faultOf(element) {
+    const frames = framesOf(element);
+    const fits = (way) => [screen, ...frames.map(boxOf)].every((it) => way(boxOf(element), it));
+    if (!fits(fitsAcross)) return "is cut off at the side";
+    if (element.matches("button") && !holdsItsLabel(element)) return "is too small for its label";
+
+    // A hint stays at the foot of the screen, so what it covers has to be scrolled to the top.
+    const showsAt = (block) => {
+      element.scrollIntoView({ block, behavior: "instant" });
+      return fits(fitsDown) && isUncovered(element);
+    };
+    return showsAt("nearest") || showsAt("start") ? null : "is covered, or cut off above or below";
+  }
+
+  const scope = document.querySelector("dialog[open]") ?? document;
+  const faults = [];
+  for (const box of [root, ...scope.querySelectorAll(".notes"), document.querySelector("dialog")]) {
+    if (box?.scrollWidth > Math.min(width, box?.clientWidth)) faults.push(`${box.localName} scrolls sideways`);
+  }
+
+  for (const element of scope.querySelectorAll("button, [role=tab], .notes li, .tag, .mark")) {
+    const fault = element.checkVisibility() ? faultOf(element) : null;
+    if (fault !== null) faults.push(`"${element.ariaLabel ?? element.textContent}" ${fault}`);
+  }
+
+  return [...new Set(faults)];
+}
