@@ -92,6 +92,7 @@ export async function visitWith(sittings, path) {
 export function report(isGood, text) {
   console.log(`${isGood ? "ok" : "FAILED"}: ${text}`);
   if (!isGood) process.exitCode = 1;
+  watchdog.refresh();
 }
 
 export async function close() {

@@ -1,12 +1,13 @@
 // This runs in the page, in a window that's `width` wide. It returns a sentence for each button,
 // note or mark that can't be seen whole by scrolling up and down, or that something else covers.
 export function findFaults(width) {
-  const slack = 0.75;
   const boxOf = (it) => it.getBoundingClientRect();
-  const fitsAcross = (box, frame) => frame.left - slack <= box.left && box.right <= frame.right + slack;
-  const fitsDown = (box, frame) => frame.top - slack <= box.top && box.bottom <= frame.bottom + slack;
-  const root = document.documentElement;
-  const screen = { left: 0, right: Math.min(width, root.clientWidth), top: 0, bottom: innerHeight };
+  const fitsAcross = (box, outer) => Math.max(outer.left - box.left, box.right - outer.right) < 1;
+  const fitsDown = (box, outer) => Math.max(outer.top - box.top, box.bottom - outer.bottom) < 1;
+
+  // A phone widens its window to hold a page that's too wide, and a scroll bar narrows one.
+  const right = Math.min(width, document.documentElement.clientWidth);
+  const screen = { left: 0, right, top: 0, bottom: innerHeight };
 
   // These are the boxes that would cut it off, and the paper, which it mustn't hang over.
   function framesOf(element) {
@@ -25,7 +26,8 @@ export function findFaults(width) {
   // It tries the middle, and just inside each edge.
   function isUncovered(element) {
     const { x, y, width, height } = boxOf(element);
-    return [[0.5, 0.5], [0.08, 0.5], [0.92, 0.5], [0.5, 0.12], [0.5, 0.88]].every(([across, down]) =>
+    const points = [[0.5, 0.5], [0.08, 0.5], [0.92, 0.5], [0.5, 0.12], [0.5, 0.88]];
+    return points.every(([across, down]) =>
       element.contains(document.elementFromPoint(x + across * width, y + down * height)),
     );
   }
@@ -46,11 +48,13 @@ export function findFaults(width) {
 
   const scope = document.querySelector("dialog[open]") ?? document;
   const faults = [];
-  for (const box of [root, ...scope.querySelectorAll(".notes"), document.querySelector("dialog")]) {
-    if (box?.scrollWidth > Math.min(width, box?.clientWidth)) faults.push(`${box.localName} scrolls sideways`);
+  for (const box of document.querySelectorAll("html, dialog, .notes, [role=tablist]")) {
+    const room = Math.min(width, box.clientWidth);
+    if (box.scrollWidth > room) faults.push(`<${box.localName}> scrolls sideways`);
   }
 
-  for (const element of scope.querySelectorAll("button, [role=tab], .notes li, .tag, .mark")) {
+  const parts = "button, [role=button], [role=tab], .notes li, .tag, .mark";
+  for (const element of scope.querySelectorAll(parts)) {
     const fault = element.checkVisibility() ? faultOf(element) : null;
     if (fault !== null) faults.push(`"${element.ariaLabel ?? element.textContent}" ${fault}`);
   }

@@ -6,20 +6,56 @@ import { findFaults } from "./faults.mjs";
 
 const asked = (...pairs) => pairs.map(([first, second]) => ({ first, second }));
 const lunch = { dinner: { meal: "lunch", number: 1 }, questions: asked([4, 2], [2, 6], [5, 1]) };
+const gamble = { ...lunch, hosts: [null, 0, 5, 0, 2, 1, 5] };
 
-// Each has a name, the saved round that it starts from, and what's pressed there.
+// This one has the longest names and words, and notes whose numbers have two digits.
+const banquet = {
+  dinner: { meal: "banquet", number: 1 },
+  questions: asked(...[2, 3, 4, 5, 6, 7, 8, 9, 10, 11].map((other) => [1, other])),
+  paid_hints: [{ ask: { first: 1, second: 2 } }],
+};
+
+// Its hint names eleven fish.
+const tangle = {
+  ...banquet,
+  questions: asked([9, 1]),
+  hosts: [null, null, 3, 4, 5, 6, 7, 8, 10, 2, 11, 12, 1],
+};
+
+const over = (sitting) => ({ ...sitting, is_over: true });
+const labeled = (name) => `[aria-label='${name}']`;
+const twoPicked = ".moves button + button";
+
+// Each has a name, the saved round that it starts from, what's pressed there, and what then shows.
+// Between them they have every button that the page has.
 const scenes = [
-  ["two picked at lunch", lunch, ["#fish-1", "#fish-4"]],
-  ["a lunch's results", { ...lunch, is_over: true }, []],
-  ["the solver's notes", { ...lunch, is_over: true }, ["[role=tab]:last-child"]],
+  ["two picked at lunch", lunch, ["#fish-1", "#fish-4"], twoPicked],
+  ["two picked at a banquet", banquet, ["#fish-8", "#fish-12"], twoPicked],
+  ["one picked in a belly", tangle, ["#fish-8"], ".moves button"],
+  ["a long hint", tangle, [".hint-button"], ".hinting"],
+  ["the warning about a hint", lunch, [".hint-button"], "dialog"],
+  ["the warning about a gamble", gamble, [".cough"], "dialog"],
+  ["the warning about New dinner", lunch, [labeled("New dinner")], "dialog"],
+  ["How to play", lunch, [labeled("How to play")], "dialog"],
+  ["the coughing", over(banquet), [labeled("Watch again")], ".skip"],
+  ["a lunch's results", over(lunch), [], ".next"],
+  ["the solver's notes", over(lunch), ["[role=tab]:last-child"], ".notes li:nth-child(8)"],
+  ["a banquet's results", over(banquet), [], ".next"],
 ];
 
-const screens = [
-  { width: 320, height: 568, font: 20, isTouch: true },
-  { width: 390, height: 844, font: 20, isTouch: true },
-  { width: 390, height: 844, font: 24, isTouch: true },
-  { width: 1024, height: 768, font: 24, isTouch: false },
-];
+// For each font, these are the narrowest window that's promised, some phones, and the narrowest
+// at which the styles change to a wider arrangement.
+const windowsByFont = {
+  16: [[320, 568], [360, 640], [601, 360], [770, 600], [1001, 568]],
+  20: [[320, 568], [390, 844], [601, 360], [1001, 568], [1251, 568]],
+  24: [[390, 844], [601, 360], [1024, 768], [1501, 568]],
+};
+
+const screens = [true, false].flatMap((isTouch) =>
+  Object.entries(windowsByFont).flatMap(([font, windows]) =>
+    windows.map(([width, height]) => ({ width, height, font: Number(font), isTouch })),
+  ),
+);
 
 async function useScreen({ width, height, font, isTouch }) {
   const metrics = { width, height, deviceScaleFactor: 1, mobile: isTouch };
@@ -29,25 +65,37 @@ async function useScreen({ width, height, font, isTouch }) {
   await inPage(() => new Promise(requestAnimationFrame));
 }
 
+// This runs in the page.
+function has(selector) {
+  return document.querySelector(selector) !== null;
+}
+
 async function press(selector) {
-  await until((selector) => document.querySelector(selector) !== null, selector);
+  await until(has, selector);
   await inPage((selector) => {
     document.querySelector(selector).dispatchEvent(new PointerEvent("click", { bubbles: true }));
     return new Promise(requestAnimationFrame);
   }, selector);
 }
 
+async function setScene(sitting, presses, sign) {
+  await visitWith([{ hosts: [], is_over: false, ...sitting }], "/");
+  for (const selector of presses) await press(selector);
+  await until(has, sign);
+}
+
 // Then nothing is caught on its way to its place.
 const stillness = { name: "prefers-reduced-motion", value: "reduce" };
 await send("Emulation.setEmulatedMedia", { features: [stillness] });
 
-for (const [name, sitting, presses] of scenes) {
-  await visitWith([{ questions: [], hosts: [], is_over: false, ...sitting }], "/");
-  await until(() => document.querySelector(".paper") !== null);
-  for (const selector of presses) await press(selector);
+for (const [name, sitting, presses, sign] of scenes) {
+  await setScene(sitting, presses, sign);
   const failures = [];
   for (const screen of screens) {
     await useScreen(screen);
+
+    // Some scenes end by themselves, or when the window changes.
+    if (!(await inPage(has, sign))) await setScene(sitting, presses, sign);
     const faults = await inPage(findFaults, screen.width);
     const { width, height, font, isTouch } = screen;
     const where = `${width} by ${height}, ${isTouch ? "touch" : "mouse"}, font ${font}`;
