@@ -105,6 +105,18 @@ This must always hold:
 
 - A two-finger touch never changes your drawing.
 
+## Small screens and large text
+
+Every button, note and mark shows whole with no sideways scrolling, by mouse or by touch, before and after the cough. That holds from 320 pixels wide with the browser's font at 16 to 20 pixels, and from 390 wide with up to 24. Things wrap, and the page grows taller. The notebook goes under the tank in a window of up to 1000 pixels, or with a larger font, in one that's wider in proportion.
+
+What's said to fit a small phone's first screen is promised only at 16 pixels. In a window that's under 19 times as high as the font, a hint stays below the tank.
+
+With forced colors and a light theme, the names of fish in open water are hard to read, and cited notes aren't highlighted. The owner has accepted that limit, and those given here for storage, the 40 dinners and gambles.
+
+This must always hold:
+
+- Every button can be seen whole and pressed, at those sizes.
+
 ## What the brief left open
 
 - A question that's repeated, or that names the swallower, is answered for free. One that your notes merely imply still counts.
@@ -207,6 +219,7 @@ That a third of the victims have eaten is checked on every deal, which is made a
 - That the solver is good. Its scores on 32 dinners are fixed. Above a snack it has to beat, over twelve dinners, a player who merely wastes no question.
 - That the deal is even, which is measured on snacks.
 - That the picture shows each fish in just the bellies that hold it, and that a drop lands where it says.
+- That every button, note and mark shows whole. test/fitting.mjs looks at each kind of scene on 28 screens, with a mouse and with touch, and fonts of 16, 20 and 24 pixels. Touch is emulated, and the typefaces are the testing machine's.
 - That two fingers move and pick nothing. Up to three land, slide and lift at random, all over the page. test/fingers.mjs sees that a pinch still zooms, and lands a finger below the page.
 - That the page's meal buttons lead where the rules say. Two tabs open, play, finish and leave dinners at random, and each press is compared with a plain model. test/going_back.mjs tries Back to a page that the browser has cached.
 - That the page puts the right round and move in the diary, and that the browser keeps it. So too links, and everything else that the page shows and does. Page tests play it by mouse, finger and keys, and read back the notes, the figures, the bellies and the chart.

@@ -18,14 +18,13 @@ body { background: none; }
 
 .page {
   display: grid;
-  grid-template-rows: auto minmax(0, 1fr);
-  height: 100dvh;
-  min-height: 36rem;
+  grid-template: auto 1fr / minmax(0, 1fr);
+  min-height: max(100dvh, 36rem);
   padding: 0 1rem 1rem;
   background: none;
 }
 .page > main { display: grid; grid-template-columns: minmax(0, 1fr) 23.5rem; gap: 1rem; }
-.page > header { display: flex; flex-wrap: wrap; gap: 0.5rem 1rem; align-items: center; padding: 0.65rem 0.25rem; }
+.page > header { container-type: inline-size; display: flex; flex-wrap: wrap; gap: 0.5rem 1rem; align-items: center; padding: 0.65rem 0.25rem; }
 h1 { margin: 0 auto 0 0; font-size: 1.7rem; color: #fff8e6; }
 
 .deep {
@@ -59,17 +58,22 @@ dialog { background: #0b1f38; }
 dialog h2 { font: bold 1.4rem var(--font-heading); }
 dialog p { color: #d5e2ec; }
 
-.segmented { background: #0e2036; }
+.segmented { height: auto; background: #0e2036; }
 .segmented > [aria-pressed="true"] { color: #fff8e6; background: #24476f; }
 .segmented > [aria-pressed="false"] { color: var(--mist); }
 
-/* In a narrow window the notebook goes under the tank, and the page scrolls. */
-@media (max-width: 1000px) {
-  .page { height: auto; }
+/* Beside the tank, a list scrolls within whatever room is left, and doesn't stretch the page. */
+.paper :is(.notes, .directions) { flex: 1 1 0px; min-height: 4rem; }
+
+/* In a narrow window the notebook goes under the tank, and the page scrolls. Larger text needs a
+   wider window, so this is in ems. It's 1000 pixels with the usual font. */
+@media (max-width: 62.5em) {
+  .page { min-height: 0; }
   .page > main { grid-template-columns: minmax(0, 1fr); }
   .deep { display: block; }
   .sea { height: clamp(20rem, 100svh - 15.5rem, 40rem); }
   .paper { border-radius: 1rem; }
+  .paper :is(.notes, .directions) { flex: none; min-height: 0; }
 }
 
 @media (max-width: 600px) {

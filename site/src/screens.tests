@@ -200,8 +200,12 @@ test "every button after the cough is whole on a small phone, and Watch again ca
   }
 
   expect not tab.overflows_horizontally(css("html, .offers button, .next button"))
+  again = tab.bounding_box("Watch again")
   tab.tap("Watch again")
   expect tab.is_visible("Skip")
+
+  // Otherwise a double tap on Skip would start the coughing over.
+  expect tab.bounding_box("Skip").x > again.x + again.width
 }
 
 // The results of a banquet that takes the solver 25 questions.

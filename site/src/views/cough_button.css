@@ -1,6 +1,9 @@
 .cough {
   flex: none;
-  height: 3rem;
+  height: auto;
+  min-height: 3rem;
+  padding-block: 0.3rem;
+  white-space: normal;
   font: bold 1.1rem var(--font-heading);
   color: var(--ink);
   background: none;

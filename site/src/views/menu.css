@@ -1,11 +1,12 @@
+.meals { flex-wrap: wrap; }
 .meals button { flex-direction: column; gap: 0; height: auto; padding: 0.2rem 0.75rem; line-height: 1.2; }
 .meals span { font: bold 1rem var(--font-heading); }
 .meals small { display: flex; gap: 0.3rem; align-items: center; font-size: 0.72rem; color: inherit; }
 
-.next { display: flex; flex: none; gap: 0.5rem; }
+.next { display: flex; flex: none; flex-wrap: wrap; gap: 0.5rem; }
 .next button { flex: 1; height: 2.75rem; }
 
-@media (max-width: 1000px) {
+@media (max-width: 62.5em) {
   .meals { order: 1; width: 100%; }
   .meals button { flex: 1; padding-inline: 0; }
 }
@@ -14,4 +15,7 @@
   .meals small { gap: 0.15rem; font-size: 0.66rem; }
 }
 
-@media (max-width: 359px) { .next button { padding-inline: 0.4rem; } }
+/* Where four meals won't fit in a row, they go two by two. */
+@container (max-width: 18rem) { .meals button { flex-basis: 40%; } }
+
+@media (max-width: 22.45em) { .next button { padding-inline: 0.4rem; } }

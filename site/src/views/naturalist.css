@@ -14,8 +14,9 @@
 .speech .detail { margin-top: 0.25rem; font-size: 0.92rem; line-height: 1.3; color: var(--mist); }
 .speech strong { font-weight: normal; color: var(--brass); }
 
-/* However long a hint is, it stays on the screen, over the foot of the tank if need be. */
-.hinting { position: sticky; bottom: 0; }
+/* However long a hint is, it stays on the screen, over the foot of the tank if need be. On a
+   screen that holds only a few lines, it would leave no way to see the tank. */
+@media (min-height: 19em) { .hinting { position: sticky; bottom: 0; } }
 
 @container (max-width: 45rem) {
   .naturalist { grid-template: 1fr auto / 3rem 1fr; gap: 0.25rem 0.6rem; min-height: 9.75rem; padding: 0.4rem 0.6rem 0.6rem; }

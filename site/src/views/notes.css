@@ -1,10 +1,10 @@
-.notes { min-height: 0; margin: 0; padding: 0; overflow-y: auto; list-style: none; counter-reset: note; }
+.notes { margin: 0; padding: 0; overflow-y: auto; list-style: none; counter-reset: note; }
 li {
   display: flex;
   gap: 0.4rem;
   align-items: center;
   margin: 0;
-  padding: 0.22rem 0.25rem;
+  padding: 0.14rem 0.25rem;
   position: relative;
   border-bottom: 1px solid var(--rule);
   outline-offset: -2px;
@@ -12,11 +12,12 @@ li {
 li:hover, li:focus { background: #ffffff88; }
 li::before { counter-increment: note; content: counter(note); flex: 0 0 1.1rem; font-size: 0.75rem; color: var(--faded-ink); }
 
-.shorthand { flex: 1; white-space: nowrap; font: italic 0.95rem var(--font-heading); }
+.shorthand { flex: 1; font: italic 0.95rem var(--font-heading); }
 .tag {
   display: inline-flex;
   gap: 0.15rem;
   align-items: center;
+  margin-block: 0.08rem;
   padding: 0.1rem 0.3rem 0.1rem 0.45rem;
   vertical-align: middle;
   font-style: normal;
@@ -35,4 +36,4 @@ li.cited { background: #f2c14e80; box-shadow: inset 0 0 0 2px #a87400; }
 .tag.pale { background: #56679a; }
 .tag.pale b { color: white; }
 
-@media (max-width: 359px) { .tag svg { width: 1.55rem; } }
+@media (max-width: 22.45em) { .tag svg { width: 1.55rem; } }
