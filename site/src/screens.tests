@@ -208,6 +208,26 @@ test "every button after the cough is whole on a small phone, and Watch again ca
   expect tab.bounding_box("Skip").x > again.x + again.width
 }
 
+const copied = css(".page :not(:has(*))", text: "Copied a link to this very dinner.")
+
+test "the word that a link was copied can be seen, and covers no button" {
+  is_phone = each(false, true)
+  tab = if is_phone { open_on_phone("lunch-1", 320, 568) } else { open_lunch() }
+  give_up(tab)
+  tab.hover("Challenge a friend")
+  another = tab.bounding_box("Another lunch")
+  if is_phone { tab.tap("Challenge a friend") } else { tab.click("Challenge a friend") }
+  expect (tab.copied() else "").ends_with("/?dinner=lunch-1")
+  message = tab.bounding_box(copied)
+  expect message.y >= 0.0 and message.y + message.height <= if is_phone { 568.0 } else { 800.0 }
+  expect tab.bounding_boxes(css(".page button")).all(box => not box.overlaps(message))
+
+  // It hasn't pushed the next button away either.
+  expect tab.bounding_box("Another lunch") == another
+  if is_phone { tab.tap("Another lunch") } else { tab.click("Another lunch") }
+  expect tab.address() != "/?dinner=lunch-1" and tab.is_visible(cough)
+}
+
 // The results of a banquet that takes the solver 25 questions.
 fn open_results(asked: Size) -> BrowserTab {
   var questions = List<Question>()
