@@ -38,12 +38,14 @@ export function findFaults(width) {
     if (!fits(fitsAcross)) return "is cut off at the side";
     if (element.matches("button") && !holdsItsLabel(element)) return "is too small for its label";
 
-    // A hint stays at the foot of the screen, so what it covers has to be scrolled to the top.
-    const showsAt = (block) => {
+    function showsAt(block) {
       element.scrollIntoView({ block, behavior: "instant" });
       return fits(fitsDown) && isUncovered(element);
-    };
-    return showsAt("nearest") || showsAt("start") ? null : "is covered, or cut off above or below";
+    }
+
+    // Only a hint may stay at the foot of the screen, over whatever is scrolled there.
+    const places = document.querySelector(".hinting") === null ? ["start", "end"] : ["start"];
+    return places.every(showsAt) ? null : "is covered, or cut off above or below";
   }
 
   const scope = document.querySelector("dialog[open]") ?? document;

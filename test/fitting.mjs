@@ -25,9 +25,14 @@ const tangle = {
 const over = (sitting) => ({ ...sitting, is_over: true });
 const labeled = (name) => `[aria-label='${name}']`;
 const twoPicked = ".moves button + button";
+const share = ".next button";
 
-// Each has a name, the saved round that it starts from, what's pressed there, and what then shows.
-// Between them they have every button that the page has.
+// These run in the page.
+const allowCopying = () => (navigator.clipboard.writeText = async () => {});
+const refuseCopying = () => (navigator.clipboard.writeText = () => Promise.reject(new Error()));
+
+// Each has a name, the saved round that it starts from, what's pressed or run there, and what then
+// shows. Between them they have every button and message that the game has.
 const scenes = [
   ["two picked at lunch", lunch, ["#fish-1", "#fish-4"], twoPicked],
   ["two picked at a banquet", banquet, ["#fish-8", "#fish-12"], twoPicked],
@@ -41,6 +46,8 @@ const scenes = [
   ["a lunch's results", over(lunch), [], ".next"],
   ["the solver's notes", over(lunch), ["[role=tab]:last-child"], ".notes li:nth-child(8)"],
   ["a banquet's results", over(banquet), [], ".next"],
+  ["a link that's copied", over(lunch), [allowCopying, share], "[data-kind=success]"],
+  ["a link that can't be copied", over(banquet), [refuseCopying, share], "[data-kind=warning]"],
 ];
 
 // For each font, these are the narrowest window that's promised, some phones, and the narrowest
@@ -78,9 +85,9 @@ async function press(selector) {
   }, selector);
 }
 
-async function setScene(sitting, presses, sign) {
+async function setScene(sitting, steps, sign) {
   await visitWith([{ hosts: [], is_over: false, ...sitting }], "/");
-  for (const selector of presses) await press(selector);
+  for (const step of steps) await (typeof step === "string" ? press(step) : inPage(step));
   await until(has, sign);
 }
 
@@ -88,14 +95,14 @@ async function setScene(sitting, presses, sign) {
 const stillness = { name: "prefers-reduced-motion", value: "reduce" };
 await send("Emulation.setEmulatedMedia", { features: [stillness] });
 
-for (const [name, sitting, presses, sign] of scenes) {
-  await setScene(sitting, presses, sign);
+for (const [name, sitting, steps, sign] of scenes) {
+  await setScene(sitting, steps, sign);
   const failures = [];
   for (const screen of screens) {
     await useScreen(screen);
 
     // Some scenes end by themselves, or when the window changes.
-    if (!(await inPage(has, sign))) await setScene(sitting, presses, sign);
+    if (!(await inPage(has, sign))) await setScene(sitting, steps, sign);
     const faults = await inPage(findFaults, screen.width);
     const { width, height, font, isTouch } = screen;
     const where = `${width} by ${height}, ${isTouch ? "touch" : "mouse"}, font ${font}`;
