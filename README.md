@@ -124,6 +124,7 @@ This must always hold:
 - A *gamble* is a cough on a drawing that fits the notes while another nesting fits them too, by the count in the notebook. You're warned first. A right one is headed "A lucky guess", earns two stars at most, and never beats or ties the solver, which asks until it's sure.
 - A meal's best never falls. A finished round is scored afresh whenever it's opened, so a gamble that once earned three stars shows two, and its meal keeps the three.
 - Tabs on the same dinner share one round. Questions asked, hints paid for and moves made in any of them count. The first cough is the one try, and is judged by the drawing that its tab showed.
+- "Challenge a friend" copies the link. For five seconds, a line just above the button says so, or that the browser refused. It covers no button.
 - New dinner asks first only if the round has notes and isn't over.
 - Of the dinners that you've played, the 40 that you opened last are remembered. A dinner has been played once it has a note, a paid hint, a fish in a belly or a cough. An older one is forgotten, finished or not, and starts afresh.
 - A dinner is dealt at random from the nestings in which at least a third of the victims have eaten. The count and the solver don't use that fact, and consider every nesting, so a drawing can be a gamble even if no other that fits is ever dealt. Every link keeps its dinner.
@@ -219,7 +220,7 @@ That a third of the victims have eaten is checked on every deal, which is made a
 - That the solver is good. Its scores on 32 dinners are fixed. Above a snack it has to beat, over twelve dinners, a player who merely wastes no question.
 - That the deal is even, which is measured on snacks.
 - That the picture shows each fish in just the bellies that hold it, and that a drop lands where it says.
-- That every button, note and mark shows whole. test/fitting.mjs looks at each kind of scene on 28 screens, with a mouse and with touch, and fonts of 16, 20 and 24 pixels. Touch is emulated, and the typefaces are the testing machine's.
+- That every button, note and mark shows whole, and that neither message about copying a link covers one. test/fitting.mjs looks at each kind of scene on 28 screens, with a mouse and with touch, and fonts of 16, 20 and 24 pixels. Touch is emulated, and the typefaces are the testing machine's.
 - That two fingers move and pick nothing. Up to three land, slide and lift at random, all over the page. test/fingers.mjs sees that a pinch still zooms, and lands a finger below the page.
 - That the page's meal buttons lead where the rules say. Two tabs open, play, finish and leave dinners at random, and each press is compared with a plain model. test/going_back.mjs tries Back to a page that the browser has cached.
 - That the page puts the right round and move in the diary, and that the browser keeps it. So too links, and everything else that the page shows and does. Page tests play it by mouse, finger and keys, and read back the notes, the figures, the bellies and the chart.
@@ -234,8 +235,9 @@ That a third of the victims have eaten is checked on every deal, which is made a
 | state/ | The page's vars, and what changes them |
 | views/ | The tank, the naturalist, the notebook and the results |
 
-It uses Stet's look, icons, dialogs, toasts, tabs, tooltips, shortcuts, undo and extra/sortable's dragging. Three parts that might have fit were left:
+It uses Stet's look, icons, dialogs, tabs, tooltips, shortcuts, undo and extra/sortable's dragging. Four parts that might have fit were left:
 
+- widgets/toasts floats a message over the page, where it covers whichever buttons are scrolled under it. The message about a copied link has a place of its own instead.
 - extra/tree_view draws a tree as indented rows. The game is about bellies within bellies, and a drawing may be in several loose pieces.
 - extra/zoomable pans by dragging, which here moves fish. The tank scales itself to fit instead.
 - extra/data_table isn't needed, since the notes are a short list in the order that they were asked.

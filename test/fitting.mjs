@@ -46,8 +46,8 @@ const scenes = [
   ["a lunch's results", over(lunch), [], ".next"],
   ["the solver's notes", over(lunch), ["[role=tab]:last-child"], ".notes li:nth-child(8)"],
   ["a banquet's results", over(banquet), [], ".next"],
-  ["a link that's copied", over(lunch), [allowCopying, share], "[data-kind=success]"],
-  ["a link that can't be copied", over(banquet), [refuseCopying, share], "[data-kind=warning]"],
+  ["a link that's copied", over(lunch), [allowCopying, share], ".copied"],
+  ["a link that can't be copied", over(banquet), [refuseCopying, share], ".refused"],
 ];
 
 // For each font, these are the narrowest window that's promised, some phones, and the narrowest

@@ -1,6 +1,5 @@
 // The page's frame.
 import widgets/dialog
-import widgets/toasts
 import widgets/tooltips
 
 import ./picture/scenery { Scenery }
@@ -67,7 +66,6 @@ view Page() {
       <aside class="paper light" aria-label="Notebook"><Notebook/></aside>
     </main>
     <dialog.ConfirmDialog/>
-    <toasts.ToastList/>
     <tooltips.Tooltips/>
   </div>
 }

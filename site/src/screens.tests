@@ -1,5 +1,5 @@
 import json
-import test_tabs { BrowserTab, css, open_blank_tab, role }
+import test_tabs { BrowserTab, css, open_blank_tab, role, wait }
 
 import ./playing {
   accept_hint, ask, cough, diary_key, follow_hints, give_up, hints_button, is_in_view, open_lunch,
@@ -226,6 +226,24 @@ test "the word that a link was copied can be seen, and covers no button" {
   expect tab.bounding_box("Another lunch") == another
   if is_phone { tab.tap("Another lunch") } else { tab.click("Another lunch") }
   expect tab.address() != "/?dinner=lunch-1" and tab.is_visible(cough)
+}
+
+test "the word that a link was copied goes after five seconds, or with its dinner" {
+  tab = open_lunch()
+  give_up(tab)
+  tab.click("Another lunch")
+  give_up(tab)
+  tab.click("Challenge a friend")
+  tab.hover(copied)
+  wait(4s)
+  expect tab.is_visible(copied)
+  wait(2s)
+  expect not tab.is_visible(copied)
+
+  tab.click("Challenge a friend")
+  expect tab.is_visible(copied)
+  tab.back()
+  expect tab.is_visible("Challenge a friend") and not tab.is_visible(copied)
 }
 
 // The results of a banquet that takes the solver 25 questions.

@@ -2,7 +2,6 @@
 import browser
 import icons { Icon }
 import widgets/dialog
-import widgets/toasts
 
 import ../rules/dinner { Meal }
 import ../state/dining
@@ -31,8 +30,28 @@ pub view NewButton() {
   </button>
 }
 
+table Sharing | message: Str {
+  copied      | "Copied a link to this very dinner."
+  refused     | "This browser wouldn’t copy it, but this page’s address is the link."
+}
+
 pub view NextSteps() {
+  var sharing: Sharing? = none
+
+  action share() {
+    restart if running
+
+    @sharing = none
+    @sharing = if await Clipboard.write(window.location.href) { :copied } else { :refused }
+    await sleep(5s)
+    @sharing = none
+  }
+
   <div class="next">
+    // A toast floats over the page, so it would cover whichever buttons were scrolled under it.
+    <p class="sharing" role="status">
+      if @sharing is some(outcome) { <span class={outcome.name}>{outcome.message}</span> }
+    </p>
     <button on.click={share()}><Icon name={icons.link}/>"Challenge a friend"</button>
     <button class="primary" on.click={start_another()}>"Another {game.dinner.meal.name}"</button>
   </div>
@@ -54,17 +73,4 @@ action start_another() {
   }
 
   dining.serve_another()
-}
-
-action share() {
-  skip if running
-
-  if await Clipboard.write(window.location.href) {
-    toasts.show("Copied a link to this very dinner.", kind: :success)
-  } else {
-    toasts.show(
-      "This browser wouldn’t copy it, but this page’s address is the link.",
-      kind: :warning,
-    )
-  }
 }

@@ -42,7 +42,7 @@ pub view Results(score: Score) {
   <tabs.Panel id="askers" class="panel">
     <Notes key={@asker} clues={@clues} drawing={game.round.drawing} label={@asker.title}/>
   </tabs.Panel>
-  <NextSteps/>
+  <NextSteps key={game.dinner}/>
 }
 
 table title_for(outcome: Outcome) -> Str {
