@@ -34,6 +34,7 @@ const refuseCopying = () => (navigator.clipboard.writeText = () => Promise.rejec
 // Each has a name, the saved round that it starts from, what's pressed or run there, and what then
 // shows. Between them they have every button and message that the game has.
 const scenes = [
+  ["a new supper", { dinner: { meal: "supper", number: 1 }, questions: [] }, [], ".directions"],
   ["two picked at lunch", lunch, ["#fish-1", "#fish-4"], twoPicked],
   ["two picked at a banquet", banquet, ["#fish-8", "#fish-12"], twoPicked],
   ["one picked in a belly", tangle, ["#fish-8"], ".moves button"],

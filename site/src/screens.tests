@@ -154,6 +154,13 @@ test "what a cough is worth is readable just above its button, and covers nothin
   expect prospect(tab).ends_with("or none. 2 stars allow 3 more questions or hints.")
 }
 
+test "the directions stay together at the top of a tall notebook" {
+  tab = open_lunch()
+  before = tab.bounding_boxes(css(".directions li"))
+  tab.resize(1280, 1200)
+  expect tab.bounding_boxes(css(".directions li")) == before
+}
+
 test "a note's mark shows on a screen that's 320 pixels wide" {
   tab = open_lunch()
   tab.resize(320, 640)
