@@ -89,7 +89,7 @@ A dinner is *waiting* if it's remembered, has been played, isn't over, and you h
 | That meal's latest dinner isn't over | Leads to it |
 | Otherwise | Deals a new one |
 
-A visit with no link opens the dinner that you opened or played last, waiting or not. One that you left by New dinner keeps its notes and hints, and its link or Back makes it wait again. A game that was saved before dinners could wait counts as never left.
+A visit with no link opens the dinner that you opened or played last, waiting or not. One that you left by New dinner keeps its notes and hints, and its link or Back makes it wait again. A game that was saved before dinners could wait counts as never left, and a tab that's still running the page from then forgets which were left when it saves.
 
 This must always hold:
 
@@ -99,7 +99,7 @@ This must always hold:
 
 Once two fingers are down together, wherever they land, that touch moves and picks no fish, and a fish that was being dragged goes back. The touch lasts until every finger has lifted. A pinch on empty water zooms the page.
 
-One finger that slides from a fish is always a drag, even if you meant to scroll. To scroll, start on water or anywhere outside the tank. Undo takes a stray move back.
+One finger that slides from a fish is always a drag, even if you meant to scroll. To scroll, start on water, or anywhere outside the tank. Undo takes a stray move back.
 
 This must always hold:
 
@@ -109,7 +109,7 @@ This must always hold:
 
 Every button, note and mark shows whole with no sideways scrolling, by mouse or by touch, before and after the cough. That holds from 320 pixels wide with the browser's font at 16 to 20 pixels, and from 390 wide with up to 24. Things wrap, and the page grows taller. The notebook goes under the tank in a window of up to 1000 pixels, or with a larger font, in one that's wider in proportion.
 
-What's said to fit a small phone's first screen is promised only at 16 pixels. In a window that's under 19 times as high as the font, a hint stays below the tank.
+What's said to fit a small phone's first screen is promised only at 16 pixels. In a window that's under 19 times as high as the font, a hint stays below the tank. Stet's own notices, such as the warning that storage is full, float over the foot of the window until they're dismissed.
 
 With forced colors and a light theme, the names of fish in open water are hard to read, and cited notes aren't highlighted. The owner has accepted that limit, and those given here for storage, the 40 dinners and gambles.
 

@@ -51,8 +51,8 @@ const scenes = [
   ["a link that can't be copied", over(banquet), [refuseCopying, share], ".refused"],
 ];
 
-// For each font, these are the narrowest window that's promised, some phones, and the narrowest
-// at which the styles change to a wider arrangement.
+// For each font, these are the narrowest window that's promised, a phone or two, and windows that
+// are only just wide enough for a wider arrangement.
 const windowsByFont = {
   16: [[320, 568], [360, 640], [601, 360], [770, 600], [1001, 568]],
   20: [[320, 568], [390, 844], [601, 360], [1001, 568], [1251, 568]],
