@@ -52,8 +52,9 @@ pub fn abandon() {
   @load = none
 }
 
-// A touch with two fingers is never a drag, wherever they land. Each finger's touchstart comes after
-// its press, so this also ends a drag that the newest has begun. The browser sends no click for it.
+// A touch with two fingers is never a drag, wherever they land. Each finger's touchstart comes
+// after its press, so this also ends a drag that the newest has begun. The browser sends no click
+// for it.
 pub fn watch_for_second_finger() {
   window.on_touchstart(touch => if touch.touches.size > 1 { abandon() }, capture: true)
 }
