@@ -81,6 +81,20 @@ export async function until(code, argument) {
   while (!(await inPage(code, argument))) await new Promise((done) => setTimeout(done, 20));
 }
 
+// This runs in the page.
+export function has(selector) {
+  return document.querySelector(selector) !== null;
+}
+
+// Waits for an element to appear, and clicks it.
+export async function press(selector) {
+  await until(has, selector);
+  await inPage((selector) => {
+    document.querySelector(selector).dispatchEvent(new PointerEvent("click", { bubbles: true }));
+    return new Promise(requestAnimationFrame);
+  }, selector);
+}
+
 // Opens `path` with just these sittings saved.
 export async function visitWith(sittings, path) {
   const diary = JSON.stringify({ sittings });

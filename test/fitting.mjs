@@ -1,7 +1,7 @@
 #!/usr/bin/env node
 // Checks that every button, note and mark shows whole in the built site. A page test can't change
 // the browser's font size.
-import { close, inPage, report, send, until, visitWith } from "./chromium.mjs";
+import { close, has, inPage, press, report, send, until, visitWith } from "./chromium.mjs";
 import { findFaults } from "./faults.mjs";
 
 const asked = (...pairs) => pairs.map(([first, second]) => ({ first, second }));
@@ -71,19 +71,6 @@ async function useScreen({ width, height, font, isTouch }) {
   await send("Emulation.setTouchEmulationEnabled", { enabled: isTouch });
   await send("Page.setFontSizes", { fontSizes: { standard: font } });
   await inPage(() => new Promise(requestAnimationFrame));
-}
-
-// This runs in the page.
-function has(selector) {
-  return document.querySelector(selector) !== null;
-}
-
-async function press(selector) {
-  await until(has, selector);
-  await inPage((selector) => {
-    document.querySelector(selector).dispatchEvent(new PointerEvent("click", { bubbles: true }));
-    return new Promise(requestAnimationFrame);
-  }, selector);
 }
 
 async function setScene(sitting, steps, sign) {

@@ -82,3 +82,21 @@ test "pointing at a note lights up its fish" {
   tab.hover(css(".notes li:first-child"))
   expect tab.texts(css(".answer")) == ["Eelpout"]
 }
+
+test "she says who has been picked, and goes back to her opening words once both are let go" {
+  opening: List<Text> = [
+    "The swallower ate all 6 of these fish. Some had already dined.",
+    "Pick any two, and I’ll name the innermost fish that is or contains both.",
+  ]
+  tab = open_lunch()
+  expect speech(tab) == opening
+  pick(tab, "Eelpout")
+  expect speech(tab) == ["The Eelpout, and who else?", "Pick a second fish."]
+  pick(tab, "Anglerfish")
+  expect speech(tab) == [
+    "The Eelpout and the Anglerfish.",
+    "Shall I name the innermost fish that is or contains both?",
+  ]
+  for name in ["Eelpout", "Anglerfish"] { pick(tab, name) }
+  expect speech(tab) == opening
+}

@@ -91,3 +91,19 @@ test "moves can be undone and redone, but questions can't be unasked" {
   settle()
   expect hosts(tab) == "B-----" and seen_inside(tab, 2) == [1]
 }
+
+fn says_where_to_drag(tab: BrowserTab) -> Bool { tab.has_text(css("#tank"), "Drag fish in here,") }
+
+test "the swallower's caption follows Undo, a new move ends Redo, and a reload ends Undo" {
+  tab = open_lunch()
+  put(tab, "Dragonfish", "Barreleye")
+  expect says_where_to_drag(tab)
+  put(tab, "Barreleye", "Swallower")
+  expect not says_where_to_drag(tab)
+  tab.click("Undo")
+  expect says_where_to_drag(tab) and tab.is_enabled("Redo")
+  put(tab, "Coffinfish", "Anglerfish")
+  expect tab.is_disabled("Redo")
+  tab.reload()
+  expect hosts(tab) == "--AB--" and tab.is_disabled("Undo")
+}

@@ -55,6 +55,26 @@ test "a gamble is confirmed first, and a lost one shows the truth and marks the 
   expect tab.texts(css(".swimmer:has(.wrong)")) == ["Anglerfish"]
 }
 
+test "after giving up, she says of each fish where it was drawn, and counts the mistakes" {
+  tab = open_lunch()
+  put(tab, "Coffinfish", "Swallower")
+  tab.click(cough)
+  tab.click("Give up")
+  expect speech(tab)
+    == ["Here is the dinner as it really is.", "Now, a pinch of pepper. Stand well back."]
+  wait(3s)
+  expect speech(tab)
+    == ["The Swallower coughs up the Anglerfish.", "Oh dear. You had it in open water."]
+  wait(1500ms)
+  expect speech(tab) == ["The Swallower coughs up the Coffinfish.", "Just as you drew it."]
+  wait(7s)
+  expect speech(tab)[1] == "You had 5 of the 6 in the wrong place."
+  tab.click("The truth")
+  expect hosts(tab) == "SESBAE"
+  tab.click("Set free")
+  expect hosts(tab) == "------"
+}
+
 test "a drawing that can't be right is called giving up, with the reason" {
   tab = open_lunch()
   ask(tab, "Anglerfish", "Coffinfish")

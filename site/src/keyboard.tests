@@ -72,6 +72,16 @@ test "keys that don't apply do nothing, and nor does the initial of a fish that 
   expect notes(tab).is_empty() and hosts(tab) == "------" and picked(tab) == ["Anglerfish"]
 }
 
+test "a move that she refuses lets go of both fish, and leaves nothing to undo" {
+  tab = open_lunch()
+  type_keys(tab, "d b p  b e p  e d p")
+  expect speech(tab)
+    == ["The Eelpout can’t go inside a fish that it holds.", "Take the Dragonfish out of it first."]
+  expect hosts(tab) == "-E-B--" and picked(tab).is_empty()
+  tab.click("Undo")
+  expect hosts(tab) == "---B--"
+}
+
 test "Enter and Space pick the fish that has the focus" {
   tab = open_lunch()
   tab.press_in(role(:button, "Eelpout"), "enter")

@@ -169,6 +169,27 @@ test "games that were saved before there were hints open as they were" {
   expect tab.address() == "/?dinner=supper-1"
 }
 
+test "games that were saved with hints, and with a dinner left, open as they were" {
+  tab = open_blank_tab()
+  tab.store(
+    :local,
+    diary_key,
+    `{"sittings":[{"dinner":{"meal":"lunch","number":2},"questions":[],"paid_hints":[],`
+      + `"hosts":[null,0,null,null,null,null,null],"is_over":false,"is_left":false},`
+      + `{"dinner":{"meal":"lunch","number":1},"questions":[{"first":4,"second":2}],`
+      + `"paid_hints":[{"ask":{"first":1,"second":3}}],`
+      + `"hosts":[null,0,null,null,null,null,null],"is_over":false,"is_left":true}],`
+      + `"bests":[{"meal":"snack","stars":2}]}`,
+  )
+  tab.visit("/?dinner=snack-1")
+  expect best(tab, "snack") == "2 of 3 stars"
+  tab.click(css("#meal-lunch"))
+  expect tab.address() == "/?dinner=lunch-2" and hosts(tab) == "S-----"
+  tab.visit("/?dinner=lunch-1")
+  expect notes(tab) == ["B holds D"] and hints_taken(tab) == "You’ve taken 1 hint."
+  expect prospect(tab) == "Coughing now earns no stars. 2 stars allow 10 more questions or hints."
+}
+
 test "a saved question that makes no sense is passed over, and doesn't interrupt the game" {
   tab = open_lunch()
   ask(tab, "Dragonfish", "Fangtooth")

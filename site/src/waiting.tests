@@ -1,6 +1,6 @@
 // Where a meal's button leads.
 import random
-import test_tabs { BrowserTab, css, open_tab }
+import test_tabs { BrowserTab, css, open_tab, role }
 
 import ./playing {
   cough, figures, give_up, hints_taken, hosts, notes, open_lunch, put, take_hint, type_keys,
@@ -106,6 +106,25 @@ test "a lunch that one tab leaves keeps its hint, and waits again once another t
   put(other, "Anglerfish", "Swallower")
   press_meals(tab, "lunch")
   expect notes(tab) == three_notes and hints_taken(tab) == "You’ve taken 1 hint."
+}
+
+test "a lunch with a hint and a move, but no notes, is left with no warning and keeps both" {
+  tab = open_lunch()
+  _ = take_hint(tab)
+  put(tab, "Anglerfish", "Swallower")
+  tab.click("New dinner")
+  untouched = tab.address()
+  expect tab.count(role(:dialog)) == 0
+  expect untouched.starts_with("/?dinner=lunch-") and untouched != "/?dinner=lunch-1"
+  press_meals(tab, "snack lunch")
+  expect tab.address() == untouched
+
+  tab.visit("/?dinner=lunch-1")
+  expect hints_taken(tab) == "You’ve taken 1 hint." and hosts(tab) == "S-----"
+  type_keys(tab, "d b q")
+  tab.click("New dinner")
+  expect tab.has_text(role(:dialog), "Start a new dinner?")
+  expect tab.has_text(role(:dialog), "You’ve asked 1 question about this one.")
 }
 
 test "Keep going doesn't leave a lunch" {
