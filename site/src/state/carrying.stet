@@ -6,7 +6,9 @@ import extra/sortable/dragging
 import ../picture/packing { Extent, Point }
 import ../picture/pointing { fish_at, in_tank }
 import ../rules/nesting { Fish, swallower }
+import ./conversation
 import ./game
+import ./moving
 import ./stage
 
 // `at` is none while the pointer is outside the tank, where a drop does nothing.
@@ -32,7 +34,7 @@ pub live under: Fish? = if @load?.at is some(point) {
 }
 
 pub live would_move =
-  @load is some(held) and held.at is not none and game.is_new_place(held.fish, @under)
+  @load is some(held) and held.at is not none and moving.is_new_place(held.fish, @under)
 
 pub fn press(fish: Fish, event: PointerEvent) {
   @has_strayed = false
@@ -43,7 +45,7 @@ pub fn press(fish: Fish, event: PointerEvent) {
 
 // The browser also sends a click when a drag ends where it began, and that shouldn't pick the fish.
 pub fn click(fish: Fish) {
-  if not @has_strayed { game.pick(fish) }
+  if not @has_strayed { conversation.pick(fish) }
   @has_strayed = false
 }
 
@@ -72,6 +74,6 @@ fn pointer_in_tank() -> Point? {
 }
 
 fn drop() {
-  if @load is some(held) and held.at is not none { game.move(held.fish, @under) }
+  if @load is some(held) and held.at is not none { moving.move(held.fish, @under) }
   @load = none
 }

@@ -4,6 +4,7 @@ import ./address
 import ./carrying
 import ./finale
 import ./game
+import ./moving
 import ./saved
 
 task follow_address {
@@ -13,6 +14,7 @@ task follow_address {
   if wanted == game.dinner { return }
   finale.reset()
   carrying.abandon()
+  moving.start_afresh()
   game.open(wanted)
 }
 

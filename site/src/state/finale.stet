@@ -4,6 +4,7 @@ import ../rules/dinner { Meal }
 import ../rules/nesting { Nesting }
 import ../rules/score { Stars }
 import ./game
+import ./moving
 import ./saved
 
 // A fish is first squeezed up to its host's mouth, and then flies out.
@@ -36,6 +37,7 @@ pub fn best(meal: Meal) -> Stars {
 pub fn begin() {
   @earlier_best = saved.diary.best(game.dinner.meal)
   game.finish()
+  moving.start_afresh()
   play()
 }
 

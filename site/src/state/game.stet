@@ -1,41 +1,19 @@
-// The dinner that's being played, and what the player can do to it.
-import extra/undo
-
+// The round that's being played, and what follows from it. Each change to it is saved at once.
 import ../rules/advice { Evidence }
 import ../rules/clues { Clue, Question }
 import ../rules/diary { Move, Sitting }
 import ../rules/dinner { Dinner }
 import ../rules/hints { Hint }
-import ../rules/nesting { Fish, Nesting }
+import ../rules/nesting { Nesting }
 import ../rules/prospect { prospect_for }
 import ../rules/rival { Rival }
 import ../rules/round { Round }
 import ./address
+import ./moving
 import ./saved
-
-// The latest thing that the naturalist has to remark on.
-pub type News =
-  | arrived
-  | answered(Clue)
-  | reminded(Clue)
-  | hinted(Hint)
-  | needs_no_hint
-  | redrawn
-  | refused(fish: Fish, host: Fish)
 
 pub var dinner = address.first_dinner()
 pub var round = saved_round(@dinner)
-pub var news = News.arrived
-
-// The fish that the player has named, oldest first. There are never more than two.
-pub var picked: List<Fish> = []
-
-var history = undo.History<Nesting>.new()
-pub live can_undo = @history.can_undo()
-pub live can_redo = @history.can_redo()
-
-// A finished round has nothing to undo or redo.
-tested claim if @round.is_over { not @can_undo and not @can_redo }
 
 // Counting is slow enough to notice, so these two keep it from being redone after every move.
 pub live size = @round.size()
@@ -55,93 +33,35 @@ pub live doubt = @evidence.doubt(@round.drawing)
 pub live prospect = prospect_for(@evidence, @round.drawing, @round.paid_hints.size, @solver_score)
 pub live score = @rival.judge(@round)
 
-pub live question: Question? = if @picked is [first, second] {
-  Question { first, second }
-} else {
-  none
-}
-
-pub live hint: Hint? = if @news is :hinted(given) { given } else { none }
-
-// Picks a fish, or lets it go if it's picked already. A third fish takes the oldest one's place.
-pub fn pick(fish: Fish) {
-  if @round.is_over { return }
-  if @news is :hinted(_) | :needs_no_hint { @news = :arrived }
-  if @picked.has(fish) { return @picked.retain(other => other != fish) }
-  if @picked.size == 2 { _ = @picked.remove(0) }
-  @picked.push(fish)
-}
-
-pub fn let_go() { @picked = [] }
-
-pub fn ask() {
-  asked = @question else return
-  is_free = @round.is_free(asked)
-  clue = @round.ask(asked) else return
-  @news = if is_free { :reminded(clue) } else { :answered(clue) }
-  @picked = []
+pub fn ask(question: Question) -> Clue? {
+  clue = try @round.ask(question)
   save()
+  clue
 }
 
-pub fn ask_about(suggested: Question) {
-  @picked = [suggested.first, suggested.second]
-  ask()
-}
-
-pub fn take_hint() {
-  if @round.is_over { return }
-  @news = if @round.take_hint() is some(given) { :hinted(given) } else { :needs_no_hint }
-  @picked = []
+// This is only for a round that isn't over. It returns none if the player needs no hint.
+pub fn take_hint() -> Hint? {
+  hint = @round.take_hint()
   save()
+  hint
 }
 
-// Whether putting a fish there is allowed, and would change the drawing.
-pub fn is_new_place(fish: Fish, host: Fish?) -> Bool {
-  not @round.is_over and @round.drawing.can_move(fish, host) and @round.drawing.hosts[fish] != host
-}
-
-pub fn move(fish: Fish, host: Fish?) {
-  if host is some(outer) and outer != fish and @round.drawing.holds(fish, outer) {
-    @news = :refused(fish, outer)
-    @picked = []
-  }
-
-  if not is_new_place(fish, host) { return }
-  var drawing = @round.drawing
-  @history.change(edit drawing, it => it.move(fish, host))
-  redraw(drawing)
-}
-
-pub fn undo_move() {
-  var drawing = @round.drawing
-  if @history.undo(edit drawing) { redraw(drawing) }
-}
-
-pub fn redo_move() {
-  var drawing = @round.drawing
-  if @history.redo(edit drawing) { redraw(drawing) }
-}
-
-fn redraw(take drawing: Nesting) {
+pub fn redraw(take drawing: Nesting) {
   fish = drawing.everyone().first_where(it => drawing.hosts[it] != @round.drawing.hosts[it])
     else panic("a move, an undo and a redo each give one fish a new host")
   made = Move { fish, host: drawing.hosts[fish] }
   @round.redraw(drawing)
-  @news = :redrawn
-  @picked = []
   save(made: made)
 }
 
 pub fn finish() {
   @round.finish()
-  start_afresh()
   save()
 }
 
 pub fn open(dinner: Dinner) {
   @dinner = dinner
   @round = saved_round(dinner)
-  start_afresh()
   save()
 }
 
@@ -149,12 +69,6 @@ pub fn open(dinner: Dinner) {
 fn saved_round(dinner: Dinner) -> Round { saved.diary.round_for(dinner) }
 
 fn rival_for(dinner: Dinner) -> Rival { Rival(dinner) }
-
-fn start_afresh() {
-  @history.clear()
-  @picked = []
-  @news = :arrived
-}
 
 live sitting = Sitting(@dinner, @round)
 live saved_sitting = saved.diary.sitting_for(@dinner)
@@ -201,5 +115,5 @@ fn take_up(newer: Sitting) {
     and replayed.drawing == @round.drawing
     and replayed.is_over == @round.is_over
   @round = replayed
-  if not is_only_hints { start_afresh() }
+  if not is_only_hints { moving.start_afresh() }
 }

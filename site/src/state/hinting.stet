@@ -1,6 +1,7 @@
 // Asking for a hint. The first that's paid for costs the third star, so it's warned of.
 import widgets/dialog
 
+import ./conversation
 import ./game
 
 // She has a hint to give just when the drawing is in doubt.
@@ -24,7 +25,10 @@ pub action request() {
     if not is_sure { return }
   }
 
-  game.take_hint()
+  if game.round.is_over { return }
+  conversation.announce(
+    if game.take_hint() is some(given) { :hinted(given) } else { :needs_no_hint }
+  )
   @times_hinted += 1
 }
 

@@ -4,8 +4,10 @@ import widgets/shortcuts { Command }
 import ../picture/species { initial_of, name_of }
 import ../rules/nesting { Fish }
 import ./carrying
+import ./conversation
 import ./game
 import ./hinting
+import ./moving
 
 pub type Order = pick(Fish) | ask | put | take_out | hint | let_go | undo | redo
 
@@ -35,13 +37,13 @@ var listener = shortcuts.Listener()
 pub fn press(event: KeyEvent) {
   order = @listener.press(event, with_capitals(commands + @picks)) else return
   match order {
-    :pick(fish) => if not event.repeat { game.pick(fish) }
-    :ask => game.ask()
-    :put => if game.picked is [fish, host] { game.move(fish, host) }
-    :take_out => if game.picked is [fish] { game.move(fish, none) }
+    :pick(fish) => if not event.repeat { conversation.pick(fish) }
+    :ask => conversation.ask_about_picked()
+    :put => if conversation.picked is [fish, host] { moving.move(fish, host) }
+    :take_out => if conversation.picked is [fish] { moving.move(fish, none) }
     :hint => if not event.repeat { hinting.request() }
-    :let_go => if carrying.load is none { game.let_go() } else { carrying.abandon() }
-    :undo => game.undo_move()
-    :redo => game.redo_move()
+    :let_go => if carrying.load is none { conversation.let_go() } else { carrying.abandon() }
+    :undo => moving.undo_move()
+    :redo => moving.redo_move()
   }
 }

@@ -1,6 +1,7 @@
 // The clue and the hint whose fish are lit up in the tank.
 import ../rules/clues { Clue }
 import ../rules/nesting { Fish }
+import ./conversation
 import ./finale
 import ./game
 
@@ -10,7 +11,7 @@ var pointed_at: Clue? = none
 pub live clue: Clue? = if @pointed_at is not none { @pointed_at } else { fresh_answer() }
 
 // Every fish that the hint names.
-pub live hinted: List<Fish> = match game.hint?.gist {
+pub live hinted: List<Fish> = match conversation.hint?.gist {
   some(:wrong([place]) | :belongs(place)) => [place.fish, place.host]
   some(:wrong(places)) => places.map(place => place.fish)
   some(:ask(question)) => [question.first, question.second]
@@ -27,8 +28,8 @@ task forget_note {
 }
 
 fn fresh_answer() -> Clue? {
-  if not game.picked.is_empty() { return none }
-  match game.news {
+  if not conversation.picked.is_empty() { return none }
+  match conversation.news {
     :answered(answer) | :reminded(answer) => answer
     else => none
   }

@@ -1,13 +1,13 @@
 // The ship's naturalist, who answers questions and offers whatever can be done next.
 import ../picture/portrait { Portrait }
-import ../state/game
+import ../state/conversation
 import ./offers { Offers }
 import ./remarks
 
 pub view Naturalist() {
   <section
     class="naturalist"
-    class.hinting={game.hint is not none}
+    class.hinting={conversation.hint is not none}
     aria-label="The ship’s naturalist"
   >
     <Portrait/>

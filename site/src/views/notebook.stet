@@ -1,4 +1,5 @@
 // The page of the naturalist's notebook that has the score and the answers so far.
+import ../state/conversation
 import ../state/finale
 import ../state/game
 import ./cough_button { CoughButton }
@@ -36,7 +37,7 @@ view Progress() {
       drawing={game.round.drawing}
       label="Your notes"
       is_growing
-      cited={game.hint?.reason else []}
+      cited={conversation.hint?.reason else []}
     />
   }
 

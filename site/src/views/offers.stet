@@ -4,9 +4,11 @@ import icons { Icon }
 import ../picture/species { name_of }
 import ../rules/hints { Gist }
 import ../rules/nesting { Fish }
+import ../state/conversation
 import ../state/finale
 import ../state/game
 import ../state/hinting
+import ../state/moving
 import ../state/stage
 
 pub view Offers() {
@@ -42,18 +44,22 @@ view ExhibitButtons() {
 
 view PlayButtons() {
   <div class="moves">
-    match game.picked {
+    match conversation.picked {
       [only] => <MoveButton fish={only} host={none}/>
       [first, second] => {
         <MoveButton fish={first} host={second}/>
         <MoveButton fish={second} host={first}/>
       }
-      else => if game.hint is some(hint) { <FollowButton gist={hint.gist}/> }
+      else => if conversation.hint is some(hint) { <FollowButton gist={hint.gist}/> }
     }
   </div>
   <div class="requests">
-    if game.hint is none {
-      <button class="primary ask" disabled={game.question is none} on.click={game.ask()}>
+    if conversation.hint is none {
+      <button
+        class="primary ask"
+        disabled={conversation.question is none}
+        on.click={conversation.ask_about_picked()}
+      >
         "Ask"
       </button>
     }
@@ -66,13 +72,15 @@ view FollowButton(gist: Gist) {
   match gist {
     :wrong(places) => <MoveButton fish={places[0].fish} host={none}/>
     :belongs(place) => <MoveButton fish={place.fish} host={place.host}/>
-    :ask(question) => <button on.click={game.ask_about(question)}>"Ask about these two"</button>
+    :ask(question) => <button on.click={conversation.ask_about(question)}>
+      "Ask about these two"
+    </button>
   }
 }
 
 view MoveButton(fish: Fish, host: Fish?) {
-  if game.is_new_place(fish, host) {
-    <button on.click={game.move(fish, host)}>
+  if moving.is_new_place(fish, host) {
+    <button on.click={moving.move(fish, host)}>
       if host is some(outer) {
         "Put {name_of(fish)} in {name_of(outer)}"
       } else {
@@ -95,8 +103,8 @@ pub view UndoButtons() {
       class="ghost icon"
       aria-label="Undo"
       data-tip="Undo"
-      disabled={not game.can_undo}
-      on.click={game.undo_move()}
+      disabled={not moving.can_undo}
+      on.click={moving.undo_move()}
     >
       <Icon name={icons.undo_2}/>
     </button>
@@ -104,8 +112,8 @@ pub view UndoButtons() {
       class="ghost icon"
       aria-label="Redo"
       data-tip="Redo"
-      disabled={not game.can_redo}
-      on.click={game.redo_move()}
+      disabled={not moving.can_redo}
+      on.click={moving.redo_move()}
     >
       <Icon name={icons.redo_2}/>
     </button>

@@ -1,5 +1,6 @@
 // What the naturalist says at each moment.
 import ../picture/species { name_of }
+import ../state/conversation
 import ../state/finale
 import ../state/game
 import ./wording { answer_sentence, hint_sentence, reason_sentence, whereabouts }
@@ -13,7 +14,7 @@ pub live remark = match finale.show {
 }
 
 fn remark_on_picks() -> Remark {
-  match game.picked {
+  match conversation.picked {
     [only] => Remark {
       headline: "The {name_of(only)}, and who else?",
       detail: "Pick a second fish.",
@@ -22,11 +23,11 @@ fn remark_on_picks() -> Remark {
       headline: "The {name_of(first)} and the {name_of(second)}.",
       detail: "Shall I name the innermost fish that is or contains both?",
     }
-    else => remark_on(game.news)
+    else => remark_on(conversation.news)
   }
 }
 
-fn remark_on(news: game.News) -> Remark {
+fn remark_on(news: conversation.News) -> Remark {
   match news {
     :arrived if not game.clues.is_empty() => remark_on_drawing()
     :arrived => Remark {

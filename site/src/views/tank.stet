@@ -5,6 +5,7 @@ import ../picture/layout { Pose }
 import ../picture/species { name_of }
 import ../rules/nesting { Fish, swallower }
 import ../state/carrying
+import ../state/conversation
 import ../state/finale
 import ../state/game
 import ../state/spotlight
@@ -60,11 +61,11 @@ view Swimmer(fish: Fish, pose: Pose) {
     tabindex={if not game.round.is_over { "0" }}
     aria-label={name_of(fish)}
     aria-description={whereabouts(stage.nesting, fish)}
-    aria-pressed={if not game.round.is_over { game.picked.has(fish) }}
+    aria-pressed={if not game.round.is_over { conversation.picked.has(fish) }}
     on.pointerdown={carrying.press(fish, event)}
     on.click={carrying.click(fish)}
-    on.keydown.enter={if not event.repeat { game.pick(fish) }}
-    on.keydown.space.prevent={if not event.repeat { game.pick(fish) }}
+    on.keydown.enter={if not event.repeat { conversation.pick(fish) }}
+    on.keydown.space.prevent={if not event.repeat { conversation.pick(fish) }}
   >
     <rect
       class="ring"
