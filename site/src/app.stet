@@ -24,12 +24,12 @@ import ./views/tank { Water }
 // No view or handler can deal the hidden dinner for itself. The page gets only the player's Round
 // and the solver's Rival, whose claims say what they give out. Saving gets only a finished round's
 // stars.
-claim never uses Dinner.deal except [game.saved_round, game.take_up, game.rival_for, Sitting.stars]
-claim never uses Round.new except [game.saved_round, game.take_up, Sitting.stars]
+claim never uses Dinner.deal except [game.saved_round, game.rival_for, Sitting.stars]
+claim never uses Round.new except [game.saved_round, Sitting.stars]
 
 // Nor can one question or finish a copy of the round, where the player wouldn't pay for it.
-claim never uses Round.ask except [game.ask, game.saved_round, game.take_up, Sitting.stars]
-claim never uses Round.finish except [game.finish, game.saved_round, game.take_up, Sitting.stars]
+claim never uses Round.ask except [game.ask, game.saved_round, Sitting.stars]
+claim never uses Round.finish except [game.finish, game.saved_round, Sitting.stars]
 
 // Nor can one work out a hint that the round doesn't charge for, or go around the warning.
 claim never uses hint_for except [game.take_hint]

@@ -98,7 +98,7 @@ test "a gamble isn't taken on a drawing that another tab has spoiled since the w
   expect tab.has_text(role(:dialog), "has 1 fish in open water")
 }
 
-type Elsewhere = asks | moves | undoes | coughs | picks | changes_meal
+type Elsewhere = asks | moves | undoes | coughs | picks | changes_meal | leaves
 
 test "a warning stays up for just as long as the round is the one that it was about" {
   set_time_limit(2m)
@@ -113,9 +113,10 @@ test "a warning stays up for just as long as the round is the one that it was ab
     :coughs => for button in [cough, "Give up"] { other.click(button) }
     :picks => type_keys(other, "d f")
     :changes_meal => other.click(css("#meal-snack"))
+    :leaves => other.click("New dinner")
   }
 
-  expect tab.is_visible("Give up") == (deed is :picks | :changes_meal)
+  expect tab.is_visible("Give up") == (deed is :picks | :changes_meal | :leaves)
   expect tab.is_visible("Not this time") == (deed == :coughs)
 }
 

@@ -120,15 +120,15 @@ fn Sitting.is_played(self) -> Bool {
 
 fn Sitting.is_waiting(self) -> Bool { @is_played() and not @is_over and not @is_left }
 
-// A tab that was asleep may have missed what another did, so its news is added to what's saved.
-fn Sitting.followed_by(self, news: Sitting, move: Move?) -> Sitting {
+// A tab that was asleep may have missed what another did, so its round is added to what's saved.
+fn Sitting.followed_by(self, latest: Sitting, move: Move?) -> Sitting {
   if @is_over { return self }
-  unheard = news.questions.filter(asked => not @questions.any(it => it.is_same_as(asked)))
-  paid_hints = @paid_hints + news.paid_hints.filter(gist => not @paid_hints.has(gist))
+  unheard = latest.questions.filter(asked => not @questions.any(it => it.is_same_as(asked)))
+  paid_hints = @paid_hints + latest.paid_hints.filter(gist => not @paid_hints.has(gist))
   var drawing = @drawing()
   if move is some(made) { drawing.move(made.fish, made.host) }
-  hosts = if news.is_over { news.hosts } else { drawing.hosts }
-  Sitting { ..news, questions: @questions + unheard, paid_hints, hosts }
+  hosts = if latest.is_over { latest.hosts } else { drawing.hosts }
+  Sitting { ..latest, questions: @questions + unheard, paid_hints, hosts }
 }
 
 // `sitting` is the round as one tab has it, and `move` is the one that the player has just made

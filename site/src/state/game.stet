@@ -9,11 +9,11 @@ import ../rules/prospect { prospect_for }
 import ../rules/rival { Rival }
 import ../rules/round { Round }
 import ./address
-import ./moving
 import ./saved
 
 pub var dinner = address.first_dinner()
 pub var round = saved_round(@dinner)
+pub live sitting = Sitting(@dinner, @round)
 
 // Counting is slow enough to notice, so these two keep it from being redone after every move.
 pub live size = @round.size()
@@ -61,59 +61,18 @@ pub fn finish() {
 
 pub fn open(dinner: Dinner) {
   @dinner = dinner
-  @round = saved_round(dinner)
-  save()
+  reload_round()
+  count_as_opened()
 }
 
-// app.stet claims that only these and `take_up` lead to a deal, so they have to stay private.
-fn saved_round(dinner: Dinner) -> Round { saved.diary.round_for(dinner) }
+pub fn reload_round() { @round = saved_round(@dinner) }
 
-fn rival_for(dinner: Dinner) -> Rival { Rival(dinner) }
-
-live sitting = Sitting(@dinner, @round)
-live saved_sitting = saved.diary.sitting_for(@dinner)
+// Saving a dinner makes it the latest, and has it wait again if it was left.
+pub fn count_as_opened() { save() }
 
 fn save(made: Move? = none) { saved.record(@sitting, made) }
 
-// The first dinner is remembered just as one that's opened later is. So is one whose page Back
-// brings out of the browser's cache.
-task note_arrival {
-  loop {
-    save()
-    await Window.wait_for(["pageshow"])
-  }
-}
+// app.stet claims that only these two lead to a deal, so they have to stay private.
+fn saved_round(dinner: Dinner) -> Round { saved.diary.round_for(dinner) }
 
-// Another tab may be playing the same dinner.
-task catch_up {
-  restart on @saved_sitting
-
-  if @saved_sitting is some(newer) and newer != @sitting { take_up(newer) }
-}
-
-// A tab that was asleep would otherwise go on promising stars that another has spent.
-task wake_up {
-  loop {
-    await Window.wait_for(["visibilitychange", "pageshow"])
-    look_for_news()
-  }
-}
-
-// A tab that was asleep would otherwise charge for a hint, catch up, and so take the hint away.
-pub fn look_for_news() {
-  known = copy @saved_sitting
-  saved.read_again()
-  if @saved_sitting != known and @saved_sitting is some(newer) { take_up(newer) }
-}
-
-fn take_up(newer: Sitting) {
-  replayed = newer.replay()
-  if replayed == @round { return }
-
-  // Another tab's hint moves nothing and asks nothing, so it interrupts nothing here.
-  is_only_hints = replayed.clues == @round.clues
-    and replayed.drawing == @round.drawing
-    and replayed.is_over == @round.is_over
-  @round = replayed
-  if not is_only_hints { moving.start_afresh() }
-}
+fn rival_for(dinner: Dinner) -> Rival { Rival(dinner) }

@@ -3,6 +3,7 @@ import widgets/dialog
 
 import ./conversation
 import ./game
+import ./other_tabs
 
 // She has a hint to give just when the drawing is in doubt.
 live needs_warning =
@@ -14,7 +15,8 @@ pub var times_hinted = 0
 pub action request() {
   skip if running
 
-  game.look_for_news()
+  // A tab that was asleep would otherwise charge for a hint, catch up, and so take the hint away.
+  other_tabs.check_for_missed_saves()
   if @needs_warning {
     is_sure = await dialog.confirm(
       "Take a hint?",
