@@ -1,14 +1,14 @@
 import random
-import test_tabs { BrowserTab, css, open_tab, wait }
+import test_tabs { css, wait }
 
 import ./playing {
-  ask, best, cough, draw_lunch, figures, hosts, notes, open_lunch, pick, picked, put,
+  ask, best, cough, draw_lunch, figures, hosts, notes, open_dinner, open_lunch, pick, picked, put,
 }
 
 with test_tabs
 
 test "a first visit, or a broken link, gets a lunch with an address of its own" {
-  tab = open_tab(each("/", "/?dinner=tea-7"))
+  tab = open_dinner(each(none, "tea-7"))
   expect tab.address().starts_with("/?dinner=lunch-") and tab.count(css(".swimmer")) == 7
 }
 
@@ -123,7 +123,7 @@ test "stars aren't lost by closing the tab in the middle of the coughing" {
   tab.click("Gamble")
   wait(3s)
   tab.close()
-  expect best(open_tab("/?dinner=snack-1"), "lunch") == "2 of 3 stars"
+  expect best(open_dinner("snack-1"), "lunch") == "2 of 3 stars"
 }
 
 test "a second tab on the dinner doesn't give the stars away before the coughing is over" {
@@ -161,7 +161,7 @@ test "stars are kept once the coughing is over, and a friend gets the same dinne
   expect best(tab, "lunch") == "2 of 3 stars" and best(tab, "snack") == "0 of 3 stars"
   expect tab.is_visible(cough)
 
-  friend = open_tab("/?dinner=lunch-1", browser: "friend")
+  friend = open_dinner("lunch-1", browser: "friend")
   ask(friend, "Dragonfish", "Fangtooth")
   expect notes(friend) == ["D & F meet in E"] and hosts(friend) == "------"
 }

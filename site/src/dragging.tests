@@ -1,6 +1,6 @@
-import test_tabs { BrowserTab, css, role, wait }
+import test_tabs { BrowserTab, css, role }
 
-import ./playing { cough, settle, hosts, open_lunch, pick, picked, put, speech }
+import ./playing { cough, hosts, open_lunch, pick, picked, put, settle, speech }
 
 with test_tabs
 

@@ -1,7 +1,7 @@
-import test_tabs { BoundingBox, BrowserTab, css, wait }
+import test_tabs { BoundingBox, BrowserTab, css }
 
 import ./playing {
-  settle, ask, draw_lunch, figures, hosts, marks, open_lunch, pick, picked, put, speech,
+  ask, draw_lunch, figures, hosts, marks, open_lunch, pick, picked, put, settle, speech,
 }
 
 with test_tabs

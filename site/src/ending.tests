@@ -1,8 +1,7 @@
 import test_tabs { css, role, wait }
 
 import ./playing {
-  ask, cough, draw_lunch, figures, hosts, open_lunch, picked, put, pin_down_lunch, speech,
-  type_keys,
+  ask, cough, draw_lunch, hosts, open_lunch, picked, pin_down_lunch, put, speech, type_keys,
 }
 
 with test_tabs

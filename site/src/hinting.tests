@@ -1,9 +1,9 @@
 // What the naturalist hints, and what it costs.
-import test_tabs { BrowserTab, css, open_tab, role }
+import test_tabs { BrowserTab, css, role }
 
 import ./playing {
   accept_hint, best, cough, figures, follow_hints, hints_button, hints_taken, hosts, marks, no_hint,
-  notes, open_lunch, picked, speech, take_hint, type_keys, verdict,
+  notes, open_dinner, open_lunch, picked, speech, take_hint, type_keys, verdict,
 }
 
 with test_tabs
@@ -151,8 +151,7 @@ test "her hints alone unpack a lunch" {
 
 test "her hints alone unpack a banquet" {
   set_time_limit(3m)
-  tab = open_tab("/?dinner=banquet-1")
-  tab.set_frame_rate(2)
+  tab = open_dinner("banquet-1", frame_rate: 2)
   expect follow_hints(tab).size == 31 and hosts(tab) == "ILSCSGCFDBCI"
   finish(tab)
   expect verdict(tab)[1]

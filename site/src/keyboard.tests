@@ -1,6 +1,6 @@
-import test_tabs { BrowserTab, css, open_tab, role }
+import test_tabs { BrowserTab, css, role }
 
-import ./playing { cough, hosts, notes, open_lunch, picked, speech, type_keys }
+import ./playing { cough, hosts, notes, open_dinner, open_lunch, picked, speech, type_keys }
 
 with test_tabs
 
@@ -47,7 +47,11 @@ test "capitals pick, ask and move, and Undo and Redo keep their keys" {
 test "every letter does just the same as a capital, whether none, one or two fish are picked" {
   set_time_limit(2m)
   (way, picks) = (each(Capitals.all), each("", "a", "a s"))
-  (small, capital) = (open_banquet("small"), open_banquet("capital"))
+  small = open_dinner("banquet-1", frame_rate: 2, browser: "small")
+  capital = open_dinner("banquet-1", frame_rate: 2, browser: "capital")
+
+  // The Anglerfish starts in a belly, so that it can be taken out.
+  for tab in [small, capital] { type_keys(tab, "a b p") }
   for letter in "a b c d e f g h i j k l m n o p q r s t u v w x y z".words() {
     for tab in [small, capital] { type_keys(tab, "escape {picks}") }
     small.press(letter)
@@ -56,14 +60,6 @@ test "every letter does just the same as a capital, whether none, one or two fis
   }
 
   expect hosts(capital) == hosts(small) and notes(capital) == notes(small)
-}
-
-// The Anglerfish starts in a belly, so that it can be taken out.
-fn open_banquet(browser: Str) -> BrowserTab {
-  tab = open_tab("/?dinner=banquet-1", browser: browser)
-  tab.set_frame_rate(2)
-  type_keys(tab, "a b p")
-  tab
 }
 
 test "keys that don't apply do nothing, and nor does the initial of a fish that isn't here" {

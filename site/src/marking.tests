@@ -1,9 +1,10 @@
 // The marks beside the notes, and what the naturalist says of a drawing that isn't finished.
 import random
-import test_tabs { BrowserTab, css, open_tab, role }
+import test_tabs { BrowserTab, css, role }
 
 import ./playing {
-  ask, cough, figures, marks, notes, open_lunch, pick_both, put, ruled_out, speech, type_keys,
+  ask, cough, figures, marks, notes, open_dinner, open_lunch, pick_both, put, ruled_out, speech,
+  type_keys,
 }
 import ./rules/clues { Clue, Question }
 import ./rules/dinner { Dinner }
@@ -98,8 +99,7 @@ test "she counts the crosses as soon as an answer contradicts the drawing" {
 }
 
 test "ruling out a drawing at a banquet costs no question, and leaves the count alone" {
-  tab = open_tab("/?dinner=banquet-841236")
-  tab.set_frame_rate(2)
+  tab = open_dinner("banquet-841236", frame_rate: 2)
   type_keys(tab, "i a q  d a q")
   before = figures(tab)
   expect notes(tab) == ["I holds A", "D & A meet in L"]
@@ -168,8 +168,7 @@ test "after any questions and moves, she says what trying every way of finishing
   set_time_limit(2m)
   number = each(1..=6)
   dinner = Dinner { meal: :lunch, number }
-  tab = open_tab("/?dinner={dinner.code()}")
-  tab.set_frame_rate(2)
+  tab = open_dinner(dinner.code(), frame_rate: 2)
   var rng = random.new(number), round = Round(dinner.deal())
   for _ in 0..30 {
     (first, second) = (any_fish(edit rng, round.size()), any_fish(edit rng, round.size()))

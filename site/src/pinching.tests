@@ -2,7 +2,7 @@
 import random
 import test_tabs { BrowserTab, css, role }
 
-import ./playing { hosts, open_on_phone, picked, settle, type_keys }
+import ./playing { hosts, open_dinner, picked, settle, type_keys }
 
 with test_tabs
 
@@ -27,7 +27,7 @@ fn expect_untouched(tab: BrowserTab) {
 type Pinch = from_a_fish | onto_a_fish | during_a_drag
 
 test "a pinch moves no fish, and a drag straight afterwards does" {
-  tab = open_on_phone("banquet-1", 360, 640)
+  tab = open_dinner("banquet-1", window: (360, 640), has_touch: true)
   match each(Pinch.from_a_fish, :onto_a_fish, :during_a_drag) {
     :from_a_fish => {
       touch(tab, fangtooth, 1)
@@ -77,7 +77,7 @@ fn land(tab: BrowserTab, place: Str, finger: Int) {
 test "no touch that has had two fingers down moves or picks a fish, whatever the fingers do" {
   set_time_limit(4m)
   var rng = random.new(each(1..=2))
-  tab = open_on_phone("lunch-1", 800, 1600)
+  tab = open_dinner("lunch-1", window: (800, 1600), has_touch: true)
   type_keys(tab, "d b p  e f")
   settle()
   for _ in 0..12 {

@@ -1,25 +1,33 @@
 // Steps and readings that the page's tests share.
-import test_tabs { BrowserTab, css, open_blank_tab, open_tab, role, wait }
+import test_tabs { BrowserTab, css, open_blank_tab, role, wait }
 
 import ./picture/species { initial_of }
 import ./rules/nesting { Fish }
 
-// In this dinner the Swallower holds the Anglerfish and the Coffinfish. Inside the Anglerfish is
-// the Eelpout, which holds the Barreleye and the Fangtooth. The Barreleye holds the Dragonfish.
-pub fn open_lunch() -> BrowserTab {
-  tab = open_tab("/?dinner=lunch-1")
-  tab.set_frame_rate(5)
+// Opens a dinner's link, or the page with no link. `saved` is the diary that the browser starts
+// with. Every frame has to be run, so a long test wants a low rate.
+pub fn open_dinner(
+  code: Str?,
+  window: (Int, Int)? = none,
+  has_touch: Bool = false,
+  is_still: Bool = false,
+  frame_rate: Int = 5,
+  browser: Str = "tab",
+  saved: Str? = none,
+) -> BrowserTab {
+  tab = open_blank_tab(browser: browser)
+  if has_touch { tab.add_touch_screen() }
+  if window is some((width, height)) { tab.resize(width, height) }
+  if is_still { tab.set_reduced_motion(true) }
+  if saved is not none { tab.store(:local, diary_key, saved) }
+  tab.set_frame_rate(frame_rate)
+  tab.visit(if code is some(dinner) { "/?dinner={dinner}" } else { "/" })
   tab
 }
 
-pub fn open_on_phone(dinner: Str, width: Int, height: Int) -> BrowserTab {
-  tab = open_blank_tab()
-  tab.add_touch_screen()
-  tab.resize(width, height)
-  tab.set_frame_rate(5)
-  tab.visit("/?dinner={dinner}")
-  tab
-}
+// In this dinner the Swallower holds the Anglerfish and the Coffinfish. Inside the Anglerfish is
+// the Eelpout, which holds the Barreleye and the Fangtooth. The Barreleye holds the Dragonfish.
+pub fn open_lunch() -> BrowserTab { open_dinner("lunch-1") }
 
 // Waits for the fish to reach their places.
 pub fn settle() { wait(1s) }

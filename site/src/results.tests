@@ -1,7 +1,7 @@
-import test_tabs { BrowserTab, css, open_blank_tab, open_tab, role, wait }
+import test_tabs { BrowserTab, css, role, wait }
 
 import ./playing {
-  ask, best, cough, diary_key, draw_lunch, figures, hosts, notes, open_lunch, pick_both,
+  ask, best, cough, draw_lunch, figures, hosts, notes, open_dinner, open_lunch, pick_both,
   pin_down_lunch, put, type_keys, verdict,
 }
 import ./rules/dinner { Dinner }
@@ -50,8 +50,7 @@ test "as many questions as the solver is a tie, and one more loses a star" {
 
 test "against a solver's 3, four questions get two stars and five get one" {
   asked = each(4, 5)
-  tab = open_tab("/?dinner=snack-6")
-  tab.set_frame_rate(2)
+  tab = open_dinner("snack-6", frame_rate: 2)
   for keys in ["a b q", "a c q", "a d q", "b c q", "b d q"][..asked] { type_keys(tab, keys) }
   for fish, host in (Dinner { meal: :snack, number: 6 }).deal().hosts {
     pick_both(tab, fish, host else continue)
@@ -130,13 +129,8 @@ test "against a solver's 8, a gamble never ties, and gets two stars up to 12 que
 
 test "a gamble that was saved with three stars shows two, and its meal keeps the three" {
   sitting = `{"dinner":{"meal":"lunch","number":1},"questions":[],"hosts":[null,0,5,0,2,1,5],"is_over":true}`
-  tab = open_blank_tab()
-  tab.store(
-    :local,
-    diary_key,
-    `{"sittings":[` + sitting + `],"bests":[{"meal":"lunch","stars":3}]}`,
-  )
-  tab.visit("/?dinner=lunch-1")
+  diary = `{"sittings":[` + sitting + `],"bests":[{"meal":"lunch","stars":3}]}`
+  tab = open_dinner("lunch-1", saved: diary)
   expect verdict(tab)[0] == "A lucky guess" and verdict(tab)[2] == "2 of 3 stars"
   expect best(tab, "lunch") == "3 of 3 stars"
   tab.visit("/?dinner=snack-1")

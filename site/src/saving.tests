@@ -1,8 +1,8 @@
-import test_tabs { BrowserTab, css, open_blank_tab, open_tab, wait }
+import test_tabs { BrowserTab, css }
 
 import ./playing {
   accept_hint, ask, best, cough, diary_key, draw_lunch, figures, hints_taken, hosts, notes,
-  open_lunch, prospect, put, speech, take_hint, true_lunch, type_keys, verdict,
+  open_dinner, open_lunch, prospect, put, speech, take_hint, true_lunch, type_keys, verdict,
 }
 
 with test_tabs
@@ -34,10 +34,9 @@ test "two tabs on one dinner share its notes, and Undo can't erase the other's w
   expect one.is_disabled("Undo") and other.is_enabled("Undo")
 }
 
-// Gives a tab the diary that was written elsewhere, unheard, as if it had been asleep meanwhile.
+// Gives a tab at the lunch the diary that was written elsewhere, unheard, as if it had been asleep.
 fn sleep_through(tab: BrowserTab, play: fn(BrowserTab)) {
-  awake = open_tab(tab.address(), browser: "awake")
-  awake.set_frame_rate(5)
+  awake = open_dinner("lunch-1", browser: "awake")
   play(awake)
   tab.store(:local, diary_key, awake.stored(:local, diary_key), is_heard: false)
 }
@@ -141,18 +140,13 @@ test "a tab that slept through some play catches up before it gives a hint" {
 }
 
 test "games that were saved before there were hints open as they were" {
-  tab = open_blank_tab()
-  tab.store(
-    :local,
-    diary_key,
-    `{"sittings":[{"dinner":{"meal":"lunch","number":1},"questions":[{"first":4,"second":2},`
-      + `{"first":2,"second":6},{"first":5,"second":1},{"first":1,"second":3}],`
-      + `"hosts":[null,0,5,0,2,1,5],"is_over":true},`
-      + `{"dinner":{"meal":"supper","number":1},"questions":[{"first":1,"second":2}],`
-      + `"hosts":[null,null,null,0,null,null,null,null,null,null],"is_over":false}],`
-      + `"bests":[{"meal":"lunch","stars":3}]}`,
-  )
-  tab.visit("/?dinner=supper-1")
+  diary = `{"sittings":[{"dinner":{"meal":"lunch","number":1},"questions":[{"first":4,"second":2},`
+    + `{"first":2,"second":6},{"first":5,"second":1},{"first":1,"second":3}],`
+    + `"hosts":[null,0,5,0,2,1,5],"is_over":true},`
+    + `{"dinner":{"meal":"supper","number":1},"questions":[{"first":1,"second":2}],`
+    + `"hosts":[null,null,null,0,null,null,null,null,null,null],"is_over":false}],`
+    + `"bests":[{"meal":"lunch","stars":3}]}`
+  tab = open_dinner("supper-1", saved: diary)
   expect figures(tab)[0] == "1" and hosts(tab) == "--S------"
   expect hints_taken(tab) == "" and tab.is_visible("Hint")
   tab.visit("/?dinner=lunch-1")
@@ -170,18 +164,13 @@ test "games that were saved before there were hints open as they were" {
 }
 
 test "games that were saved with hints, and with a dinner left, open as they were" {
-  tab = open_blank_tab()
-  tab.store(
-    :local,
-    diary_key,
-    `{"sittings":[{"dinner":{"meal":"lunch","number":2},"questions":[],"paid_hints":[],`
-      + `"hosts":[null,0,null,null,null,null,null],"is_over":false,"is_left":false},`
-      + `{"dinner":{"meal":"lunch","number":1},"questions":[{"first":4,"second":2}],`
-      + `"paid_hints":[{"ask":{"first":1,"second":3}}],`
-      + `"hosts":[null,0,null,null,null,null,null],"is_over":false,"is_left":true}],`
-      + `"bests":[{"meal":"snack","stars":2}]}`,
-  )
-  tab.visit("/?dinner=snack-1")
+  diary = `{"sittings":[{"dinner":{"meal":"lunch","number":2},"questions":[],"paid_hints":[],`
+    + `"hosts":[null,0,null,null,null,null,null],"is_over":false,"is_left":false},`
+    + `{"dinner":{"meal":"lunch","number":1},"questions":[{"first":4,"second":2}],`
+    + `"paid_hints":[{"ask":{"first":1,"second":3}}],`
+    + `"hosts":[null,0,null,null,null,null,null],"is_over":false,"is_left":true}],`
+    + `"bests":[{"meal":"snack","stars":2}]}`
+  tab = open_dinner("snack-1", saved: diary)
   expect best(tab, "snack") == "2 of 3 stars"
   tab.click(css("#meal-lunch"))
   expect tab.address() == "/?dinner=lunch-2" and hosts(tab) == "S-----"
@@ -234,8 +223,6 @@ test "a hint loses nothing when storage is full" {
 }
 
 test "storage that can't be read is passed over" {
-  tab = open_blank_tab()
-  tab.store(:local, diary_key, "[fish")
-  tab.visit("/")
+  tab = open_dinner(none, saved: "[fish")
   expect figures(tab)[0] == "0"
 }

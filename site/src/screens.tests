@@ -1,9 +1,9 @@
 import json
-import test_tabs { BrowserTab, css, open_blank_tab, role, wait }
+import test_tabs { BrowserTab, css, role, wait }
 
 import ./playing {
-  accept_hint, ask, cough, diary_key, follow_hints, give_up, hints_button, is_in_view, open_lunch,
-  open_on_phone, pick, prospect, ruled_out, settle, speech, take_hint, true_lunch, type_keys,
+  accept_hint, cough, follow_hints, give_up, hints_button, is_in_view, open_dinner, open_lunch,
+  pick, prospect, ruled_out, settle, speech, take_hint, true_lunch, type_keys,
 }
 import ./rules/clues { Question }
 import ./rules/diary { Diary, Sitting }
@@ -12,10 +12,7 @@ import ./rules/dinner { Dinner }
 with test_tabs
 
 test "a banquet fits a phone, with every fish and the Ask button on the first screen" {
-  tab = open_blank_tab()
-  tab.resize(360, 740)
-  tab.set_frame_rate(5)
-  tab.visit("/?dinner=banquet-1")
+  tab = open_dinner("banquet-1", window: (360, 740))
   expect tab.attribute(css("#tank"), "viewBox") == "0 0 440 580"
   pick(tab, "Hatchetfish")
   pick(tab, "Lanternfish")
@@ -53,10 +50,7 @@ test "the tank holds still while the naturalist's words and buttons change" {
 test "a long answer and its objection are on a small phone's first screen, with nothing over them" {
   set_time_limit(2m)
   (width, height) = each((320, 568), (360, 640), (375, 667), (430, 740), (431, 740), (1180, 700))
-  tab = open_blank_tab()
-  tab.resize(width, height)
-  tab.set_frame_rate(2)
-  tab.visit("/?dinner=banquet-841236")
+  tab = open_dinner("banquet-841236", window: (width, height), frame_rate: 2)
   (whole, sea) = (tab.bounding_box(css(".deep")), tab.bounding_box(css(".sea")))
   type_keys(tab, "i d p  i a q")
 
@@ -101,10 +95,7 @@ test "a hint about three fish is on a small phone's first screen, under the whol
 test "a hint about eleven fish is on the first screen too, and leaves most of the tank in view" {
   set_time_limit(2m)
   (width, height) = each((320, 568), (360, 640), (431, 740), (768, 600), (1180, 700))
-  tab = open_blank_tab()
-  tab.resize(width, height)
-  tab.set_frame_rate(2)
-  tab.visit("/?dinner=banquet-1")
+  tab = open_dinner("banquet-1", window: (width, height), frame_rate: 2)
   sea = tab.bounding_box(css(".sea"))
 
   // The Icefish holds the Anglerfish, and is drawn eleven bellies down inside it.
@@ -118,9 +109,7 @@ test "a hint about eleven fish is on the first screen too, and leaves most of th
 
 test "the Hint button covers no victim" {
   set_time_limit(2m)
-  tab = open_blank_tab()
-  tab.set_reduced_motion(true)
-  tab.visit("/?dinner={each("snack", "lunch", "supper", "banquet")}-1")
+  tab = open_dinner(each("snack-1", "lunch-1", "supper-1", "banquet-1"), is_still: true)
   for keys in ["", "a s p  b a p  c b p"] {
     type_keys(tab, keys)
     for width in [320, 600, 601, 1001, 1440] {
@@ -193,7 +182,7 @@ test "nothing runs off the side of the notebook or the help, at any width from 3
 
 test "every button after the cough is whole on a small phone, and Watch again can be tapped" {
   (width, height) = each((320, 568), (344, 700), (360, 640))
-  tab = open_on_phone("banquet-1", width, height)
+  tab = open_dinner("banquet-1", window: (width, height), has_touch: true)
   give_up(tab)
   for (frame, names) in [
     (".deep", "Watch again,Set free,The truth,Your drawing"),
@@ -219,7 +208,12 @@ const copied = css(".page :not(:has(*))", text: "Copied a link to this very dinn
 
 test "the word that a link was copied can be seen, and covers no button" {
   is_phone = each(false, true)
-  tab = if is_phone { open_on_phone("lunch-1", 320, 568) } else { open_lunch() }
+  tab = if is_phone {
+    open_dinner("lunch-1", window: (320, 568), has_touch: true)
+  } else {
+    open_lunch()
+  }
+
   give_up(tab)
   tab.hover("Challenge a friend")
   another = tab.bounding_box("Another lunch")
@@ -262,10 +256,7 @@ fn open_results(asked: Size) -> BrowserTab {
 
   dinner = Dinner { meal: :banquet, number: 2 }
   sitting = Sitting { dinner, questions: questions[..asked], hosts: [], is_over: true }
-  tab = open_blank_tab()
-  tab.store(:local, diary_key, json.encode(Diary { sittings: [sitting] }))
-  tab.visit("/")
-  tab
+  open_dinner(none, saved: json.encode(Diary { sittings: [sitting] }))
 }
 
 test "the chart's totals are on the paper and in order, and only coincide in a tie" {
@@ -282,10 +273,7 @@ test "the chart's totals are on the paper and in order, and only coincide in a t
 
 test "the list scrolls to a cited note each time that she cites it, and back for a new note" {
   set_time_limit(2m)
-  tab = open_blank_tab()
-  tab.resize(1280, each(800, 400))
-  tab.set_frame_rate(5)
-  tab.visit("/?dinner=banquet-1")
+  tab = open_dinner("banquet-1", window: (1280, each(800, 400)))
   type_keys(tab, "a b q  c g q  g f q  f c p")
   for other in "c d e f g h i j k l".words() { type_keys(tab, "a {other} q") }
   for other in "d e h i j k l".words() { type_keys(tab, "b {other} q") }
@@ -311,10 +299,7 @@ test "the list scrolls to a cited note each time that she cites it, and back for
 
 test "a cited note stays in view when a round's first hint makes the list shorter" {
   set_time_limit(2m)
-  tab = open_blank_tab()
-  tab.resize(1280, 780)
-  tab.set_frame_rate(5)
-  tab.visit("/?dinner=banquet-1")
+  tab = open_dinner("banquet-1", window: (1280, 780))
   type_keys(tab, "a b q  c g q  g f q  f c p")
   for other in "c d e h i j k l".words() { type_keys(tab, "a {other} q") }
   for other in "d e i".words() { type_keys(tab, "b {other} q") }
@@ -327,10 +312,7 @@ test "a cited note stays in view when a round's first hint makes the list shorte
 
 test "after her hints have unpacked a banquet, a cited note comes into view and the page stays put" {
   set_time_limit(4m)
-  tab = open_blank_tab()
-  tab.resize(1280, 800)
-  tab.set_frame_rate(2)
-  tab.visit("/?dinner=banquet-1")
+  tab = open_dinner("banquet-1", window: (1280, 800), frame_rate: 2)
   _ = follow_hints(tab)
   expect prospect(tab) == "Coughing now earns 1 star."
   type_keys(tab, "f c p")

@@ -1,8 +1,8 @@
 // Until the round is over, the page shows no more of the dinner than the notes and the solver's
 // score.
-import test_tabs { BoundingBox, BrowserTab, css, open_blank_tab }
+import test_tabs { BoundingBox, BrowserTab, css }
 
-import ./playing { cough, pick_both, speech, take_hint, type_keys }
+import ./playing { cough, open_dinner, pick_both, speech, take_hint, type_keys }
 import ./rules/clues { Question, consult }
 import ./rules/dinner { Dinner, Meal, highest_number }
 import ./rules/solver { solve }
@@ -24,14 +24,6 @@ fn twin_of(dinner: Dinner) -> Dinner {
   }
 
   panic("{dinner.code()} has no twin")
-}
-
-fn open_still(dinner: Dinner) -> BrowserTab {
-  tab = open_blank_tab(browser: dinner.code())
-  tab.set_reduced_motion(true)
-  tab.visit("/?dinner={dinner.code()}")
-  tab.set_frame_rate(2)
-  tab
 }
 
 // All that a player could see or hear, but for the address.
@@ -76,7 +68,9 @@ fn in_both(tabs: [BrowserTab], step: fn(BrowserTab)) {
 test "two dinners with the same answers look the same, though one is drawn rightly and one wrongly" {
   set_time_limit(3m)
   dinner = Dinner { meal: each(Meal.all), number: 1 }
-  tabs = [open_still(dinner), open_still(twin_of(dinner))]
+  tabs = [dinner, twin_of(dinner)].map(
+    it => open_dinner(it.code(), is_still: true, frame_rate: 2, browser: it.code())
+  )
   for question in questions {
     in_both(tabs, tab => pick_both(tab, question.first, question.second))
     in_both(tabs, tab => tab.press("q"))

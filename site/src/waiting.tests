@@ -1,9 +1,10 @@
 // Where a meal's button leads.
 import random
-import test_tabs { BrowserTab, css, open_tab, role }
+import test_tabs { BrowserTab, css, role }
 
 import ./playing {
-  cough, figures, give_up, hints_taken, hosts, notes, open_lunch, put, take_hint, type_keys,
+  cough, figures, give_up, hints_taken, hosts, notes, open_dinner, open_lunch, put, take_hint,
+  type_keys,
 }
 
 with test_tabs
@@ -38,7 +39,7 @@ test "a look back at old results doesn't lose a half-played lunch" {
 
 test "nor does a look at a friend's lunch, though the next visit opens that" {
   tab = begin_lunch()
-  open_tab("/?dinner=lunch-2").close()
+  open_dinner("lunch-2").close()
   tab.visit("/")
   expect tab.address() == "/?dinner=lunch-2"
   for _ in 0..2 {
@@ -88,7 +89,7 @@ test "a lunch that's left by New dinner keeps its notes, and only waits once it'
 
 test "a lunch that's waiting in front of me stays there, though another was played since" {
   tab = begin_lunch()
-  type_keys(open_tab("/?dinner=lunch-2"), "a b q")
+  type_keys(open_dinner("lunch-2"), "a b q")
   press_meals(tab, "lunch")
   expect tab.address() == "/?dinner=lunch-1"
   press_meals(tab, "snack lunch")
@@ -130,7 +131,7 @@ test "a lunch with a hint and a move, but no notes, is left with no warning and 
 test "Keep going doesn't leave a lunch" {
   tab = begin_lunch()
   for button in ["New dinner", "Keep going"] { tab.click(button) }
-  open_tab("/?dinner=lunch-2").close()
+  open_dinner("lunch-2").close()
   press_meals(tab, "snack lunch")
   expect tab.address() == "/?dinner=lunch-1"
 }
@@ -189,7 +190,7 @@ const steps: List<Step> = [
 test "whatever two tabs open, play and leave, a meal's button leads to the dinner that's waiting" {
   set_time_limit(4m)
   var rng = random.new(each(1..=3))
-  tabs = [open_lunch(), open_tab("/?dinner=lunch-2")]
+  tabs = [open_lunch(), open_dinner("lunch-2")]
   var memory = Memory {}
 
   // There's something to lose from the start.

@@ -1,6 +1,6 @@
-import test_tabs { css, open_tab }
+import test_tabs { css }
 
-import ./playing { cough, figures, hosts, pick_both }
+import ./playing { cough, figures, hosts, open_dinner, pick_both }
 import ./rules/dinner { Dinner }
 import ./rules/solver { solve }
 
@@ -9,8 +9,7 @@ with test_tabs
 test "a player who asks the solver's questions at a banquet is sure just as soon, and ties" {
   set_time_limit(2m)
   secret = Dinner { meal: :banquet, number: 1 }.deal()
-  tab = open_tab("/?dinner=banquet-1")
-  tab.set_frame_rate(2)
+  tab = open_dinner("banquet-1", frame_rate: 2)
   notebook = solve(secret)
   for clue in notebook {
     expect figures(tab)[2] != "1"
@@ -31,7 +30,7 @@ test "a player who asks the solver's questions at a banquet is sure just as soon
 }
 
 test "the tank gives nothing away: different dinners start with the same picture" {
-  (one, other) = (open_tab("/?dinner=lunch-1"), open_tab("/?dinner=lunch-2"))
+  (one, other) = (open_dinner("lunch-1"), open_dinner("lunch-2"))
   expect one.bounding_boxes(css(".ring, .wall")) == other.bounding_boxes(css(".ring, .wall"))
   expect hosts(one) == hosts(other)
 }
