@@ -3,6 +3,7 @@ import test_tabs { css, wait }
 
 import ./playing {
   ask, best, cough, draw_lunch, figures, hosts, notes, open_dinner, open_lunch, pick, picked, put,
+  start_coughing,
 }
 
 with test_tabs
@@ -40,8 +41,7 @@ test "a dinner that's come back to by its link is waiting after another meal too
   tab = open_lunch()
   ask(tab, "Dragonfish", "Fangtooth")
   tab.visit("/?dinner=lunch-2")
-  tab.click(cough)
-  tab.click("Give up")
+  start_coughing(tab, accept: "Give up")
   tab.visit("/?dinner=lunch-1")
   tab.click(css("#meal-snack"))
   tab.click(css("#meal-lunch"))
@@ -70,8 +70,7 @@ test "however a dinner was reached, its meal and the next visit lead back to it 
       }
       :new_dinner => tab.click("New dinner")
       :give_up => if not finished.has(here) {
-        tab.click(cough)
-        tab.click("Give up")
+        start_coughing(tab, accept: "Give up")
         finished.add(here)
       }
       :next_visit => {
@@ -97,8 +96,7 @@ test "a new dinner is confirmed if there are notes to leave, and Back returns to
 
 test "changing meal in the middle of the coughing stops it" {
   tab = open_lunch()
-  tab.click(cough)
-  tab.click("Give up")
+  start_coughing(tab, accept: "Give up")
   wait(4s)
   tab.click(css("#meal-snack"))
   wait(4s)
@@ -108,8 +106,7 @@ test "changing meal in the middle of the coughing stops it" {
 test "stars aren't lost by leaving in the middle of the coughing" {
   tab = open_lunch()
   draw_lunch(tab)
-  tab.click(cough)
-  tab.click("Gamble")
+  start_coughing(tab, accept: "Gamble")
   wait(3s)
   expect best(tab, "lunch") == "0 of 3 stars"
   tab.click(css("#meal-snack"))
@@ -119,8 +116,7 @@ test "stars aren't lost by leaving in the middle of the coughing" {
 test "stars aren't lost by closing the tab in the middle of the coughing" {
   tab = open_lunch()
   draw_lunch(tab)
-  tab.click(cough)
-  tab.click("Gamble")
+  start_coughing(tab, accept: "Gamble")
   wait(3s)
   tab.close()
   expect best(open_dinner("snack-1"), "lunch") == "2 of 3 stars"
@@ -129,8 +125,7 @@ test "stars aren't lost by closing the tab in the middle of the coughing" {
 test "a second tab on the dinner doesn't give the stars away before the coughing is over" {
   (tab, other) = (open_lunch(), open_lunch())
   draw_lunch(tab)
-  tab.click(cough)
-  tab.click("Gamble")
+  start_coughing(tab, accept: "Gamble")
   wait(3s)
   expect best(tab, "lunch") == "0 of 3 stars" and best(other, "lunch") == "2 of 3 stars"
   wait(10s)
@@ -151,8 +146,7 @@ test "going Back from the question about giving up ends neither dinner" {
 test "stars are kept once the coughing is over, and a friend gets the same dinner unspoiled" {
   tab = open_lunch()
   draw_lunch(tab)
-  tab.click(cough)
-  tab.click("Gamble")
+  start_coughing(tab, accept: "Gamble")
   expect best(tab, "lunch") == "0 of 3 stars"
   tab.click("Skip")
   tab.click("Challenge a friend")

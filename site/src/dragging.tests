@@ -1,6 +1,6 @@
 import test_tabs { BrowserTab, css, role }
 
-import ./playing { cough, hosts, open_lunch, pick, picked, put, settle, speech }
+import ./playing { give_up_by_keys, hosts, open_lunch, pick, picked, put, settle, speech }
 
 with test_tabs
 
@@ -101,7 +101,7 @@ test "going Back to a smaller dinner in the middle of a drag drops nothing" {
 test "a fish that's dropped after the round has ended isn't a move, and leaves nothing to undo" {
   tab = open_lunch()
   carry(tab, "Eelpout", 480.0, 400.0)
-  for button in [cough, "Give up", "Skip"] { tab.press_in(button, "enter") }
+  give_up_by_keys(tab)
   settle()
   tab.point_at(css("#fish-1"), 40.0, 40.0)
   expect tab.count(css(".carried")) == 1

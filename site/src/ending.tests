@@ -1,7 +1,8 @@
 import test_tabs { css, role, wait }
 
 import ./playing {
-  ask, cough, draw_lunch, hosts, open_lunch, picked, pin_down_lunch, put, speech, type_keys,
+  ask, cough, draw_lunch, give_up, hosts, open_lunch, picked, pin_down_lunch, put, speech,
+  start_coughing, type_keys,
 }
 
 with test_tabs
@@ -44,8 +45,7 @@ test "a gamble is confirmed first, and a lost one shows the truth and marks the 
   tab.click("Keep going")
   expect hosts(tab) == "CESBAE" and tab.is_enabled("Undo")
 
-  tab.click(cough)
-  tab.click("Gamble")
+  start_coughing(tab, accept: "Gamble")
   expect hosts(tab) == "SESBAE"
   wait(3s)
   expect speech(tab)[1] == "Oh dear. You had it inside the Coffinfish."
@@ -57,8 +57,7 @@ test "a gamble is confirmed first, and a lost one shows the truth and marks the 
 test "after giving up, she says of each fish where it was drawn, and counts the mistakes" {
   tab = open_lunch()
   put(tab, "Coffinfish", "Swallower")
-  tab.click(cough)
-  tab.click("Give up")
+  start_coughing(tab, accept: "Give up")
   expect speech(tab)
     == ["Here is the dinner as it really is.", "Now, a pinch of pepper. Stand well back."]
   wait(3s)
@@ -109,7 +108,7 @@ test "a warning stays up for just as long as the round is the one that it was ab
     :asks => type_keys(other, "d f q")
     :moves => type_keys(other, "c s p")
     :undoes => type_keys(other, "ctrl+z")
-    :coughs => for button in [cough, "Give up"] { other.click(button) }
+    :coughs => start_coughing(other, accept: "Give up")
     :picks => type_keys(other, "d f")
     :changes_meal => other.click(css("#meal-snack"))
     :leaves => other.click("New dinner")
@@ -131,9 +130,7 @@ test "once the truth is out nothing can be asked or moved, and the show can be w
   tab = open_lunch()
   put(tab, "Eelpout", "Coffinfish")
   expect tab.is_visible("Ask") and tab.is_visible("Undo")
-  tab.click(cough)
-  tab.click("Give up")
-  tab.click("Skip")
+  give_up(tab)
   wait(5s)
   tab.click(css("#fish-1"))
   tab.drag(css("#fish-1"), css("#fish-2"))

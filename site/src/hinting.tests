@@ -2,8 +2,9 @@
 import test_tabs { BrowserTab, css, role }
 
 import ./playing {
-  accept_hint, best, cough, figures, follow_hints, hints_button, hints_taken, hosts, marks, no_hint,
-  notes, open_dinner, open_lunch, picked, speech, take_hint, type_keys, verdict,
+  accept_hint, all_but_coffinfish, best, cough, earned, figures, finish, follow_hints, hints_button,
+  hints_taken, hosts, marks, no_hint, notes, open_dinner, open_lunch, picked, settling_questions,
+  speech, take_hint, true_lunch, type_keys, verdict,
 }
 
 with test_tabs
@@ -11,16 +12,9 @@ with test_tabs
 const first_hint = "Ask about the Anglerfish and the Coffinfish."
 const one_hint = "You’ve taken 1 hint."
 
-// These settle the dinner, and draw all of it but the Coffinfish.
-const all_but_c = "d b q  b f q  e a q  a c q  a s p  e a p  b e p  f e p  d b p"
-
 fn ringed(tab: BrowserTab) -> List<Text> { tab.texts(css(".hinted")) }
 
 fn cited(tab: BrowserTab) -> List<Text> { tab.texts(css(".cited .shorthand")) }
-
-fn finish(tab: BrowserTab) {
-  for button in [cough, "Skip"] { tab.click(button) }
-}
 
 test "the first hint is warned of, is paid for once, and suggests the solver's question" {
   tab = open_lunch()
@@ -86,7 +80,7 @@ test "she names three fish whose places can't all be right, and none to spare" {
 
 test "a hint that places a fish costs the third star, in a second tab too" {
   (tab, other) = (open_lunch(), open_lunch())
-  type_keys(tab, all_but_c)
+  type_keys(tab, "{settling_questions}  {all_but_coffinfish}")
   expect take_hint(tab) == "Your notes put the Coffinfish directly inside the Swallower."
   expect ringed(tab) == ["Swallower", "Coffinfish"] and cited(tab).is_empty()
   tab.click(hints_button)
@@ -102,11 +96,11 @@ test "a hint that places a fish costs the third star, in a second tab too" {
 
 test "being told that no hint is needed has no warning, and costs nothing" {
   tab = open_lunch()
-  type_keys(tab, "{all_but_c}  c s p")
+  type_keys(tab, "{settling_questions}  {true_lunch}")
   tab.click("Hint")
   expect speech(tab)[0] == no_hint and hints_taken(tab) == ""
   finish(tab)
-  expect verdict(tab)[0] == "You beat the solver!" and verdict(tab)[2] == "3 of 3 stars"
+  expect verdict(tab)[0] == "You beat the solver!" and earned(tab) == "3 of 3 stars"
 }
 
 test "against a solver's 8, 8 questions and 4 hints get two stars, and a fifth hint gets one" {
@@ -123,15 +117,15 @@ test "against a solver's 8, 8 questions and 4 hints get two stars, and a fifth h
   type_keys(tab, by_hand)
   finish(tab)
   expect verdict(tab)[1].starts_with("You asked 8 questions and took {hints} hints, and the")
-  expect verdict(tab)[2] == stars
+  expect earned(tab) == stars
 }
 
 test "a right gamble with a hint is still a lucky guess" {
   tab = open_lunch()
   _ = take_hint(tab)
-  type_keys(tab, "a s p  e a p  b e p  f e p  d b p  c s p")
-  for button in [cough, "Gamble", "Skip"] { tab.click(button) }
-  expect verdict(tab)[0] == "A lucky guess" and verdict(tab)[2] == "2 of 3 stars"
+  type_keys(tab, true_lunch)
+  finish(tab, accept: "Gamble")
+  expect verdict(tab)[0] == "A lucky guess" and earned(tab) == "2 of 3 stars"
 }
 
 test "her hints alone unpack a lunch" {
@@ -146,7 +140,7 @@ test "her hints alone unpack a lunch" {
   ]
   expect hosts(tab) == "SESBAE" and hints_taken(tab) == "You’ve taken 14 hints."
   finish(tab)
-  expect verdict(tab)[0] == "Dinner unpacked" and verdict(tab)[2] == "1 of 3 stars"
+  expect verdict(tab)[0] == "Dinner unpacked" and earned(tab) == "1 of 3 stars"
 }
 
 test "her hints alone unpack a banquet" {

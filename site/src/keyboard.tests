@@ -1,6 +1,8 @@
 import test_tabs { BrowserTab, css, role }
 
-import ./playing { cough, hosts, notes, open_dinner, open_lunch, picked, speech, type_keys }
+import ./playing {
+  give_up_by_keys, hosts, notes, open_dinner, open_lunch, picked, speech, type_keys,
+}
 
 with test_tabs
 
@@ -121,9 +123,7 @@ test "what each mark on a note means can be found out without a mouse" {
 test "every tooltip is on something that takes the focus, or has its words in the help" {
   tab = open_lunch()
   type_keys(tab, "a e q  d f q  a c q  e a p  d f p")
-  if each(false, true) {
-    for button in [cough, "Give up", "Skip"] { tab.press_in(button, "enter") }
-  }
+  if each(false, true) { give_up_by_keys(tab) }
 
   tab.press_in("How to play", "enter")
   var unexplained = "main [data-tip]:not(button, [tabindex='0'])"

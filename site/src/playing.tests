@@ -57,9 +57,11 @@ pub fn figures(tab: BrowserTab) -> List<Text> { tab.texts(css(".figures dd")) }
 
 pub fn best(tab: BrowserTab, meal: Str) -> Text { tab.name_of(css("#meal-{meal} .stars")) }
 
+pub fn earned(tab: BrowserTab) -> Text { tab.name_of(css("aside .stars")) }
+
 // The results' heading, summary and stars.
 pub fn verdict(tab: BrowserTab) -> List<Text> {
-  tab.texts(css("aside h2, .summary")) + [tab.name_of(css("aside .stars"))]
+  tab.texts(css("aside h2, .summary")) + [earned(tab)]
 }
 
 pub fn hints_taken(tab: BrowserTab) -> Text { tab.texts(css(".hints-taken")).join("") }
@@ -109,9 +111,24 @@ pub fn put(tab: BrowserTab, name: Str, host: Str) {
   settle()
 }
 
-// Ends a round whose drawing is unfinished, and goes straight to its results.
-pub fn give_up(tab: BrowserTab) {
-  for button in [cough, "Give up", "Skip"] { tab.click(button) }
+// Ends the round. `accept` is the button that accepts the warning, if one is due.
+pub fn start_coughing(tab: BrowserTab, accept: Str? = none) {
+  tab.click(cough)
+  if accept is some(button) { tab.click(button) }
+}
+
+// Ends the round, and goes straight to its results, which the coughing holds back.
+pub fn finish(tab: BrowserTab, accept: Str? = none) {
+  start_coughing(tab, accept: accept)
+  expect tab.count(css(".summary")) == 0
+  tab.click("Skip")
+}
+
+pub fn give_up(tab: BrowserTab) { finish(tab, accept: "Give up") }
+
+// This leaves the pointer where it is.
+pub fn give_up_by_keys(tab: BrowserTab) {
+  for button in [cough, "Give up", "Skip"] { tab.press_in(button, "enter") }
 }
 
 // The initial of each victim's host, as a screen reader hears it, with "-" for open water.
@@ -144,8 +161,13 @@ pub fn pin_down_lunch(tab: BrowserTab) {
   ask(tab, "Barreleye", "Fangtooth")
 }
 
-// These keys draw the lunch as it really is.
-pub const true_lunch = "a s p  e a p  b e p  f e p  d b p  c s p"
+// These keys ask about the lunch. Eleven nestings fit three answers, and only one fits all four.
+pub const three_questions = "d b q  b f q  e a q"
+pub const settling_questions = "{three_questions}  a c q"
+
+// These draw the lunch as it really is, without the Coffinfish and with it.
+pub const all_but_coffinfish = "a s p  e a p  b e p  f e p  d b p"
+pub const true_lunch = "{all_but_coffinfish}  c s p"
 
 pub const ruled_out = "Taken together, your notes rule out that drawing."
 pub const no_hint = "You need no hint. Make the swallower cough!"

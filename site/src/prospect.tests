@@ -1,25 +1,19 @@
 // The line that says what a cough is worth.
-import test_tabs { BrowserTab, role }
+import test_tabs { role }
 
 import ./playing {
-  cough, figures, hints_button, open_lunch, prospect, take_hint, true_lunch, type_keys, verdict,
+  all_but_coffinfish, cough, earned, figures, finish, hints_button, open_lunch, prospect,
+  settling_questions, take_hint, true_lunch, type_keys,
 }
 
 with test_tabs
 
 const nothing = "Coughing now earns no stars."
-const settling = "d b q  b f q  e a q  a c q"
 
 // Three nestings still fit after these.
 const thirteen = [
   "a b", "a c", "a d", "a e", "a f", "b c", "b e", "b f", "c d", "c e", "c f", "d f", "e f",
 ]
-
-fn stars_after(tab: BrowserTab, buttons: [Str]) -> Text {
-  for button in buttons { tab.click(button) }
-  tab.click("Skip")
-  verdict(tab)[2]
-}
 
 test "a paid question uses up room, and a free one doesn't" {
   tab = open_lunch()
@@ -32,7 +26,7 @@ test "a paid question uses up room, and a free one doesn't" {
 
 test "once the notes settle it, the line follows each move, and goes at the cough" {
   tab = open_lunch()
-  type_keys(tab, settling)
+  type_keys(tab, settling_questions)
   expect prospect(tab) == nothing
   type_keys(tab, true_lunch)
   expect prospect(tab) == "Coughing now earns 3 stars."
@@ -42,19 +36,21 @@ test "once the notes settle it, the line follows each move, and goes at the coug
   expect prospect(tab) == "Coughing now earns 3 stars."
   tab.click(cough)
   expect prospect(tab) == ""
-  expect stars_after(tab, []) == "3 of 3 stars" and prospect(tab) == ""
+  tab.click("Skip")
+  expect earned(tab) == "3 of 3 stars" and prospect(tab) == ""
 }
 
 test "a hint takes a star off the line, in a second tab and after a reload too" {
   set_time_limit(2m)
   (tab, other) = (open_lunch(), open_lunch())
-  type_keys(tab, "{settling}  a s p  e a p  b e p  f e p  d b p")
+  type_keys(tab, "{settling_questions}  {all_but_coffinfish}")
   _ = take_hint(tab)
   tab.click(hints_button)
   expect [tab, other].all(it => prospect(it) == "Coughing now earns 2 stars.")
   tab.reload()
   expect prospect(tab) == "Coughing now earns 2 stars."
-  expect stars_after(tab, [cough]) == "2 of 3 stars" and prospect(other) == ""
+  finish(tab)
+  expect earned(tab) == "2 of 3 stars" and prospect(other) == ""
 }
 
 test "a paid hint uses up room, the same one again doesn't, and its question does" {
@@ -92,7 +88,8 @@ test "the room runs out for three stars, and then for two" {
   expect figures(tab)[2] == "3"
   type_keys(tab, "b d q  {true_lunch}")
   expect prospect(tab) == "Coughing now earns 1 star."
-  expect stars_after(tab, [cough]) == "1 of 3 stars"
+  finish(tab)
+  expect earned(tab) == "1 of 3 stars"
 }
 
 test "a gamble's line is the same whether it's right or wrong, and comes true either way" {
@@ -102,12 +99,13 @@ test "a gamble's line is the same whether it's right or wrong, and comes true ei
     (12, "2 stars if you’re right, or none. 2 stars allow no more questions or hints.", 2),
     (13, "1 star if you’re right, or none.", 1),
   )
-  (mistake, earned) = each(("", stars), ("d e p", 0))
+  (mistake, due) = each(("", stars), ("d e p", 0))
   tab = open_lunch()
   for pair in thirteen[..asked] { type_keys(tab, "{pair} q") }
   type_keys(tab, "{true_lunch}  {mistake}")
   expect prospect(tab) == "Coughing now earns {line}"
-  expect stars_after(tab, [cough, "Gamble"]) == "{earned} of 3 stars"
+  finish(tab, accept: "Gamble")
+  expect earned(tab) == "{due} of 3 stars"
 }
 
 test "How to play mentions the line" {

@@ -1,19 +1,12 @@
-import test_tabs { BrowserTab, css, role, wait }
+import test_tabs { css, role, wait }
 
 import ./playing {
-  ask, best, cough, draw_lunch, figures, hosts, notes, open_dinner, open_lunch, pick_both,
-  pin_down_lunch, put, type_keys, verdict,
+  ask, best, cough, draw_lunch, earned, figures, finish, give_up, hosts, notes, open_dinner,
+  open_lunch, pick_both, pin_down_lunch, put, start_coughing, three_questions, type_keys, verdict,
 }
 import ./rules/dinner { Dinner }
 
 with test_tabs
-
-fn finish(tab: BrowserTab, accept: Str? = none) {
-  tab.click(cough)
-  if accept is some(button) { tab.click(button) }
-  expect tab.count(css(".summary")) == 0
-  tab.click("Skip")
-}
 
 test "a right drawing from fewer questions beats the solver, and the chart shows both" {
   tab = open_lunch()
@@ -44,7 +37,7 @@ test "as many questions as the solver is a tie, and one more loses a star" {
   draw_lunch(tab)
   finish(tab)
   expect verdict(tab)[0] == if is_tie { "You tied the solver!" } else { "Dinner unpacked" }
-  expect verdict(tab)[2] == if is_tie { "3 of 3 stars" } else { "2 of 3 stars" }
+  expect earned(tab) == if is_tie { "3 of 3 stars" } else { "2 of 3 stars" }
   expect tab.count(css("aside .earned")) == if is_tie { 3 } else { 2 }
 }
 
@@ -59,14 +52,14 @@ test "against a solver's 3, four questions get two stars and five get one" {
 
   finish(tab)
   expect verdict(tab)[1].starts_with("You asked {asked} questions, and the solver asked 3.")
-  expect verdict(tab)[2] == if asked == 4 { "2 of 3 stars" } else { "1 of 3 stars" }
+  expect earned(tab) == if asked == 4 { "2 of 3 stars" } else { "1 of 3 stars" }
 }
 
 test "a wrong drawing is blamed on the notes only if they left a doubt" {
   is_settled = each(true, false)
   tab = open_lunch()
   if is_settled { pin_down_lunch(tab) } else { ask(tab, "Dragonfish", "Fangtooth") }
-  finish(tab, accept: "Give up")
+  give_up(tab)
   expect verdict(tab)[1].ends_with(
     if is_settled {
       "Your notes were enough, but your drawing didn’t follow them."
@@ -93,21 +86,21 @@ test "a blind guess is warned of, and earns two stars" {
   expect tab.has_text(role(:dialog), "A gamble earns two stars at most.")
   tab.click("Gamble")
   tab.click("Skip")
-  expect verdict(tab)[0] == "A lucky guess" and verdict(tab)[2] == "2 of 3 stars"
+  expect verdict(tab)[0] == "A lucky guess" and earned(tab) == "2 of 3 stars"
   expect best(tab, "lunch") == "2 of 3 stars"
 }
 
 test "one more question can turn a lucky guess into beating the solver" {
   is_sure = each(false, true)
   tab = open_lunch()
-  type_keys(tab, "d b q  b f q  e a q")
+  type_keys(tab, three_questions)
   expect figures(tab) == ["3", "8", "11"]
   if is_sure { type_keys(tab, "a c q") }
   draw_lunch(tab)
   finish(tab, accept: if is_sure { none } else { "Gamble" })
   stars = if is_sure { "3 of 3 stars" } else { "2 of 3 stars" }
   expect verdict(tab)[0] == if is_sure { "You beat the solver!" } else { "A lucky guess" }
-  expect verdict(tab)[2] == stars and best(tab, "lunch") == stars
+  expect earned(tab) == stars and best(tab, "lunch") == stars
 }
 
 test "against a solver's 8, a gamble never ties, and gets two stars up to 12 questions" {
@@ -123,7 +116,7 @@ test "against a solver's 8, a gamble never ties, and gets two stars up to 12 que
   draw_lunch(tab)
   finish(tab, accept: "Gamble")
   expect verdict(tab)[1].starts_with("You asked {asked} questions, and the solver asked 8.")
-  expect verdict(tab)[0] == "A lucky guess" and verdict(tab)[2] == stars
+  expect verdict(tab)[0] == "A lucky guess" and earned(tab) == stars
   expect best(tab, "lunch") == stars
 }
 
@@ -131,7 +124,7 @@ test "a gamble that was saved with three stars shows two, and its meal keeps the
   sitting = `{"dinner":{"meal":"lunch","number":1},"questions":[],"hosts":[null,0,5,0,2,1,5],"is_over":true}`
   diary = `{"sittings":[` + sitting + `],"bests":[{"meal":"lunch","stars":3}]}`
   tab = open_dinner("lunch-1", saved: diary)
-  expect verdict(tab)[0] == "A lucky guess" and verdict(tab)[2] == "2 of 3 stars"
+  expect verdict(tab)[0] == "A lucky guess" and earned(tab) == "2 of 3 stars"
   expect best(tab, "lunch") == "3 of 3 stars"
   tab.visit("/?dinner=snack-1")
   expect best(tab, "lunch") == "3 of 3 stars"
@@ -146,8 +139,8 @@ test "How to play says what a gamble earns" {
 test "a wrong drawing gets no stars, and can be compared with the truth and the solver's notes" {
   tab = open_lunch()
   put(tab, "Eelpout", "Coffinfish")
-  finish(tab, accept: "Give up")
-  expect verdict(tab)[0] == "Not this time" and verdict(tab)[2] == "0 of 3 stars"
+  give_up(tab)
+  expect verdict(tab)[0] == "Not this time" and earned(tab) == "0 of 3 stars"
   tab.click("The truth")
   expect hosts(tab) == "SESBAE"
   tab.click("Your drawing")
@@ -162,8 +155,7 @@ test "a wrong drawing gets no stars, and can be compared with the truth and the 
 test "a note that was pointed at when the coughing ended doesn't leave its fish lit" {
   tab = open_lunch()
   ask(tab, "Dragonfish", "Fangtooth")
-  tab.click(cough)
-  tab.click("Give up")
+  start_coughing(tab, accept: "Give up")
   tab.hover(css(".notes li"))
   expect tab.texts(css(".answer")) == ["Eelpout"]
   wait(12s)
@@ -177,7 +169,7 @@ test "whatever takes a note from under the pointer, its fish aren't lit once the
   set_time_limit(2m)
   swap = each(Swap.all)
   tab = open_lunch()
-  finish(tab, accept: "Give up")
+  give_up(tab)
   tab.click("Another lunch")
   tab.back()
   tab.click(role(:tab, "The solver’s notes"))

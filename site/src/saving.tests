@@ -1,8 +1,9 @@
 import test_tabs { BrowserTab, css }
 
 import ./playing {
-  accept_hint, ask, best, cough, diary_key, draw_lunch, figures, hints_taken, hosts, notes,
-  open_dinner, open_lunch, prospect, put, speech, take_hint, true_lunch, type_keys, verdict,
+  accept_hint, ask, best, cough, diary_key, draw_lunch, figures, finish, hints_taken, hosts, notes,
+  open_dinner, open_lunch, prospect, put, settling_questions, speech, start_coughing, take_hint,
+  true_lunch, type_keys, verdict,
 }
 
 with test_tabs
@@ -15,8 +16,7 @@ test "a reload keeps the notes and the drawing, and doesn't give a second try" {
   expect notes(tab) == ["D & F meet in E"] and hosts(tab) == "-----E"
   expect figures(tab) == ["1", "8", "787"]
 
-  tab.click(cough)
-  tab.click("Give up")
+  start_coughing(tab, accept: "Give up")
   tab.reload()
   expect tab.is_visible("Not this time") and not tab.is_visible(cough)
 }
@@ -43,11 +43,7 @@ fn sleep_through(tab: BrowserTab, play: fn(BrowserTab)) {
 
 test "a tab that slept through the end of a round doesn't give a second try" {
   tab = open_lunch()
-  sleep_through(tab, awake => {
-    awake.click(cough)
-    awake.click("Give up")
-  })
-
+  sleep_through(tab, awake => start_coughing(awake, accept: "Give up"))
   put(tab, "Fangtooth", "Eelpout")
   expect tab.is_visible("Not this time") and not tab.is_visible(cough)
   tab.reload()
@@ -80,9 +76,7 @@ test "a tab that slept through some moves is judged by the drawing that it showe
   tab = open_lunch()
   draw_lunch(tab)
   sleep_through(tab, awake => type_keys(awake, "f c p"))
-  tab.click(cough)
-  tab.click("Gamble")
-  tab.click("Skip")
+  finish(tab, accept: "Gamble")
   expect tab.is_visible("You had every fish in the right belly.")
 }
 
@@ -104,21 +98,21 @@ test "the warning about a hint goes if another tab ends the round" {
   (tab, other) = (open_lunch(), open_lunch())
   tab.click("Hint")
   expect tab.is_visible(accept_hint)
-  for button in [cough, "Give up"] { other.click(button) }
+  start_coughing(other, accept: "Give up")
   expect not tab.is_visible(accept_hint) and tab.is_visible("Not this time")
 }
 
 test "a tab that slept through a hint doesn't get three stars" {
   tab = open_lunch()
-  type_keys(tab, "d b q  b f q  e a q  a c q")
+  type_keys(tab, settling_questions)
   draw_lunch(tab)
   sleep_through(tab, awake => _ = take_hint(awake))
-  for button in [cough, "Skip"] { tab.click(button) }
+  finish(tab)
   expect verdict(tab)[0] == "Dinner unpacked" and best(tab, "lunch") == "2 of 3 stars"
 }
 
 test "a tab that slept through a hint says what a cough is worth as soon as it's shown again" {
-  solving = "d b q  b f q  e a q  a c q  {true_lunch}"
+  solving = "{settling_questions}  {true_lunch}"
   tab = open_lunch()
   type_keys(tab, solving)
   expect prospect(tab) == "Coughing now earns 3 stars."

@@ -3,7 +3,7 @@ import test_tabs { BrowserTab, css, role, wait }
 
 import ./playing {
   accept_hint, cough, follow_hints, give_up, hints_button, is_in_view, open_dinner, open_lunch,
-  pick, prospect, ruled_out, settle, speech, take_hint, true_lunch, type_keys,
+  pick, prospect, ruled_out, settle, speech, start_coughing, take_hint, true_lunch, type_keys,
 }
 import ./rules/clues { Question }
 import ./rules/diary { Diary, Sitting }
@@ -23,8 +23,7 @@ test "a banquet fits a phone, with every fish and the Ask button on the first sc
 
   tab.click("Ask")
   expect not tab.overflows_horizontally(css("html, .notes"))
-  tab.click(cough)
-  tab.click("Give up")
+  start_coughing(tab, accept: "Give up")
   settle()
   expect tab.bounding_box(css("#tank")).y >= 0.0
   tab.click("Skip")
@@ -173,7 +172,7 @@ test "nothing runs off the side of the notebook or the help, at any width from 3
   tab.click(css("#meal-banquet"))
   type_keys(tab, "a b q  c d q  e f q  g h q  h l")
   expect_fit(tab, "html, .paper, .figures, .notes, .offers")
-  for button in [cough, "Give up", "Skip"] { tab.click(button) }
+  give_up(tab)
   tab.click(role(:tab, "The solver’s notes"))
   expect_fit(tab, "html, .paper, .notes, .offers, .next")
   tab.click("How to play")

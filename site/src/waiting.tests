@@ -4,7 +4,7 @@ import test_tabs { BrowserTab, css, role }
 
 import ./playing {
   cough, figures, give_up, hints_taken, hosts, notes, open_dinner, open_lunch, put, take_hint,
-  type_keys,
+  three_questions, type_keys,
 }
 
 with test_tabs
@@ -13,7 +13,7 @@ const three_notes: List<Text> = ["B holds D", "B & F meet in E", "A holds E"]
 
 fn begin_lunch() -> BrowserTab {
   tab = open_lunch()
-  type_keys(tab, "d b q  b f q  e a q")
+  type_keys(tab, three_questions)
   tab
 }
 
@@ -25,7 +25,7 @@ test "a look back at old results doesn't lose a half-played lunch" {
   tab = open_lunch()
   give_up(tab)
   tab.click("Another lunch")
-  type_keys(tab, "d b q  b f q  e a q")
+  type_keys(tab, three_questions)
   (mine, my_notes) = (tab.address(), notes(tab))
   expect my_notes.size == 3
   tab.back()

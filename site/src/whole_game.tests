@@ -1,6 +1,6 @@
 import test_tabs { css }
 
-import ./playing { cough, figures, hosts, open_dinner, pick_both }
+import ./playing { figures, finish, hosts, open_dinner, pick_both }
 import ./rules/dinner { Dinner }
 import ./rules/solver { solve }
 
@@ -24,8 +24,7 @@ test "a player who asks the solver's questions at a banquet is sure just as soon
   }
 
   expect hosts(tab) == "ILSCSGCFDBCI" and tab.count(css(".agrees")) == notebook.size
-  tab.click(cough)
-  tab.click("Skip")
+  finish(tab)
   expect tab.is_visible("You tied the solver!") and tab.count(css(".verdict.right")) == 12
 }
 
