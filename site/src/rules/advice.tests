@@ -1,5 +1,6 @@
 import ./clues { Question, consult }
 import ./dinner { Dinner }
+import ./examples { tiny_dinner, tiny_evidence }
 import ./nesting { Fish, every_finishing, nested }
 
 const seven_fish = every_finishing(Nesting(7))
@@ -36,23 +37,15 @@ test "at a lunch she counts and remarks as trying all 16,807 nestings would" (
   }
 }
 
-// The swallower holds 1 and 3, and 1 holds 2.
-fn notes_on(pairs: [(Fish, Fish)]) -> Evidence {
-  Evidence(4, pairs.map(((first, second)) => consult(nested([0, 1, 0]), Question {
-    first,
-    second,
-  })))
-}
-
 test "a drawing goes from unfinished, to a gamble, to certain" {
-  expect notes_on([]).standing(Nesting(4)) == :unfinished(3)
-  expect notes_on([]).standing(nested([0, 1, 0])) == :gamble(16)
-  expect notes_on([(1, 2)]).standing(nested([0, 1, 0])) == :gamble(5)
-  expect notes_on([(1, 2), (1, 3)]).standing(nested([0, 1, 0])) == :certain
+  expect tiny_evidence([]).standing(Nesting(4)) == :unfinished(3)
+  expect tiny_evidence([]).standing(tiny_dinner()) == :gamble(16)
+  expect tiny_evidence([(1, 2)]).standing(tiny_dinner()) == :gamble(5)
+  expect tiny_evidence([(1, 2), (1, 3)]).standing(tiny_dinner()) == :certain
 }
 
 test "notes that settle the dinner don't excuse a drawing that goes against them" {
-  settled = notes_on([(1, 2), (1, 3)])
+  settled = tiny_evidence([(1, 2), (1, 3)])
   expect settled.standing(nested([0, 0, 1])) == :contradicted(2)
   expect settled.doubt(nested([0, 0, 0])) == :contradicted(1)
   expect settled.doubt(Nesting(4)) == :unfinished(3)

@@ -1,24 +1,17 @@
 import ./clues { Question, consult }
 import ./dinner { Dinner }
+import ./examples { AnyFish, Rank, Victim, notes_on, six_fish }
 import ./nesting { every_finishing, nested }
-
-type Victim = Fish where 1 <= it <= 5
-type AnyFish = Fish where it <= 5
-
-const six_fish = every_finishing(Nesting(6))
-
-type Place = Size where it < 1296
 
 test "with no clues the count is Cayley's, n to the power of n - 2" {
   for size in 2..=most_fish { expect Census(size, []).count() == Int(size).pow(size - 2) }
 }
 
 test "it finds just the nestings that trying them all does" (
-  secret: Place,
+  secret: Rank,
   pairs: List<(Victim, AnyFish)>,
 ) {
-  questions = pairs.map(((first, second)) => Question { first, second })
-  clues = questions.filter(it => it.is_proper(6)).map(it => consult(six_fish[secret], it))
+  clues = notes_on(six_fish[secret], pairs)
   fitting = six_fish.filter(candidate => clues.all(clue => clue.is_true_of(candidate)))
 
   census = Census(6, clues)
@@ -41,12 +34,11 @@ test "a banquet that's one long chain is settled by asking about each link" {
 }
 
 test "it finds just the ways of finishing a drawing that trying them all does" (
-  secret: Place,
+  secret: Rank,
   pairs: List<(Victim, AnyFish)>,
   moves: List<(Victim, AnyFish)>,
 ) {
-  questions = pairs.map(((first, second)) => Question { first, second })
-  clues = questions.filter(it => it.is_proper(6)).map(it => consult(six_fish[secret], it))
+  clues = notes_on(six_fish[secret], pairs)
   var drawing = Nesting(6)
   for (fish, host) in moves {
     drawing.move(fish, host)

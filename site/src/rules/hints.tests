@@ -1,18 +1,7 @@
 import ./clues { consult }
 import ./dinner { Dinner, Meal }
-import ./nesting { Fish, every_finishing, nested }
+import ./examples { AnyFish, Rank, Victim, notes_on, six_fish }
 import ./solver { solve }
-
-type Victim = Fish where 1 <= it <= 5
-type AnyFish = Fish where it <= 5
-type Rank = Size where it < 1296
-
-const six_fish = every_finishing(Nesting(6))
-
-fn notes_on(dinner: Nesting, pairs: [(Victim, AnyFish)]) -> List<Clue> {
-  questions = pairs.map(((first, second)) => Question { first, second })
-  questions.filter(it => it.is_proper(dinner.size())).map(it => consult(dinner, it))
-}
 
 fn drawn(size: Size, moves: [(Victim, AnyFish)]) -> Nesting {
   var drawing = Nesting(size)

@@ -1,16 +1,9 @@
-import ./clues { Question, consult }
-import ./nesting { Fish, nested }
+import ./examples { tiny_dinner, tiny_evidence }
+import ./nesting { nested }
 
-// The swallower holds 1 and 3, and 1 holds 2.
-fn truth() -> Nesting { nested([0, 1, 0]) }
+fn unsettled() -> Evidence { tiny_evidence([(1, 2)]) }
 
-fn unsettled() -> Evidence { notes_on([(1, 2)]) }
-
-fn settled() -> Evidence { notes_on([(1, 2), (1, 3)]) }
-
-fn notes_on(pairs: [(Fish, Fish)]) -> Evidence {
-  Evidence(4, pairs.map(((first, second)) => consult(truth(), Question { first, second })))
-}
+fn settled() -> Evidence { tiny_evidence([(1, 2), (1, 3)]) }
 
 test "a drawing that's unfinished, or that goes against a note, is worth nothing" {
   drawing = each(Nesting(4), nested([0, 0, 0]))
@@ -19,12 +12,12 @@ test "a drawing that's unfinished, or that goes against a note, is worth nothing
 
 test "the only drawing that fits is sure of its stars, and has no need of room" {
   (hints, solver_asked, stars) = each((0, 2, 3), (1, 2, 2), (2, 2, 1), (0, 1, 1))
-  expect prospect_for(settled(), truth(), Size(hints), Size(solver_asked))
+  expect prospect_for(settled(), tiny_dinner(), Size(hints), Size(solver_asked))
     == Prospect { worth: :sure(Stars(stars)), room: none }
 }
 
 test "a right gamble and a wrong one are worth the same" {
-  drawing = each(truth(), nested([0, 1, 2]))
+  drawing = each(tiny_dinner(), nested([0, 1, 2]))
   expect prospect_for(unsettled(), drawing, 0, 2).worth == :if_right(2)
   expect prospect_for(unsettled(), drawing, 3, 2).worth == :if_right(1)
 }
