@@ -69,14 +69,6 @@ pub fn hints_taken(tab: BrowserTab) -> Text { tab.texts(css(".hints-taken")).joi
 // The line that says what a cough is worth.
 pub fn prospect(tab: BrowserTab) -> Text { tab.texts(css(".prospect")).join("") }
 
-// Whether the list is scrolled so that all of this note shows. Its place may be off by part of a
-// pixel, since a list scrolls by whole ones.
-pub fn is_in_view(tab: BrowserTab, number: Int) -> Bool {
-  (list, note) =
-    (tab.bounding_box(css(".notes")), tab.bounding_box(css(".notes li:nth-child({number})")))
-  list.y <= note.y and note.y + note.height < list.y + list.height + 1.0
-}
-
 // Presses Hint, accepts the warning if there's one, and returns what she says.
 pub fn take_hint(tab: BrowserTab) -> Text {
   tab.click("Hint")

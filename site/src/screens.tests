@@ -1,13 +1,10 @@
-import json
-import test_tabs { BrowserTab, css, role, wait }
+// How the page fits windows of each size.
+import test_tabs { BrowserTab, css, role }
 
 import ./playing {
-  accept_hint, cough, follow_hints, give_up, hints_button, is_in_view, open_dinner, open_lunch,
-  pick, prospect, ruled_out, settle, speech, start_coughing, take_hint, true_lunch, type_keys,
+  cough, give_up, hints_button, open_dinner, open_lunch, pick, prospect, ruled_out, settle, speech,
+  start_coughing, take_hint, true_lunch, type_keys,
 }
-import ./rules/clues { Question }
-import ./rules/diary { Diary, Sitting }
-import ./rules/dinner { Dinner }
 
 with test_tabs
 
@@ -69,7 +66,7 @@ test "a long answer and its objection are on a small phone's first screen, with 
 }
 
 // Returns how much of the tank the hint leaves in view.
-fn expect_hint_on_first_screen(tab: BrowserTab, width: Int, height: Int) -> F64 {
+pub fn expect_hint_on_first_screen(tab: BrowserTab, width: Int, height: Int) -> F64 {
   (words, button) = (tab.bounding_box(css(".speech")), tab.bounding_box(hints_button))
   expect tab.bounding_box(css("h1")).y >= 0.0 and not words.overlaps(button)
   for box in [words, button] {
@@ -201,129 +198,4 @@ test "every button after the cough is whole on a small phone, and Watch again ca
 
   // Otherwise a double tap on Skip would start the coughing over.
   expect tab.bounding_box("Skip").x > again.x + again.width
-}
-
-const copied = css(".page :not(:has(*))", text: "Copied a link to this very dinner.")
-
-test "the word that a link was copied can be seen, and covers no button" {
-  is_phone = each(false, true)
-  tab = if is_phone {
-    open_dinner("lunch-1", window: (320, 568), has_touch: true)
-  } else {
-    open_lunch()
-  }
-
-  give_up(tab)
-  tab.hover("Challenge a friend")
-  another = tab.bounding_box("Another lunch")
-  if is_phone { tab.tap("Challenge a friend") } else { tab.click("Challenge a friend") }
-  expect (tab.copied() else "").ends_with("/?dinner=lunch-1")
-  message = tab.bounding_box(copied)
-  expect message.y >= 0.0 and message.y + message.height <= if is_phone { 568.0 } else { 800.0 }
-  expect tab.bounding_boxes(css(".page button")).all(box => not box.overlaps(message))
-
-  // It hasn't pushed the next button away either.
-  expect tab.bounding_box("Another lunch") == another
-  if is_phone { tab.tap("Another lunch") } else { tab.click("Another lunch") }
-  expect tab.address() != "/?dinner=lunch-1" and tab.is_visible(cough)
-}
-
-test "the word that a link was copied goes after five seconds, or with its dinner" {
-  tab = open_lunch()
-  give_up(tab)
-  tab.click("Another lunch")
-  give_up(tab)
-  tab.click("Challenge a friend")
-  tab.hover(copied)
-  wait(4s)
-  expect tab.is_visible(copied)
-  wait(2s)
-  expect not tab.is_visible(copied)
-
-  tab.click("Challenge a friend")
-  expect tab.is_visible(copied)
-  tab.back()
-  expect tab.is_visible("Challenge a friend") and not tab.is_visible(copied)
-}
-
-// The results of a banquet that takes the solver 25 questions.
-fn open_results(asked: Size) -> BrowserTab {
-  var questions = List<Question>()
-  for first in 1..=12 {
-    for second in 1..first { questions.push(Question { first, second }) }
-  }
-
-  dinner = Dinner { meal: :banquet, number: 2 }
-  sitting = Sitting { dinner, questions: questions[..asked], hosts: [], is_over: true }
-  open_dinner(none, saved: json.encode(Diary { sittings: [sitting] }))
-}
-
-test "the chart's totals are on the paper and in order, and only coincide in a tie" {
-  asked = each(0, 23, 24, 25, 26, 27, 66)
-  tab = open_results(asked)
-  expect tab.texts(css(".total")) == ["25", "{asked}"]
-  totals = tab.bounding_boxes(css(".total"))
-  (solvers, yours) = (totals[0], totals[1])
-  expect if asked == 25 { yours == solvers } else { not yours.overlaps(solvers) }
-  expect (yours.x < solvers.x) == (asked < 25)
-  paper = tab.bounding_box(css(".paper"))
-  expect totals.all(it => paper.x < it.x and it.x + it.width < paper.x + paper.width)
-}
-
-test "the list scrolls to a cited note each time that she cites it, and back for a new note" {
-  set_time_limit(2m)
-  tab = open_dinner("banquet-1", window: (1280, each(800, 400)))
-  type_keys(tab, "a b q  c g q  g f q  f c p")
-  for other in "c d e f g h i j k l".words() { type_keys(tab, "a {other} q") }
-  for other in "d e h i j k l".words() { type_keys(tab, "b {other} q") }
-  for _ in 0..2 {
-    tab.scroll_by(css(".notes"), 0.0, 1000.0)
-    settle()
-    expect is_in_view(tab, 20) and not is_in_view(tab, 3)
-    heading = tab.bounding_box(css("h1"))
-    tab.press("t")
-    if tab.is_visible(accept_hint) { tab.click(accept_hint) }
-    settle()
-    expect speech(tab)[1] == "See notes 3 and 8." and is_in_view(tab, 3)
-    expect tab.bounding_box(css("h1")) == heading
-  }
-
-  tab.click(hints_button)
-  settle()
-  expect is_in_view(tab, 3)
-  type_keys(tab, "d i q")
-  settle()
-  expect is_in_view(tab, 21)
-}
-
-test "a cited note stays in view when a round's first hint makes the list shorter" {
-  set_time_limit(2m)
-  tab = open_dinner("banquet-1", window: (1280, 780))
-  type_keys(tab, "a b q  c g q  g f q  f c p")
-  for other in "c d e h i j k l".words() { type_keys(tab, "a {other} q") }
-  for other in "d e i".words() { type_keys(tab, "b {other} q") }
-  settle()
-  expect is_in_view(tab, 2) and not is_in_view(tab, 1)
-  expect take_hint(tab).ends_with("See notes 2 and 3.")
-  settle()
-  expect is_in_view(tab, 2)
-}
-
-test "after her hints have unpacked a banquet, a cited note comes into view and the page stays put" {
-  set_time_limit(4m)
-  tab = open_dinner("banquet-1", window: (1280, 800), frame_rate: 2)
-  _ = follow_hints(tab)
-  expect prospect(tab) == "Coughing now earns 1 star."
-  type_keys(tab, "f c p")
-  expect not is_in_view(tab, 3)
-  expect take_hint(tab)
-    == "The Fangtooth can’t be directly inside the Coffinfish. See notes 3 and 14."
-  settle()
-  expect is_in_view(tab, 3)
-
-  tab.resize(320, 568)
-  settle()
-  _ = take_hint(tab)
-  settle()
-  _ = expect_hint_on_first_screen(tab, 320, 568)
 }
