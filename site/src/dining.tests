@@ -1,4 +1,3 @@
-import random
 import test_tabs { css, wait }
 
 import ./playing {
@@ -46,39 +45,6 @@ test "a dinner that's come back to by its link is waiting after another meal too
   tab.click(css("#meal-snack"))
   tab.click(css("#meal-lunch"))
   expect notes(tab) == ["D & F meet in E"]
-}
-
-type Way = link | meal | new_dinner | give_up | next_visit
-
-test "however a dinner was reached, its meal and the next visit lead back to it until it's over" {
-  set_time_limit(2m)
-  var rng = random.new(each(1..=3)), finished = Set<Text>()
-  tab = open_lunch()
-  var latest = Map<Text, Text>()
-  for _ in 0..20 {
-    here = tab.address()
-    latest[here.cut('-').0] = here
-    meal = ["snack", "lunch"][rng.below(2)]
-    match Way.all[rng.below(Way.all.size)] {
-      :link => tab.visit("/?dinner={meal}-{1 + rng.below(3)}")
-      :meal => {
-        tab.click(css("#meal-{meal}"))
-        expect tab.address().starts_with("/?dinner={meal}-")
-        if latest.get("/?dinner={meal}") is some(left) {
-          expect (tab.address() == left) == (left == here or not finished.has(left))
-        }
-      }
-      :new_dinner => tab.click("New dinner")
-      :give_up => if not finished.has(here) {
-        start_coughing(tab, accept: "Give up")
-        finished.add(here)
-      }
-      :next_visit => {
-        tab.visit("/")
-        expect tab.address() == here
-      }
-    }
-  }
 }
 
 test "a new dinner is confirmed if there are notes to leave, and Back returns to them" {

@@ -3,8 +3,8 @@ import random
 import test_tabs { BrowserTab, css, role }
 
 import ./playing {
-  cough, figures, give_up, hints_taken, hosts, notes, open_dinner, open_lunch, put, take_hint,
-  three_questions, type_keys,
+  cough, figures, give_up, hints_taken, hosts, notes, open_dinner, open_lunch, put, start_coughing,
+  take_hint, three_questions, type_keys,
 }
 
 with test_tabs
@@ -179,32 +179,17 @@ fn Memory.destination(self, meal: Str, here: Known) -> Text? {
   if latest.is_over { none } else { latest.address }
 }
 
-type Step = link | meal | ask | move | give_up | new_dinner | reload | next_visit
+type Step = link | meal | ask | move | give_up | start_coughing | new_dinner | reload | next_visit
 
-// Links and meals are drawn most often, since it's between them that a dinner can get lost.
-const steps: List<Step> = [
-  :link, :link, :link, :meal, :meal, :meal, :meal, :ask, :ask, :move, :move, :give_up, :new_dinner,
-  :new_dinner, :reload, :next_visit,
-]
-
-test "whatever two tabs open, play and leave, a meal's button leads to the dinner that's waiting" {
-  set_time_limit(4m)
+// Takes steps at random, and compares where each meal's button and each visit leads with `memory`.
+fn wander(tabs: [BrowserTab], edit memory: Memory, steps: [Step], count: Int) {
   var rng = random.new(each(1..=3))
-  tabs = [open_lunch(), open_dinner("lunch-2")]
-  var memory = Memory {}
-
-  // There's something to lose from the start.
-  for tab in tabs {
-    type_keys(tab, "a b q")
-    memory.open_or_play(Known { address: tab.address(), has_note: true })
-  }
-
-  for _ in 0..40 {
-    tab = tabs[rng.below(2)]
+  for _ in 0..count {
+    tab = tabs[rng.below(tabs.size)]
     here = memory.of(tab.address())
     meal = ["snack", "lunch", "lunch"][rng.below(3)]
     step = steps[rng.below(steps.size)]
-    if here.is_over and step is :ask | :move | :give_up { continue }
+    if here.is_over and step is :ask | :move | :give_up | :start_coughing { continue }
     match step {
       :link => tab.visit("/?dinner={meal}-{1 + rng.below(3)}")
       :meal => {
@@ -221,6 +206,7 @@ test "whatever two tabs open, play and leave, a meal's button leads to the dinne
       :ask => type_keys(tab, "a b q")
       :move => type_keys(tab, if here.has_move { "a o" } else { "a s p" })
       :give_up => give_up(tab)
+      :start_coughing => start_coughing(tab, accept: "Give up")
       :new_dinner => {
         tab.click("New dinner")
         if here.has_note and not here.is_over { tab.click("Start") }
@@ -238,8 +224,34 @@ test "whatever two tabs open, play and leave, a meal's button leads to the dinne
     var now = memory.of(tab.address())
     if step == :ask { now.has_note = true }
     if step == :move { now.has_move = not now.has_move }
-    if step == :give_up { now.is_over = true }
+    if step is :give_up | :start_coughing { now.is_over = true }
     memory.open_or_play(now)
     expect notes(tab).size == if now.has_note { 1 } else { 0 }
   }
+}
+
+test "whatever two tabs open, play and leave, a meal's button leads to the dinner that's waiting" {
+  set_time_limit(4m)
+  tabs = [open_lunch(), open_dinner("lunch-2")]
+  var memory = Memory {}
+
+  // There's something to lose from the start.
+  for tab in tabs {
+    type_keys(tab, "a b q")
+    memory.open_or_play(Known { address: tab.address(), has_note: true })
+  }
+
+  // Links and meals are drawn most often, since it's between them that a dinner can get lost.
+  steps: List<Step> = [
+    :link, :link, :link, :meal, :meal, :meal, :meal, :ask, :ask, :move, :move, :give_up,
+    :new_dinner, :new_dinner, :reload, :next_visit,
+  ]
+  wander(tabs, edit memory, steps, 40)
+}
+
+test "while no dinner is waiting, a meal's button leads back to its latest until that's over" {
+  set_time_limit(2m)
+  tab = open_lunch()
+  var memory = Memory { dinners: [Known { address: tab.address() }] }
+  wander([tab], edit memory, [:link, :meal, :meal, :new_dinner, :start_coughing, :next_visit], 24)
 }
