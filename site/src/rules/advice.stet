@@ -55,36 +55,7 @@ pub fn Evidence.progress(self) -> Progress {
   if left == 1 { :settled } else { :narrowed(left) }
 }
 
-// Why the player may not want to end the round yet.
-pub type Doubt = unfinished(loose: Size) | contradicted(crosses: Size) | gamble(among: Int)
-
-pub fn Evidence.doubt(self, drawing: Nesting) -> Doubt? {
-  require drawing.size() == @size
-  claim (result is some(:unfinished(_))) == not drawing.is_complete()
-  claim (result is none) == (is_possible(drawing, @size, @clues) and is_settled(@size, @clues))
-  claim (result is some(:gamble(_)))
-    == (is_possible(drawing, @size, @clues) and not is_settled(@size, @clues))
-  claim if result is some(:gamble(among)) { is_count(among, Nesting(@size), @clues) }
-
-  // Nobody loses without a warning, and nobody is told that a right drawing can't be right.
-  claim every dinner: Nesting {
-    if is_possible(dinner, @size, @clues) {
-      match result {
-        none => drawing == dinner
-        some(:gamble(_)) => true
-        some(:unfinished(_) | :contradicted(_)) => drawing != dinner
-      }
-    }
-  }
-
-  if not drawing.is_complete() { return :unfinished(drawing.loose().size) }
-  crosses = @crosses(drawing)
-  if crosses > 0 { return :contradicted(crosses) }
-  among = @fitting_count()
-  if among == 1 { none } else { :gamble(among) }
-}
-
-// What she says of a drawing. The first two are objections.
+// How a drawing stands against the notes. The first two are objections.
 pub type Standing =
   | contradicted(crosses: Size)
   | ruled_out
@@ -92,6 +63,8 @@ pub type Standing =
   | gamble(among: Int)
   | certain
 
+// What she says of a drawing as it's made. Her objections come before any fish in open water, so
+// that the player hears of a mistake before building on it.
 pub fn Evidence.standing(self, drawing: Nesting) -> Standing {
   require drawing.size() == @size
 
@@ -104,10 +77,6 @@ pub fn Evidence.standing(self, drawing: Nesting) -> Standing {
     crosses == @clues.count(clue => clue.compare_with(drawing) == :clashes)
   }
 
-  claim (result == :certain) == (@doubt(drawing) is none)
-  claim (result is :gamble(_)) == (@doubt(drawing) is some(:gamble(_)))
-  claim if result is :gamble(among) { is_count(among, Nesting(@size), @clues) }
-
   // She never objects while each fish that's been placed is in its true belly.
   claim every dinner: Nesting {
     if is_possible(dinner, @size, @clues) and finishes(dinner, drawing) {
@@ -115,12 +84,44 @@ pub fn Evidence.standing(self, drawing: Nesting) -> Standing {
     }
   }
 
+  // A drawing that fits is certain if no other does, and otherwise it's a gamble.
+  spec can_be_right = is_possible(drawing, @size, @clues)
+  claim (result == :certain) == (can_be_right and is_settled(@size, @clues))
+  claim (result is :gamble(_)) == (can_be_right and not is_settled(@size, @clues))
+  claim if result is :gamble(among) { is_count(among, Nesting(@size), @clues) }
+
   crosses = @crosses(drawing)
   if crosses > 0 { return :contradicted(crosses) }
-  if not can_finish(drawing, @clues) { return :ruled_out }
-  if not drawing.is_complete() { return :unfinished(drawing.loose().size) }
+  if not drawing.is_complete() {
+    return if can_finish(drawing, @clues) { :unfinished(drawing.loose().size) } else { :ruled_out }
+  }
+
   among = @fitting_count()
   if among == 1 { :certain } else { :gamble(among) }
+}
+
+// What the player is warned of before a cough. Here fish in open water come first, on purpose: the
+// drawing won't be finished now, so it's wrong whatever the notes say.
+pub fn Evidence.standing_at_cough(self, drawing: Nesting) -> Standing {
+  require drawing.size() == @size
+  claim (result is :unfinished(_)) == not drawing.is_complete()
+  claim if drawing.is_complete() { result == @standing(drawing) }
+
+  // A finished drawing that the notes rule out always has a cross.
+  claim result != :ruled_out
+
+  // Nobody loses without a warning, and nobody is told that a right drawing can't be right.
+  claim every dinner: Nesting {
+    if is_possible(dinner, @size, @clues) {
+      match result {
+        :certain => drawing == dinner
+        :gamble(_) => true
+        else => drawing != dinner
+      }
+    }
+  }
+
+  if drawing.is_complete() { @standing(drawing) } else { :unfinished(drawing.loose().size) }
 }
 
 fn Evidence.crosses(self, drawing: Nesting) -> Size {

@@ -32,8 +32,8 @@ test "at a lunch she counts and remarks as trying all 16,807 nestings would" (
         :narrowed(fitting.size)
       }
 
-    expect evidence.doubt(secret)
-      == if fitting.size == 1 { none } else { some(Doubt.gamble(fitting.size)) }
+    expect evidence.standing_at_cough(secret)
+      == if fitting.size == 1 { Standing.certain } else { :gamble(fitting.size) }
   }
 }
 
@@ -47,6 +47,13 @@ test "a drawing goes from unfinished, to a gamble, to certain" {
 test "notes that settle the dinner don't excuse a drawing that goes against them" {
   settled = tiny_evidence([(1, 2), (1, 3)])
   expect settled.standing(nested([0, 0, 1])) == :contradicted(2)
-  expect settled.doubt(nested([0, 0, 0])) == :contradicted(1)
-  expect settled.doubt(Nesting(4)) == :unfinished(3)
+  expect settled.standing_at_cough(nested([0, 0, 0])) == :contradicted(1)
+  expect settled.standing_at_cough(Nesting(4)) == :unfinished(3)
+}
+
+test "a cross comes before open water while drawing, and after it at the cough" {
+  var drawing = Nesting(4)
+  drawing.move(1, 2)
+  expect tiny_evidence([(1, 2)]).standing(drawing) == :contradicted(1)
+  expect tiny_evidence([(1, 2)]).standing_at_cough(drawing) == :unfinished(2)
 }

@@ -47,10 +47,10 @@ pub fn prospect_for(
     solver_asked,
   }
 
-  worth: Worth = match evidence.doubt(drawing) {
-    none => :sure(best.stars())
-    some(:gamble(_)) => :if_right(best.stars())
-    some(:unfinished(_) | :contradicted(_)) => :sure(0)
+  worth: Worth = match evidence.standing_at_cough(drawing) {
+    :certain => :sure(best.stars())
+    :gamble(_) => :if_right(best.stars())
+    :unfinished(_) | :contradicted(_) | :ruled_out => :sure(0)
   }
 
   Prospect { worth, room: room_after(best) }

@@ -50,7 +50,7 @@ pub fn Rival.judge(self, round: Round) -> Score? {
     score.stars() <= 2 and score.outcome() is not (:beat_solver | :tied_solver)
   }
 
-  // A right drawing is called lucky just when it was a gamble, as `Evidence.doubt` defines one.
+  // A right drawing is called lucky just when it was a gamble, as `Evidence.standing` defines one.
   claim if result is some(score) and score.is_right {
     (score.outcome() == :lucky)
       == (is_possible(round.drawing, round.size(), round.clues)

@@ -28,7 +28,7 @@ pub live solver_score = @rival.score()
 pub live solver_clues = @rival.notes_after(@round) else []
 
 pub live standing = @evidence.standing(@round.drawing)
-pub live doubt = @evidence.doubt(@round.drawing)
+pub live standing_at_cough = @evidence.standing_at_cough(@round.drawing)
 
 pub live prospect = prospect_for(@evidence, @round.drawing, @round.paid_hints.size, @solver_score)
 pub live score = @rival.judge(@round)

@@ -5,9 +5,9 @@ import ./conversation
 import ./game
 import ./other_tabs
 
-// She has a hint to give just when the drawing is in doubt.
+// She has a hint to give unless the drawing is certain.
 live needs_warning =
-  not game.round.is_over and game.round.paid_hints.is_empty() and game.doubt is not none
+  not game.round.is_over and game.round.paid_hints.is_empty() and game.standing_at_cough != :certain
 
 // This changes with each hint, even one that's the same as the last.
 pub var times_hinted = 0

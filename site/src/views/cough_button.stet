@@ -1,18 +1,20 @@
 // The button that ends a round. There's only one try, so it warns of any doubt first.
 import widgets/dialog
 
-import ../rules/advice { Doubt }
+import ../rules/advice { Standing }
 import ../state/finale
 import ../state/game
 
 data Warning { title: Text, detail: Text, accept: Text }
 
-live warning = game.doubt.map(warning_of)
+live warning = warning_of(game.standing_at_cough)
 
-fn warning_of(doubt: Doubt) -> Warning {
-  match doubt {
+fn warning_of(standing: Standing) -> Warning? {
+  match standing {
+    :certain => none
     :unfinished(loose) => giving_up("Your drawing has {loose} fish in open water")
     :contradicted(crosses) => giving_up("Your drawing contradicts {crosses} of your notes")
+    :ruled_out => panic("`standing_at_cough` is proved never to be this")
     :gamble(among) => Warning {
       title: "Gamble on this drawing?",
       detail: "Yours is one of {among.with_commas()} nestings that fit your notes, and you only get one try. A gamble earns two stars at most.",
@@ -32,11 +34,11 @@ fn giving_up(reason: Str) -> Warning {
 action cough() {
   skip if running
 
-  if @warning is some(doubt) {
+  if @warning is some(warning) {
     is_sure = await dialog.confirm(
-      doubt.title,
-      doubt.detail,
-      accept: doubt.accept,
+      warning.title,
+      warning.detail,
+      accept: warning.accept,
       decline: "Keep going",
       is_destructive: true,
     )
