@@ -2,9 +2,9 @@
 import test_tabs { BrowserTab, css, role }
 
 import ./playing {
-  accept_hint, all_but_coffinfish, best, cough, earned, figures, finish, follow_hints, hints_button,
-  hints_taken, hosts, marks, no_hint, notes, open_dinner, open_lunch, picked, settling_questions,
-  speech, take_hint, true_lunch, type_keys, verdict,
+  accept_hint, all_but_coffinfish, best, cough, earned, figures, finish, follow_button,
+  follow_hints, hints_taken, hosts, marks, no_hint, notes, open_dinner, open_lunch, picked,
+  settling_questions, speech, take_hint, true_lunch, type_keys, verdict,
 }
 
 with test_tabs
@@ -35,7 +35,7 @@ test "the first hint is warned of, is paid for once, and suggests the solver's q
   tab.press("t")
   expect not tab.is_visible(accept_hint)
   expect speech(tab)[0] == first_hint and hints_taken(tab) == one_hint
-  tab.click(hints_button)
+  tab.click(follow_button)
   expect notes(tab) == ["A & C meet in S"] and figures(tab)[0] == "1"
 }
 
@@ -47,8 +47,8 @@ test "she names a fish that's in a belly where it can't be, and Undo doesn't for
   expect ringed(tab) == ["Anglerfish", "Dragonfish"]
     and cited(tab) == ["A holds E", "D & F meet in E"]
   expect marks(tab) == ["Not drawn yet", "Not drawn yet", "Not drawn yet"]
-  expect tab.texts(hints_button) == ["Take Dragonfish out"]
-  tab.click(hints_button)
+  expect tab.texts(follow_button) == ["Take Dragonfish out"]
+  tab.click(follow_button)
   expect hosts(tab) == "------" and ringed(tab).is_empty() and cited(tab).is_empty()
   tab.click("Undo")
   expect hosts(tab) == "---A--" and hints_taken(tab) == one_hint
@@ -62,7 +62,7 @@ test "she names two fish whose places can't both be right, unless one is wrong b
     == "The Dragonfish and the Fangtooth can’t both be where they are. See note 2."
   expect ringed(tab) == ["Dragonfish", "Fangtooth"] and cited(tab) == ["D & F meet in E"]
   expect marks(tab) == ["Not drawn yet", "Your drawing contradicts this"]
-  tab.click(hints_button)
+  tab.click(follow_button)
   expect hosts(tab) == "-----B"
   type_keys(tab, "d e p  f d p")
   expect take_hint(tab) == "The Fangtooth can’t be directly inside the Dragonfish. See note 2."
@@ -74,7 +74,7 @@ test "she names three fish whose places can't all be right, and none to spare" {
   type_keys(tab, "a c q  d b q  d e p  e a p  a s p  c s p")
   expect take_hint(tab)
     == "The Anglerfish, the Dragonfish and the Eelpout can’t all be where they are. See note 2."
-  tab.click(hints_button)
+  tab.click(follow_button)
   expect hosts(tab) == "--SEA-"
 }
 
@@ -83,8 +83,8 @@ test "a hint that places a fish costs the third star, in a second tab too" {
   type_keys(tab, "{settling_questions}  {all_but_coffinfish}")
   expect take_hint(tab) == "Your notes put the Coffinfish directly inside the Swallower."
   expect ringed(tab) == ["Swallower", "Coffinfish"] and cited(tab).is_empty()
-  tab.click(hints_button)
-  expect take_hint(tab) == no_hint and tab.count(hints_button) == 0
+  tab.click(follow_button)
+  expect take_hint(tab) == no_hint and tab.count(follow_button) == 0
   finish(other)
   expect verdict(other) == [
     "Dinner unpacked",
@@ -110,7 +110,7 @@ test "against a solver's 8, 8 questions and 4 hints get two stars, and a fifth h
   type_keys(tab, "a c q  d e q  d f q  b d q  a d q  a b q  a e q  b e q")
   for drawn in ["S-----", "SE----", "SES---", "SESB--", "SESBA-"][..hints] {
     _ = take_hint(tab)
-    tab.click(hints_button)
+    tab.click(follow_button)
     expect hosts(tab) == drawn
   }
 

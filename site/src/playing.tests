@@ -83,7 +83,7 @@ pub fn follow_hints(tab: BrowserTab) -> List<Text> {
     hint = take_hint(tab)
     if hint == no_hint { return hints }
     hints.push(hint)
-    tab.click(hints_button)
+    tab.click(follow_button)
   }
 }
 
@@ -164,6 +164,8 @@ pub const true_lunch = "{all_but_coffinfish}  c s p"
 pub const ruled_out = "Taken together, your notes rule out that drawing."
 pub const no_hint = "You need no hint. Make the swallower cough!"
 pub const accept_hint = role(:button, "Take a hint")
-pub const hints_button = css(".moves button")
 pub const cough = "Make the swallower cough"
 pub const diary_key = "who-swallowed-whom"
+
+// This does as a hint says.
+pub const follow_button = css(".moves button")

@@ -2,7 +2,7 @@
 import test_tabs { role }
 
 import ./playing {
-  all_but_coffinfish, cough, earned, figures, finish, hints_button, open_lunch, prospect,
+  all_but_coffinfish, cough, earned, figures, finish, follow_button, open_lunch, prospect,
   settling_questions, take_hint, true_lunch, type_keys,
 }
 
@@ -45,7 +45,7 @@ test "a hint takes a star off the line, in a second tab and after a reload too" 
   (tab, other) = (open_lunch(), open_lunch())
   type_keys(tab, "{settling_questions}  {all_but_coffinfish}")
   _ = take_hint(tab)
-  tab.click(hints_button)
+  tab.click(follow_button)
   expect [tab, other].all(it => prospect(it) == "Coughing now earns 2 stars.")
   tab.reload()
   expect prospect(tab) == "Coughing now earns 2 stars."
@@ -62,7 +62,7 @@ test "a paid hint uses up room, the same one again doesn't, and its question doe
     )
   }
 
-  tab.click(hints_button)
+  tab.click(follow_button)
   expect [tab, other].all(
     it => prospect(it) == "{nothing} 2 stars allow 10 more questions or hints."
   )

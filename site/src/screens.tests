@@ -2,7 +2,7 @@
 import test_tabs { BrowserTab, css, role }
 
 import ./playing {
-  cough, give_up, hints_button, open_dinner, open_lunch, pick, prospect, ruled_out, settle, speech,
+  cough, follow_button, give_up, open_dinner, open_lunch, pick, prospect, ruled_out, settle, speech,
   start_coughing, take_hint, true_lunch, type_keys,
 }
 
@@ -67,7 +67,7 @@ test "a long answer and its objection are on a small phone's first screen, with 
 
 // Returns how much of the tank the hint leaves in view.
 pub fn expect_hint_on_first_screen(tab: BrowserTab, width: Int, height: Int) -> F64 {
-  (words, button) = (tab.bounding_box(css(".speech")), tab.bounding_box(hints_button))
+  (words, button) = (tab.bounding_box(css(".speech")), tab.bounding_box(follow_button))
   expect tab.bounding_box(css("h1")).y >= 0.0 and not words.overlaps(button)
   for box in [words, button] {
     expect box.x >= 0.0 and box.x + box.width <= F64(width)

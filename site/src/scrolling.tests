@@ -2,7 +2,7 @@
 import test_tabs { BrowserTab, css }
 
 import ./playing {
-  accept_hint, follow_hints, hints_button, open_dinner, prospect, settle, speech, take_hint,
+  accept_hint, follow_button, follow_hints, open_dinner, prospect, settle, speech, take_hint,
   type_keys,
 }
 import ./screens { expect_hint_on_first_screen }
@@ -35,7 +35,7 @@ test "the list scrolls to a cited note each time that she cites it, and back for
     expect tab.bounding_box(css("h1")) == heading
   }
 
-  tab.click(hints_button)
+  tab.click(follow_button)
   settle()
   expect is_in_view(tab, 3)
   type_keys(tab, "d i q")

@@ -47,17 +47,17 @@ fn look_of(tab: BrowserTab) -> Look {
 
 // Every title, label and tooltip at or below an element. A tab reads the attributes of only one
 // element at a time, so this is too slow for each step.
-fn hints_in(tab: BrowserTab, path: Str) -> List<Text?> {
-  var hints = ["title", "aria-label", "data-tip"].map(name => tab.attribute(css(path), name))
-  hinted = ":is([title], [aria-label], [data-tip])"
+fn labels_in(tab: BrowserTab, path: Str) -> List<Text?> {
+  var labels = ["title", "aria-label", "data-tip"].map(name => tab.attribute(css(path), name))
+  labeled = ":is([title], [aria-label], [data-tip])"
   for place in 1..=tab.count(css("{path} > *")) {
     child = "{path} > :nth-child({place})"
-    if tab.count(css("{child}{hinted}, {child} {hinted}")) > 0 {
-      hints.extend(hints_in(tab, child))
+    if tab.count(css("{child}{labeled}, {child} {labeled}")) > 0 {
+      labels.extend(labels_in(tab, child))
     }
   }
 
-  hints
+  labels
 }
 
 fn in_both(tabs: [BrowserTab], step: fn(BrowserTab)) {
@@ -95,7 +95,7 @@ test "two dinners with the same answers look the same, though one is drawn right
 
   // Nor does a hint tell the wrong drawing from the right one.
   in_both(tabs, tab => tab.press("t"))
-  expect hints_in(tabs[0], "body") == hints_in(tabs[1], "body")
+  expect labels_in(tabs[0], "body") == labels_in(tabs[1], "body")
   in_both(tabs, tab => tab.reload())
   in_both(tabs, tab => tab.click(cough))
 

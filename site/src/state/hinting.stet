@@ -9,8 +9,9 @@ import ./other_tabs
 live needs_warning =
   not game.round.is_over and game.round.paid_hints.is_empty() and game.standing_at_cough != :certain
 
-// This changes with each hint, even one that's the same as the last.
-pub var times_hinted = 0
+// The notes scroll to the first that's cited whenever this changes, as it does even for a hint
+// that's the same as the last. Its value means nothing.
+pub var scroll_signal = 0
 
 pub action request() {
   skip if running
@@ -31,7 +32,7 @@ pub action request() {
   conversation.announce(
     if game.take_hint() is some(given) { :hinted(given) } else { :needs_no_hint }
   )
-  @times_hinted += 1
+  @scroll_signal += 1
 }
 
 // Another tab may end the round meanwhile, or pay for its first hint.

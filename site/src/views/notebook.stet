@@ -1,11 +1,10 @@
 // The page of the naturalist's notebook that has the score and the answers so far.
-import ../state/conversation
 import ../state/finale
 import ../state/game
 import ./cough_button { CoughButton }
-import ./notes { Notes }
 import ./prospect_line { ProspectLine }
 import ./results { Results }
+import ./running_notes { RunningNotes }
 import ./wording { short_count }
 
 pub view Notebook() {
@@ -32,13 +31,7 @@ view Progress() {
   if game.clues.is_empty() {
     if not game.round.is_over { <Directions/> }
   } else {
-    <Notes
-      clues={game.clues}
-      drawing={game.round.drawing}
-      label="Your notes"
-      is_growing
-      cited={conversation.hint?.reason else []}
-    />
+    <RunningNotes/>
   }
 
   if not game.round.is_over { <ProspectLine/><CoughButton/> }

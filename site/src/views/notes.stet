@@ -1,54 +1,23 @@
 // A list of answers, written with small pictures of the fish.
 import icons { Icon }
-import page
 
 import ../picture/fish_art { Body }
 import ../picture/species { initial_of, species_of }
 import ../rules/clues { Agreement, Clue }
 import ../rules/nesting { Fish, Nesting, swallower }
-import ../state/hinting
 import ../state/spotlight
 import ./wording { answer_sentence, held_fish }
 
-// Each note is marked with how `drawing` stands against it. A list that's growing stays
-// scrolled to its newest note. `cited` has the positions of those that a hint cites, which are
-// highlighted and scrolled to.
+// Each note is marked with how `drawing` stands against it. `cited` has the positions of those to
+// highlight.
 pub view Notes(
   clues: List<Clue>,
   drawing: Nesting,
   label: Str,
-  is_growing: Bool = false,
+  follows_newest: Bool = false,
   cited: List<Size> = [],
 ) {
-  // A round's first hint shortens the list, and `follow` would then pull it away from the cited
-  // note. So that's off until the next note.
-  var is_held = false
-
-  task follow_again {
-    restart on clues
-
-    @is_held = false
-  }
-
-  // `Window.scroll_into_view` would scroll the page too, and take a phone away from the hint.
-  task show_first_cited {
-    run while not cited.is_empty()
-    restart on hinting.times_hinted
-
-    @is_held = true
-    await next_draw()
-    first = page.rect("#notes > :first-child") else return
-    first_cited = page.rect("#notes > .cited") else return
-    top = (first_cited.y - first.y).to_int() else panic("a note has a finite place")
-    Window.scroll("notes", 0, top)
-  }
-
-  <ol
-    id="notes"
-    class="notes"
-    aria-label={label}
-    follow={if is_growing and not @is_held { clues.size }}
-  >
+  <ol id="notes" class="notes" aria-label={label} follow={if follows_newest { clues.size }}>
     for index, clue in clues key index {
       <li
         tabindex="0"

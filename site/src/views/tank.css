@@ -23,5 +23,5 @@
   text-anchor: middle;
 }
 
-.hint { fill: var(--mist); font: italic 19px var(--font-heading); text-anchor: middle; animation: appear 900ms ease-in; }
+.drag-caption { fill: var(--mist); font: italic 19px var(--font-heading); text-anchor: middle; animation: appear 900ms ease-in; }
 @keyframes appear { from, 50% { opacity: 0; } }

@@ -32,7 +32,7 @@ pub view Water() {
       <Wall fish={fish} pose={stage.poses[fish]} is_lit={@lit == fish}/>
     }
 
-    if not game.round.is_over and stage.nesting.belly(swallower).is_empty() { <Hint/> }
+    if not game.round.is_over and stage.nesting.belly(swallower).is_empty() { <DragCaption/> }
     for fish, pose in stage.poses key fish { <Swimmer fish={fish} pose={pose}/> }
     if finale.show?.beat is some(:spitting(cough)) {
       <Splutter cough={cough} host={stage.poses[cough.host]}/>
@@ -83,11 +83,11 @@ view Swimmer(fish: Fish, pose: Pose) {
   </g>
 }
 
-view Hint() {
+view DragCaption() {
   live pose = stage.poses[swallower]
 
   <text
-    class="hint"
+    class="drag-caption"
     transform={placement(@pose)}
     y={(@pose.belly.shoulder + @pose.belly.depth) / 2.0}
   >
