@@ -43,7 +43,7 @@ claim never uses Storage.set except [saved.record, saved.leave]
 
 // The only other write marks a dinner as left, and only asking for a new one does that.
 claim never uses saved.leave except [dining.serve_another]
-claim never uses dining.serve_another except [menu.start_another]
+claim never uses dining.serve_another except [dining.start_another]
 
 // Recording a made-up cough in a spare diary would tell whether a drawing is right.
 claim never uses Sitting.stars except [Diary.record]

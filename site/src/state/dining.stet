@@ -1,4 +1,6 @@
 // Going from one dinner to another.
+import widgets/dialog
+
 import ../rules/dinner { Meal }
 import ./address
 import ./carrying
@@ -23,7 +25,25 @@ pub fn choose(meal: Meal) {
   if wanted != game.dinner { address.go_to(wanted) }
 }
 
-pub fn serve_another() {
+pub action start_another() {
+  skip if running
+
+  if not game.round.is_over and not game.clues.is_empty() {
+    detail = "You’ve asked {game.clues.size.with_noun("question", "questions")} about this one."
+    if not await dialog.confirm(
+      "Start a new dinner?",
+      detail,
+      accept: "Start",
+      decline: "Keep going",
+    ) {
+      return
+    }
+  }
+
+  serve_another()
+}
+
+fn serve_another() {
   saved.leave(game.dinner)
   address.go_to(address.fresh_dinner(game.dinner.meal))
 }

@@ -3,11 +3,12 @@ import widgets/tabs
 
 import ../rules/census { countdown }
 import ../rules/score { Outcome, Score }
+import ../state/dining
 import ../state/game
 import ../state/spotlight
 import ./chart { Chart }
-import ./menu { NextSteps }
 import ./notes { Notes }
+import ./sharing { Sharing }
 import ./stars { StarRow }
 
 table Asker | title: Str {
@@ -43,6 +44,15 @@ pub view Results(score: Score) {
     <Notes key={@asker} clues={@clues} drawing={game.round.drawing} label={@asker.title}/>
   </tabs.Panel>
   <NextSteps key={game.dinner}/>
+}
+
+view NextSteps() {
+  <div class="next">
+    <Sharing/>
+    <button class="primary" on.click={dining.start_another()}>
+      "Another {game.dinner.meal.name}"
+    </button>
+  </div>
 }
 
 table title_for(outcome: Outcome) -> Str {
