@@ -76,6 +76,15 @@ export async function inPage(code, argument) {
   return (await send("Runtime.evaluate", options))?.result.value;
 }
 
+// `font` is the browser's own font size, in pixels.
+export async function useScreen({ width, height, font = 16, isTouch = false }) {
+  const metrics = { width, height, deviceScaleFactor: 1, mobile: isTouch };
+  await send("Emulation.setDeviceMetricsOverride", metrics);
+  await send("Emulation.setTouchEmulationEnabled", { enabled: isTouch, maxTouchPoints: 5 });
+  await send("Page.setFontSizes", { fontSizes: { standard: font } });
+  await inPage(() => new Promise(requestAnimationFrame));
+}
+
 // Waits until `code` is true in the page, even across a change of page.
 export async function until(code, argument) {
   while (!(await inPage(code, argument))) await new Promise((done) => setTimeout(done, 20));

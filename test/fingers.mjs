@@ -1,12 +1,10 @@
 #!/usr/bin/env node
 // Touches the built site with two fingers. A page test can't see whether the page has zoomed, or
 // put a finger where there's no element.
-import { close, inPage, report, send, until, visitWith } from "./chromium.mjs";
+import { close, inPage, report, send, until, useScreen, visitWith } from "./chromium.mjs";
 
 async function openBanquet(width, height) {
-  const screen = { width, height, deviceScaleFactor: 1, mobile: true };
-  await send("Emulation.setDeviceMetricsOverride", screen);
-  await send("Emulation.setTouchEmulationEnabled", { enabled: true, maxTouchPoints: 5 });
+  await useScreen({ width, height, isTouch: true });
   await visitWith([], "/?dinner=banquet-1");
   await until(() => document.querySelector("#tank") !== null);
 }

@@ -1,7 +1,7 @@
 #!/usr/bin/env node
 // Checks that every button, note and mark shows whole in the built site. A page test can't change
 // the browser's font size.
-import { close, has, inPage, press, report, send, until, visitWith } from "./chromium.mjs";
+import { close, has, inPage, press, report, send, until, useScreen, visitWith } from "./chromium.mjs";
 import { findFaults } from "./faults.mjs";
 
 const asked = (...pairs) => pairs.map(([first, second]) => ({ first, second }));
@@ -64,14 +64,6 @@ const screens = [true, false].flatMap((isTouch) =>
     windows.map(([width, height]) => ({ width, height, font: Number(font), isTouch })),
   ),
 );
-
-async function useScreen({ width, height, font, isTouch }) {
-  const metrics = { width, height, deviceScaleFactor: 1, mobile: isTouch };
-  await send("Emulation.setDeviceMetricsOverride", metrics);
-  await send("Emulation.setTouchEmulationEnabled", { enabled: isTouch });
-  await send("Page.setFontSizes", { fontSizes: { standard: font } });
-  await inPage(() => new Promise(requestAnimationFrame));
-}
 
 async function setScene(sitting, steps, sign) {
   await visitWith([{ hosts: [], is_over: false, ...sitting }], "/");
