@@ -9,6 +9,9 @@ import ./game
 const glide_ms = 500.0
 const spare_room = Extent { width: 250.0, height: 170.0 }
 
+// style.css gives the tank a tall box up to this same width.
+const phone_width = 600
+
 pub var tank = tank_for_window()
 
 pub live nesting = finale.show?.sea else exhibited()
@@ -36,9 +39,8 @@ fn exhibited() -> Nesting {
   }
 }
 
-// style.css gives the tank a tall box at this same width.
 fn tank_for_window() -> Tank {
-  if Window.size().0 <= 600 { :tall } else { :wide }
+  if Window.size().0 <= phone_width { :tall } else { :wide }
 }
 
 task follow_window {

@@ -12,5 +12,3 @@ dd { margin: 0; font: bold 1.6rem/1.2 var(--font-heading); white-space: nowrap; 
 h2 { margin: 0.25rem 0 -0.5rem; padding-bottom: 0.25rem; font: bold 1.2rem var(--font-heading); border-bottom: 2px solid var(--ink); }
 .blank { margin: 0.5rem 0; font: italic 1rem/1.4 var(--font-heading); color: var(--faded-ink); }
 .directions { display: grid; align-content: start; gap: 0.75rem; margin: 0; padding-left: 1.4rem; overflow-y: auto; font: 1.08rem/1.35 var(--font-heading); }
-
-@media (max-width: 22.45em) { dd { font-size: 1.2rem; } }

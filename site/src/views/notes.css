@@ -35,5 +35,3 @@ li:has(.clashes) { background: #b3302a1f; }
 li.cited { background: #f2c14e80; box-shadow: inset 0 0 0 2px #a87400; }
 .tag.pale { background: #56679a; }
 .tag.pale b { color: white; }
-
-@media (max-width: 22.45em) { .tag svg { width: 1.55rem; } }

@@ -2,6 +2,3 @@
 .sharing { display: grid; grid-column: 1 / -1; contain: inline-size; align-items: end; margin: -0.5rem 0 0; font-size: 0.85rem; line-height: 1.2; text-align: center; }
 .copied { color: var(--good); font-weight: bold; }
 .refused { color: var(--bad); }
-
-/* The list of notes doesn't give way here, so room is kept for the message, and no button moves. */
-@media (max-width: 62.5em) { .sharing { min-height: 2lh; } }
