@@ -1,5 +1,5 @@
 // How the page fits windows of each size.
-import test_tabs { BrowserTab, css, role }
+import test_tabs { BoundingBox, BrowserTab, css, role }
 
 import ./playing {
   cough, follow_button, give_up, open_dinner, open_lunch, pick, prospect, ruled_out, settle, speech,
@@ -153,8 +153,34 @@ test "a note's mark shows on a screen that's 320 pixels wide" {
   expect not tab.overflows_horizontally(css(".notes"))
 }
 
-// These are on both sides of each width at which the styles change.
-const widths = [320, 339, 359, 360, 600, 601, 1000, 1001]
+// At the usual font, the layout changes between each of these widths and the next pixel up.
+// style.css says why.
+const switches: List<Int> = [359, 374, 430, 600, 754, 768, 1000, 1146]
+
+const widths: List<Int> = [320, 339] + switches.flat_map(width => [width, width + 1])
+
+fn boxes_at(tab: BrowserTab, width: Int) -> List<BoundingBox> {
+  tab.resize(width, 700)
+  tab.bounding_boxes(css("[aria-label='New dinner'], .speech, .tag, .offers .segmented"))
+}
+
+// One more pixel of window only stretches a box by that pixel, unless the layout changes there.
+fn has_switch_at(tab: BrowserTab, width: Int) -> Bool {
+  (narrower, wider) = (boxes_at(tab, width), boxes_at(tab, width + 1))
+  List.filled_by(wider.size, at => (wider[at].width - narrower[at].width).abs()).any(it => it > 2.0)
+}
+
+test "the layout changes at each width that's listed, and not at the one before it" {
+  set_time_limit(2m)
+  (hinting, over) = (open_lunch(), open_dinner("lunch-2"))
+  type_keys(hinting, "d f q")
+  _ = take_hint(hinting)
+  give_up(over)
+  for width in switches {
+    expect [hinting, over].any(tab => has_switch_at(tab, width))
+    expect not [hinting, over].any(tab => has_switch_at(tab, width - 1))
+  }
+}
 
 fn expect_fit(tab: BrowserTab, parts: Str) {
   for width in widths {
