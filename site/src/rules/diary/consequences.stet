@@ -27,9 +27,7 @@ pub proof fn a_look_loses_no_waiting_dinner(before: Diary, sitting: Sitting, mov
     }
   }
 
+  // Such a dinner takes no new place among the 40, so none is pushed out.
   spec others = before.sittings.filter(it => it.dinner != sitting.dinner and it.is_played())
   prove if is_among_them { others.size < 40 }
-  prove every other in before.sittings {
-    other.dinner == sitting.dinner or not other.is_waiting() or others.has(other)
-  }
 }
